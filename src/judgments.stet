@@ -32,3 +32,11 @@ pub fn Edge.says_different(self) -> Bool {
 pub fn Edge.is_contradicted_by(self, group_of: [Size]) -> Bool {
   if group_of[@a] == group_of[@b] { @says_different() } else { @says_same() }
 }
+
+// How much cheaper it is to have the edge's ends together than apart.
+pub fn Edge.pull(self) -> Int {
+  match @judgment {
+    :same(weight) => weight
+    :different(weight) => -weight
+  }
+}

@@ -1,0 +1,47 @@
+// Cases that were worked out by hand.
+
+import evidence { cluster, different, same }
+
+test "the lightest edge of a contradictory triangle is overruled" {
+  found = cluster(3, [same(0, 1, 9), same(1, 2, 4), different(0, 2, 7)])
+  expect found.groups == [[0, 1], [2]] and found.group_of == [0, 0, 1]
+  expect found.overruled == [1] and found.cost == 4
+}
+
+test "a weak different edge gives way" {
+  found = cluster(3, [same(0, 1, 9), same(1, 2, 4), different(0, 2, 3)])
+  expect found.groups == [[0, 1, 2]] and found.overruled == [2] and found.cost == 3
+}
+
+test "nodes with no evidence stay alone" {
+  expect cluster(0, []).groups.is_empty()
+  expect cluster(4, [same(3, 1, 1), same(0, 2, 0)]).groups == [[0], [1, 3], [2]]
+}
+
+test "edges between the same two nodes add up, in either direction" {
+  found = cluster(2, [same(0, 1, 3), different(0, 1, 5), same(1, 0, 3)])
+  expect found.groups == [[0, 1]] and found.overruled == [1] and found.cost == 5
+}
+
+test "evidence that cancels out doesn't join two nodes" {
+  found = cluster(2, [same(0, 1, 5), different(0, 1, 5)])
+  expect found.groups == [[0], [1]] and found.overruled == [0]
+}
+
+test "a node is always the same as itself" {
+  found = cluster(1, [same(0, 0, 3), different(0, 0, 5)])
+  expect found.groups == [[0]] and found.overruled == [1] and found.cost == 5
+}
+
+test "an edge to a node that doesn't exist is refused" {
+  node = each(-1, 2, Int.min_value(), Int.max_value())
+  expect cluster(2, [same(0, 1, 1), same(0, node, 1)]) fails :unknown_node(1)
+  expect cluster(2, [different(node, 0, 0)]) fails :unknown_node(0)
+}
+
+test "the weights may add up to the largest Int, and no more" {
+  half = Int.max_value() / 2
+  expect cluster(2, [same(0, 1, half + 1), different(0, 1, half)]).cost == half
+  expect cluster(1, [different(0, 0, Int.max_value())]).cost == Int.max_value()
+  expect cluster(2, [same(0, 1, half + 1), different(0, 1, half + 1)]) fails :too_heavy
+}
