@@ -5,10 +5,12 @@
 
 pub module
 
+import ./src/absolutes { bundle_nodes, find_contradiction, keeps_absolutes }
+import ./src/chains
 import ./src/joins { join_groups }
 import ./src/judgments
 import ./src/outcome { find_overruled, list_members }
-import ./src/partitions
+import ./src/partitions { contract, count_groups }
 
 // A record `{ a, b, judgment }`. The functions below are short ways to make one.
 pub type Edge = judgments.Edge
@@ -26,6 +28,16 @@ pub fn different(a: Int, b: Int, weight: Weight) -> Edge {
   Edge { a, b, judgment: :different(weight) }
 }
 
+// An absolute judgment that a and b belong together.
+pub fn must_be_same(a: Int, b: Int) -> Edge { Edge { a, b, judgment: :must_be_same } }
+
+// An absolute judgment that a and b belong apart.
+pub fn must_differ(a: Int, b: Int) -> Edge { Edge { a, b, judgment: :must_differ } }
+
+// Edges that can't all be right, as a record `{ edge, chain, nodes }`. `chain` has the edges that
+// lead from `edge`'s a to its b, and `nodes` has the nodes on the way, with both ends.
+pub type Loop = chains.Loop
+
 pub data Clustering {
   // Each group's nodes in ascending order, with the groups in the order of their lowest nodes.
   groups: List<List<Size>>,
@@ -42,12 +54,18 @@ pub type Problem =
   | unknown_node(Size)
   // The weights add up to more than an Int holds, so a cost might not fit in one.
   | too_heavy
+  // The loop's edge is a must_differ, and its chain of must_be_same edges says the opposite.
+  | contradiction(Loop)
 
 Problem is Shown {
   fn text(self) -> Text {
     match self {
       :unknown_node(edge) => "edge {edge} names a node that doesn't exist"
       :too_heavy => "the weights add up to more than {Int.max_value()}"
+      :contradiction(found) => {
+        nodes = found.nodes.map(node => "{node}").join(" = ")
+        "edge {found.edge} says that two nodes must differ, but they must be the same: {nodes}"
+      }
     }
   }
 }
@@ -55,7 +73,13 @@ Problem is Shown {
 // Groups the nodes `0..node_count`, looking for the groups that contradict the least weight.
 pub fn cluster(node_count: NodeCount, edges: [Edge]) -> Clustering fails Problem {
   check_edges(node_count, edges)
-  group_of = join_groups(node_count, edges)
+  bundle_of = bundle_nodes(node_count, edges)
+  if find_contradiction(edges, bundle_of) is some(found) { fail :contradiction(found) }
+
+  group_of_bundle = join_groups(count_groups(bundle_of), contract(edges, bundle_of))
+  group_of = bundle_of.map(bundle => group_of_bundle[bundle])
+  if not keeps_absolutes(edges, group_of) { panic("the search violated an absolute judgment") }
+
   overruled = find_overruled(edges, group_of)
   Clustering {
     groups: list_members(group_of),

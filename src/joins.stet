@@ -1,6 +1,7 @@
 // Joins groups greedily: always the two that the evidence pulls together hardest.
 
 import graph { UnionFind }
+import ./bonds { Bond, bond_of }
 import ./judgments { Edge }
 import ./partitions { NodeCount, number_sets }
 
@@ -9,15 +10,15 @@ data Offer { pull: Int, low: Size, high: Size }
 
 type Joiner {
   // For each group, the sum of the edges to each of its neighbors. Both ends hold the same sum.
-  pulls: List<Map<Size, Int>>,
+  bonds: List<Map<Size, Bond>>,
   offers: Heap<Offer>,
 }
 
-// Starts with each node alone, and joins groups until no join lowers the cost.
+// Starts with each node alone, and joins groups until no permitted join lowers the cost.
 pub fn join_groups(node_count: NodeCount, edges: [Edge]) -> List<Size> {
   var joiner = Joiner(node_count, edges), sets = UnionFind()
   while joiner.offers.pop(is_better) is some(offer) {
-    if joiner.pulls[offer.low].get(offer.high) != offer.pull { continue }
+    if joiner.bonds[offer.low].get(offer.high) != (Bond { pull: offer.pull }) { continue }
     joiner.join(offer.low, offer.high)
     _ = sets.union(offer.low, offer.high)
   }
@@ -31,35 +32,36 @@ fn is_better(x: Offer, y: Offer) -> Bool {
 }
 
 fn Joiner.new(group_count: Size, edges: [Edge]) -> Joiner {
-  var pulls = List.filled_by(group_count, _ => Map<Size, Int>())
+  var bonds = List.filled_by(group_count, _ => Map<Size, Bond>())
   for edge in edges {
     if edge.a == edge.b { continue }
-    pulls[edge.a].get_or_insert(edge.b, 0) += edge.pull()
-    pulls[edge.b].get_or_insert(edge.a, 0) += edge.pull()
+    bonds[edge.a].get_or_insert(edge.b, Bond {}).add(bond_of(edge))
+    bonds[edge.b].get_or_insert(edge.a, Bond {}).add(bond_of(edge))
   }
 
   var offers = List<Offer>()
-  for low, neighbors in pulls {
-    for high, pull in neighbors {
-      if low < high and pull > 0 { offers.push(Offer { pull, low, high }) }
+  for low, neighbors in bonds {
+    for high, bond in neighbors {
+      if low < high and bond.attracts() { offers.push(Offer { pull: bond.pull, low, high }) }
     }
   }
 
-  Joiner { pulls, offers: Heap.of(offers, is_better) }
+  Joiner { bonds, offers: Heap.of(offers, is_better) }
 }
 
 fn Joiner.join(edit self, a: Size, b: Size) {
   // The group with fewer neighbors is the one that's absorbed, or a hub would take quadratic time.
-  (kept, absorbed) = if @pulls[a].size >= @pulls[b].size { (a, b) } else { (b, a) }
-  for neighbor, pull in replace(edit @pulls[absorbed], Map()) {
-    @pulls[neighbor].swap_remove(absorbed)
+  (kept, absorbed) = if @bonds[a].size >= @bonds[b].size { (a, b) } else { (b, a) }
+  for neighbor, bond in replace(edit @bonds[absorbed], Map()) {
+    @bonds[neighbor].swap_remove(absorbed)
     if neighbor == kept { continue }
 
-    total = (@pulls[kept].get(neighbor) else 0) + pull
-    @pulls[kept][neighbor] = total
-    @pulls[neighbor][kept] = total
-    if total > 0 {
-      offer = Offer { pull: total, low: min(kept, neighbor), high: max(kept, neighbor) }
+    var total = @bonds[kept].get(neighbor) else Bond {}
+    total.add(bond)
+    @bonds[kept][neighbor] = total
+    @bonds[neighbor][kept] = total
+    if total.attracts() {
+      offer = Offer { pull: total.pull, low: min(kept, neighbor), high: max(kept, neighbor) }
       @offers.push(offer, is_better)
     }
   }

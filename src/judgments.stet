@@ -2,30 +2,35 @@
 
 pub type Weight = Int where it >= 0
 
-pub type Judgment = same(Weight) | different(Weight)
+pub type Judgment = same(Weight) | different(Weight) | must_be_same | must_differ
 
 // An edge has no direction. Its ends are numbers of nodes, counted from 0.
 pub data Edge { a: Int, b: Int, judgment: Judgment }
 
-// What it costs to overrule the edge.
+// What it costs to overrule the edge. An absolute one is never overruled, so it adds nothing.
 pub fn Edge.weight(self) -> Weight {
   match @judgment {
     :same(weight) | :different(weight) => weight
+    :must_be_same | :must_differ => 0
   }
 }
+
+pub fn Edge.is_absolute(self) -> Bool { @judgment is :must_be_same | :must_differ }
 
 // An edge that weighs nothing is no evidence, so it says neither "same" nor "different".
 pub fn Edge.says_same(self) -> Bool {
   match @judgment {
     :same(weight) => weight > 0
-    :different(_) => false
+    :must_be_same => true
+    :different(_) | :must_differ => false
   }
 }
 
 pub fn Edge.says_different(self) -> Bool {
   match @judgment {
-    :same(_) => false
     :different(weight) => weight > 0
+    :must_differ => true
+    :same(_) | :must_be_same => false
   }
 }
 
@@ -33,10 +38,7 @@ pub fn Edge.is_contradicted_by(self, group_of: [Size]) -> Bool {
   if group_of[@a] == group_of[@b] { @says_different() } else { @says_same() }
 }
 
-// How much cheaper it is to have the edge's ends together than apart.
-pub fn Edge.pull(self) -> Int {
-  match @judgment {
-    :same(weight) => weight
-    :different(weight) => -weight
-  }
+// The end that isn't `node`, which has to be one of the ends.
+pub fn Edge.other_end(self, node: Int) -> Int {
+  if @a == node { @b } else { @a }
 }

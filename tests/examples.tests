@@ -1,6 +1,6 @@
 // Cases that were worked out by hand.
 
-import evidence { cluster, different, same }
+import evidence { Loop, Problem, cluster, different, must_be_same, must_differ, same }
 
 test "the lightest edge of a contradictory triangle is overruled" {
   found = cluster(3, [same(0, 1, 9), same(1, 2, 4), different(0, 2, 7)])
@@ -44,4 +44,46 @@ test "the weights may add up to the largest Int, and no more" {
   expect cluster(2, [same(0, 1, half + 1), different(0, 1, half)]).cost == half
   expect cluster(1, [different(0, 0, Int.max_value())]).cost == Int.max_value()
   expect cluster(2, [same(0, 1, half + 1), different(0, 1, half + 1)]) fails :too_heavy
+}
+
+test "an absolute judgment outweighs any evidence" {
+  heaviest = Int.max_value()
+  expect cluster(2, [different(0, 1, heaviest), must_be_same(0, 1)]).groups == [[0, 1]]
+  expect cluster(2, [same(0, 1, heaviest), must_differ(0, 1)]).groups == [[0], [1]]
+}
+
+test "a must_differ holds between whole groups" {
+  found = cluster(4, [same(0, 1, 9), must_be_same(2, 3), same(1, 2, 5), must_differ(0, 3)])
+  expect found.groups == [[0, 1], [2, 3]] and found.overruled == [2] and found.cost == 5
+}
+
+test "contradictory absolutes are refused with their shortest chain" {
+  edges = [
+    must_be_same(0, 1),
+    must_be_same(1, 2),
+    must_be_same(2, 3),
+    must_be_same(3, 1),
+    same(0, 3, 9),
+    must_differ(0, 3),
+  ]
+
+  expect cluster(4, edges) fails :contradiction(Loop { edge: 5, chain: [0, 3], nodes: [0, 1, 3] })
+}
+
+test "a node can't differ from itself" {
+  expect cluster(2, [must_differ(1, 1)]) fails :contradiction(Loop {
+    edge: 0,
+    chain: [],
+    nodes: [1],
+  })
+
+  expect cluster(1, [must_be_same(0, 0)]).groups == [[0]]
+}
+
+test "a refusal says what's wrong" {
+  contradiction = Problem.contradiction(Loop { edge: 5, chain: [0, 3], nodes: [0, 1, 3] })
+  expect "{contradiction}"
+    == "edge 5 says that two nodes must differ, but they must be the same: 0 = 1 = 3"
+  expect "{Problem.unknown_node(2)}" == "edge 2 names a node that doesn't exist"
+  expect "{Problem.too_heavy}" == "the weights add up to more than 9223372036854775807"
 }

@@ -1,0 +1,27 @@
+// The absolute judgments. Nodes that must be the same form a bundle, which the search treats as
+// one node. A node that's tied to no other is a bundle by itself.
+
+import ./chains { Loop, close_loop, edges_by_node }
+import ./judgments { Edge }
+import ./partitions { NodeCount, connect }
+
+// Returns each node's bundle.
+pub fn bundle_nodes(node_count: NodeCount, edges: [Edge]) -> List<Size> {
+  connect(node_count, edges, edge => edge.judgment is :must_be_same)
+}
+
+// Finds the first must_differ edge that's inside a bundle, and the chain that ties its ends.
+pub fn find_contradiction(edges: [Edge], bundle_of: [Size]) -> Loop? {
+  at = try edges.find_where(edge => {
+    edge.judgment is :must_differ and bundle_of[edge.a] == bundle_of[edge.b]
+  })
+
+  touching = edges_by_node(bundle_of.size, edges)
+  found = close_loop(edges, touching, at, edge => edge.judgment is :must_be_same)
+    else panic("a bundle is connected by must_be_same edges")
+  found
+}
+
+pub fn keeps_absolutes(edges: [Edge], group_of: [Size]) -> Bool {
+  edges.all(edge => not (edge.is_absolute() and edge.is_contradicted_by(group_of)))
+}
