@@ -7,10 +7,10 @@ pub module
 
 import ./src/absolutes { bundle_nodes, find_contradiction, keeps_absolutes }
 import ./src/chains
-import ./src/joins { join_groups }
 import ./src/judgments
 import ./src/outcome { find_overruled, list_members }
-import ./src/partitions { contract, count_groups }
+import ./src/partitions { compose, contract, count_groups }
+import ./src/search { search }
 
 // A record `{ a, b, judgment }`. The functions below are short ways to make one.
 pub type Edge = judgments.Edge
@@ -76,8 +76,7 @@ pub fn cluster(node_count: NodeCount, edges: [Edge]) -> Clustering fails Problem
   bundle_of = bundle_nodes(node_count, edges)
   if find_contradiction(edges, bundle_of) is some(found) { fail :contradiction(found) }
 
-  group_of_bundle = join_groups(count_groups(bundle_of), contract(edges, bundle_of))
-  group_of = bundle_of.map(bundle => group_of_bundle[bundle])
+  group_of = compose(bundle_of, search(count_groups(bundle_of), contract(edges, bundle_of)))
   if not keeps_absolutes(edges, group_of) { panic("the search violated an absolute judgment") }
 
   overruled = find_overruled(edges, group_of)

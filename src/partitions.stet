@@ -45,3 +45,8 @@ pub fn contract(edges: [Edge], group_of: [Size]) -> List<Edge> {
 
   between
 }
+
+// Undoes a contraction: each node goes to the group that its part went to.
+pub fn compose(part_of: [Size], group_of_part: [Size]) -> List<Size> {
+  part_of.map(part => group_of_part[part])
+}

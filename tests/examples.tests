@@ -87,3 +87,58 @@ test "a refusal says what's wrong" {
   expect "{Problem.unknown_node(2)}" == "edge 2 names a node that doesn't exist"
   expect "{Problem.too_heavy}" == "the weights add up to more than 9223372036854775807"
 }
+
+// Greedy merges put 0 with 1, and then 2 and 3 with each other but not with them, at a cost of 12.
+test "a node moves out of the group that it was first merged into" {
+  edges = [same(0, 1, 10), same(2, 3, 9), same(1, 2, 6), same(1, 3, 6), different(0, 2, 20)]
+  found = cluster(4, edges)
+  expect found.groups == [[0], [1, 2, 3]] and found.cost == 10
+}
+
+test "nodes that must be the same move together" {
+  edges = [same(0, 1, 10), same(2, 3, 9), same(1, 2, 6), same(4, 3, 6), different(0, 2, 20)]
+  found = cluster(5, edges + [must_be_same(1, 4)])
+  expect found.groups == [[0], [1, 2, 3, 4]] and found.cost == 10
+}
+
+test "a move that would be cheaper isn't made if it breaks a must_differ" {
+  edges = [same(0, 1, 10), same(2, 3, 9), same(1, 2, 6), same(1, 3, 6), must_differ(1, 3)]
+  found = cluster(4, edges)
+  expect found.groups == [[0, 1], [2, 3]] and found.cost == 12
+}
+
+// 0 and 4 are only connected through 1, which moves.
+test "a group is split when the node that held it together leaves" {
+  edges = [
+    same(0, 1, 10),
+    same(4, 1, 10),
+    same(2, 3, 30),
+    same(3, 5, 30),
+    same(1, 2, 8),
+    same(1, 3, 8),
+    same(1, 5, 8),
+    different(0, 2, 50),
+    different(4, 2, 50),
+  ]
+
+  found = cluster(6, edges)
+  expect found.groups == [[0], [1, 2, 3, 5], [4]] and found.cost == 20
+}
+
+// 0 is drawn to 4, but can't join it until 1 has left.
+test "groups are joined again after a move" {
+  edges = [
+    same(0, 1, 10),
+    same(2, 3, 9),
+    same(1, 2, 6),
+    same(1, 3, 6),
+    different(0, 2, 20),
+    same(0, 6, 5),
+    same(4, 5, 5),
+    same(0, 4, 1),
+    must_differ(1, 5),
+  ]
+
+  found = cluster(7, edges)
+  expect found.groups == [[0, 4, 5, 6], [1, 2, 3]] and found.cost == 10
+}
