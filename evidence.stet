@@ -10,6 +10,7 @@ import ./src/chains
 import ./src/judgments
 import ./src/outcome { find_overruled, list_members }
 import ./src/partitions { compose, contract, count_groups }
+import ./src/review { find_loops }
 import ./src/search { search }
 
 // A record `{ a, b, judgment }`. The functions below are short ways to make one.
@@ -47,6 +48,9 @@ pub data Clustering {
   overruled: List<Size>,
   // The total weight of the overruled edges.
   cost: Int,
+  // A loop for each of the heaviest overruled edges, heaviest first. Its `edge` is the overruled
+  // one, and its `chain` is the shortest run of upheld edges that says the opposite.
+  loops: List<Loop>,
 }
 
 pub type Problem =
@@ -71,7 +75,11 @@ Problem is Shown {
 }
 
 // Groups the nodes `0..node_count`, looking for the groups that contradict the least weight.
-pub fn cluster(node_count: NodeCount, edges: [Edge]) -> Clustering fails Problem {
+//
+// Each loop takes a search of one or two groups, so `max_loops` says how many you want. For all of
+// them, pass `edges.size`.
+pub fn cluster(node_count: NodeCount, edges: [Edge], max_loops: Size = 100) -> Clustering
+    fails Problem {
   check_edges(node_count, edges)
   bundle_of = bundle_nodes(node_count, edges)
   if find_contradiction(edges, bundle_of) is some(found) { fail :contradiction(found) }
@@ -82,6 +90,7 @@ pub fn cluster(node_count: NodeCount, edges: [Edge]) -> Clustering fails Problem
   overruled = find_overruled(edges, group_of)
   Clustering {
     groups: list_members(group_of),
+    loops: find_loops(edges, group_of, overruled.edges, max_loops),
     group_of,
     overruled: overruled.edges,
     cost: overruled.cost,

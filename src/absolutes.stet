@@ -17,7 +17,7 @@ pub fn find_contradiction(edges: [Edge], bundle_of: [Size]) -> Loop? {
   })
 
   touching = edges_by_node(bundle_of.size, edges)
-  found = close_loop(edges, touching, at, edge => edge.judgment is :must_be_same)
+  found = close_loop(edges, touching, at, step => step.edge.judgment is :must_be_same)
     else panic("a bundle is connected by must_be_same edges")
   found
 }

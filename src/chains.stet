@@ -5,6 +5,9 @@ import ./judgments { Edge }
 // `chain` leads from the edge's a to its b, through `nodes`, which includes both of those.
 pub data Loop { edge: Size, chain: List<Size>, nodes: List<Size> }
 
+// An edge, in the direction that a chain would follow it.
+pub data Step { edge: Edge, from: Int, to: Int }
+
 // Returns, for each node, the positions of the edges that touch it.
 pub fn edges_by_node(node_count: Size, edges: [Edge]) -> List<List<Size>> {
   var touching = List.filled(node_count, List<Size>())
@@ -16,12 +19,12 @@ pub fn edges_by_node(node_count: Size, edges: [Edge]) -> List<List<Size>> {
   touching
 }
 
-// Closes the shortest loop with the edge at `closing`, using edges that pass `may_follow`.
+// Closes the shortest loop with the edge at `closing`, by steps that pass `may_take`.
 pub fn close_loop(
   edges: [Edge],
   touching: [List<Size>],
   closing: Size,
-  may_follow: fn(Edge) -> Bool,
+  may_take: fn(Step) -> Bool,
 ) -> Loop? {
   (start, goal) = (edges[closing].a, edges[closing].b)
 
@@ -33,7 +36,8 @@ pub fn close_loop(
     node = try queue.pop_front()
     for at in touching[node] {
       next = edges[at].other_end(node)
-      if next != goal and may_follow(edges[at]) and not toward_goal.has(next) {
+      step = Step { edge: edges[at], from: next, to: node }
+      if next != goal and may_take(step) and not toward_goal.has(next) {
         toward_goal[next] = at
         queue.push_back(next)
       }

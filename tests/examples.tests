@@ -142,3 +142,46 @@ test "groups are joined again after a move" {
   found = cluster(7, edges)
   expect found.groups == [[0, 4, 5, 6], [1, 2, 3]] and found.cost == 10
 }
+
+test "an overruled different edge is shown with the shortest chain of same edges" {
+  edges = [same(0, 1, 9), same(1, 2, 9), same(2, 3, 9), same(3, 1, 9), different(3, 0, 2)]
+  expect cluster(4, edges).loops == [Loop { edge: 4, chain: [3, 0], nodes: [3, 1, 0] }]
+}
+
+test "an overruled same edge is shown with the edge that kept its ends apart" {
+  edges = [same(0, 1, 9), must_be_same(2, 3), same(1, 2, 5), must_differ(0, 3)]
+  expect cluster(4, edges).loops == [Loop { edge: 2, chain: [0, 3, 1], nodes: [1, 0, 3, 2] }]
+}
+
+// The chain 0, 3, 2, 5 is shorter, but its three "different" edges contradict nothing.
+test "a loop crosses between two groups only once" {
+  edges = [
+    same(0, 5, 1),
+    different(0, 3, 9),
+    different(3, 2, 9),
+    different(2, 5, 9),
+    must_be_same(0, 1),
+    must_be_same(1, 6),
+    must_be_same(6, 2),
+    must_be_same(3, 4),
+    must_be_same(4, 7),
+    must_be_same(7, 5),
+  ]
+
+  [shown] = cluster(8, edges).loops else panic("one edge is overruled")
+  expect shown.chain.size == 4 and shown.chain.count(at => edges[at].judgment is :different(_)) == 1
+}
+
+test "max_loops keeps the loops of the heaviest edges, and changes nothing else" {
+  edges = [different(0, 0, 3), different(1, 1, 8), different(2, 2, 3), different(3, 3, 5)]
+  expect cluster(4, edges).loops.map(shown => shown.edge) == [1, 3, 0, 2]
+  expect cluster(4, edges, max_loops: 2).loops.map(shown => shown.edge) == [1, 3]
+
+  found = cluster(4, edges, max_loops: 0)
+  expect found.loops.is_empty() and found.overruled == [0, 1, 2, 3] and found.cost == 19
+}
+
+test "there are at most 100 loops unless more are asked for" {
+  edges = List.filled(101, different(0, 0, 1))
+  expect cluster(1, edges).loops.size == 100 and cluster(1, edges, edges.size).loops.size == 101
+}

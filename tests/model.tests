@@ -70,7 +70,7 @@ fn expect_no_better_move(labels: [Size], edges: [Edge], cost: Int, is_moving: fn
 fn expect_rules(node_count: Size, edges: [Edge]) {
   // These labels keep nodes apart wherever that's allowed, so if they fail, all labels do.
   bundles = components(node_count, edges, edge => edge.judgment is :must_be_same)
-  found = cluster(node_count, edges) catch problem {
+  found = cluster(node_count, edges, max_loops: edges.size) catch problem {
     :contradiction(shown) = problem else panic("the edges are in range and light")
     expect price(bundles, edges) is none
     expect_contradictory(edges, shown)
@@ -102,6 +102,13 @@ fn expect_rules(node_count: Size, edges: [Edge]) {
   })
 
   expect Set.of(pieces).size == found.groups.size
+
+  expect found.loops.map(shown => shown.edge).sorted() == found.overruled
+  expect found.loops.map(shown => -(meaning(edges[shown.edge]).price else 0)).is_sorted()
+  for shown in found.loops {
+    expect_contradictory(edges, shown)
+    expect not shown.chain.any(at => goes_against(labels, edges[at]))
+  }
 }
 
 type Node = Int where 0 <= it < 6

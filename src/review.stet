@@ -1,0 +1,38 @@
+// Explains overruled edges to a person, each by a loop in which it's the only one overruled.
+//
+// The search leaves such a loop for every overruled edge. Each group is connected by edges that say
+// "same", which closes the loop of a "different" edge inside it. And two groups with a "same" edge
+// between them would have been joined unless they also had one that says "different".
+
+import ./chains { Loop, Step, close_loop, edges_by_node }
+import ./judgments { Edge }
+
+// Returns a loop for each of the heaviest overruled edges, heaviest first.
+pub fn find_loops(
+  edges: [Edge],
+  group_of: [Size],
+  overruled: [Size],
+  max_loops: Size,
+) -> List<Loop> {
+  var loops = List<Loop>()
+  if max_loops == 0 or overruled.is_empty() { return loops }
+
+  touching = edges_by_node(group_of.size, edges)
+  heaviest_first = overruled.sorted_by(at => -edges[at].weight())
+  for at in heaviest_first.first_items(max_loops) {
+    found = close_loop(edges, touching, at, step => may_explain(edges[at], step, group_of))
+      else panic("groups are connected, and no join would help")
+    loops.push(found)
+  }
+
+  loops
+}
+
+// Whether the chain for the `overruled` edge may use `step`. It follows "same" edges inside a
+// group, and "different" edges only from the group where it starts to the one where it ends. So it
+// never uses an overruled edge, and the whole loop has exactly one edge that says "different".
+fn may_explain(overruled: Edge, step: Step, group_of: [Size]) -> Bool {
+  (from, to) = (group_of[step.from], group_of[step.to])
+  if from == to { return step.edge.says_same() }
+  step.edge.says_different() and from == group_of[overruled.a] and to == group_of[overruled.b]
+}
