@@ -11,6 +11,7 @@ import ./src/judgments
 import ./src/outcome { find_overruled, list_members }
 import ./src/partitions { compose, contract, count_groups }
 import ./src/review { find_loops }
+import ./src/rules
 import ./src/search { search }
 
 // A record `{ a, b, judgment }`. The functions below are short ways to make one.
@@ -80,6 +81,18 @@ Problem is Shown {
 // them, pass `edges.size`.
 pub fn cluster(node_count: NodeCount, edges: [Edge], max_loops: Size = 100) -> Clustering
     fails Problem {
+  claim if succeeds { result.group_of.size == node_count }
+  claim if succeeds { rules.lists_members(result.groups, result.group_of) }
+  claim if succeeds { rules.is_permitted(edges, result.group_of) }
+  claim if succeeds {
+    rules.lists_overruled(result.overruled, edges, result.group_of)
+  }
+
+  claim if succeeds { result.cost == rules.cost_of(edges, result.group_of) }
+  claim if succeeds {
+    result.cost == result.overruled.sum(at => rules.weight_of(edges[at]))
+  }
+
   check_edges(node_count, edges)
   bundle_of = bundle_nodes(node_count, edges)
   if find_contradiction(edges, bundle_of) is some(found) { fail :contradiction(found) }

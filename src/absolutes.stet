@@ -4,6 +4,7 @@
 import ./chains { Loop, close_loop, edges_by_node }
 import ./judgments { Edge }
 import ./partitions { NodeCount, connect }
+import ./rules { is_permitted }
 
 // Returns each node's bundle.
 pub fn bundle_nodes(node_count: NodeCount, edges: [Edge]) -> List<Size> {
@@ -23,5 +24,7 @@ pub fn find_contradiction(edges: [Edge], bundle_of: [Size]) -> Loop? {
 }
 
 pub fn keeps_absolutes(edges: [Edge], group_of: [Size]) -> Bool {
+  claim if result { is_permitted(edges, group_of) }
+
   edges.all(edge => not (edge.is_absolute() and edge.is_contradicted_by(group_of)))
 }

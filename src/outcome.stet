@@ -1,13 +1,22 @@
 // Describes a grouping: who is in each group, and which evidence it goes against.
 
 import ./judgments { Edge }
+import ./rules { cost_of, lists_members, lists_overruled, weight_of }
 
 pub data Overruled { edges: List<Size>, cost: Int }
 
 // Returns the positions of the edges that the groups contradict, in order, and their total weight.
 pub fn find_overruled(edges: [Edge], group_of: [Size]) -> Overruled {
+  claim lists_overruled(result.edges, edges, group_of)
+  claim result.cost == cost_of(edges, group_of)
+  claim result.cost == result.edges.sum(at => weight_of(edges[at]))
+
   var overruled = List<Size>(), cost = 0
   for at, edge in edges {
+    invariant lists_overruled(overruled, edges[..at], group_of)
+    invariant cost == cost_of(edges[..at], group_of)
+    invariant cost == overruled.sum(each => weight_of(edges[each]))
+
     if edge.is_contradicted_by(group_of) {
       overruled.push(at)
       cost += edge.weight()
@@ -19,9 +28,13 @@ pub fn find_overruled(edges: [Edge], group_of: [Size]) -> Overruled {
 
 // Returns each group's nodes, in ascending order.
 pub fn list_members(group_of: [Size]) -> List<List<Size>> {
+  claim lists_members(result, group_of)
+
   var groups = List<List<Size>>()
   for node, group in group_of {
-    while groups.size <= group { groups.push([]) }
+    invariant lists_members(groups, group_of[..node])
+
+    groups.grow_to(group + 1, [])
     groups[group].push(node)
   }
 

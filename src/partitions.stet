@@ -8,6 +8,8 @@ pub type NodeCount = Int where 0 <= it <= 1 << 32
 
 // Numbers the sets from 0, in the order of their lowest nodes, and returns each node's number.
 pub fn number_sets(sets: UnionFind, node_count: NodeCount) -> List<Size> {
+  claim result.size == node_count
+
   var numbers = List<Size>(), set_count = 0
   for node, lowest in sets.labels(node_count) {
     if lowest == node {

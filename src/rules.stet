@@ -1,0 +1,60 @@
+// The terms that the package's claims are written in. They say what a judgment means without
+// calling any of the search's code, so that one slip can't change both.
+
+import ./judgments { Edge }
+
+pub spec fn has_ends_below(edge: Edge, node_count: Int) -> Bool {
+  0 <= edge.a < node_count and 0 <= edge.b < node_count
+}
+
+pub spec fn is_together(edge: Edge, group_of: [Size]) -> Bool {
+  group_of.get(edge.a) == group_of.get(edge.b)
+}
+
+pub spec fn weight_of(edge: Edge) -> Int {
+  match edge.judgment {
+    :same(weight) | :different(weight) => weight
+    :must_be_same | :must_differ => 0
+  }
+}
+
+pub spec fn goes_against(group_of: [Size], edge: Edge) -> Bool {
+  match edge.judgment {
+    :same(weight) => weight > 0 and not is_together(edge, group_of)
+    :different(weight) => weight > 0 and is_together(edge, group_of)
+    :must_be_same => not is_together(edge, group_of)
+    :must_differ => is_together(edge, group_of)
+  }
+}
+
+pub spec fn cost_of(edges: [Edge], group_of: [Size]) -> Int {
+  edges.sum(edge => if goes_against(group_of, edge) { weight_of(edge) } else { 0 })
+}
+
+// No absolute judgment is violated.
+pub spec fn is_permitted(edges: [Edge], group_of: [Size]) -> Bool {
+  every edge in edges {
+    if edge.judgment is :must_be_same | :must_differ { not goes_against(group_of, edge) }
+  }
+}
+
+// `positions` has each edge that the groups go against, once, in order, and no others.
+pub spec fn lists_overruled(positions: [Size], edges: [Edge], group_of: [Size]) -> Bool {
+  is_ascending(positions)
+    and (every at in positions { at < edges.size and goes_against(group_of, edges[at]) })
+    and every at, edge in edges {
+      if goes_against(group_of, edge) { positions.has(at) }
+    }
+}
+
+// `groups` has each node once, in the group that `group_of` gives it, and nothing else.
+pub spec fn lists_members(groups: [List<Size>], group_of: [Size]) -> Bool {
+  (every node, group in group_of { group < groups.size and groups[group].has(node) })
+    and every group, members in groups {
+      is_ascending(members) and every node in members { group_of.get(node) == group }
+    }
+}
+
+pub spec fn is_ascending(numbers: [Size]) -> Bool {
+  every i in 1..numbers.size { numbers[i - 1] < numbers[i] }
+}
