@@ -93,6 +93,18 @@ pub fn cluster(node_count: NodeCount, edges: [Edge], max_loops: Size = 100) -> C
     result.cost == result.overruled.sum(at => rules.weight_of(edges[at]))
   }
 
+  claim if succeeds { result.loops.size == min(max_loops, result.overruled.size) }
+  claim if succeeds {
+    every found in result.loops { rules.explains_overruling(edges, result.group_of, found) }
+  }
+
+  claim if fails :contradiction(found) { rules.is_contradiction(edges, found) }
+  claim if fails :unknown_node(at) {
+    at < edges.size and not rules.has_ends_below(edges[at], node_count)
+  }
+
+  claim if fails :too_heavy { edges.sum(edge => rules.weight_of(edge)) > Int.max_value() }
+
   check_edges(node_count, edges)
   bundle_of = bundle_nodes(node_count, edges)
   if find_contradiction(edges, bundle_of) is some(found) { fail :contradiction(found) }
@@ -112,8 +124,21 @@ pub fn cluster(node_count: NodeCount, edges: [Edge], max_loops: Size = 100) -> C
 
 // Each sum that the search makes counts an edge at most once, so none overflows if the total fits.
 fn check_edges(node_count: NodeCount, edges: [Edge]) fails Problem {
+  claim if succeeds {
+    every edge in edges { rules.has_ends_below(edge, node_count) }
+  }
+
+  claim if fails :unknown_node(at) {
+    at < edges.size and not rules.has_ends_below(edges[at], node_count)
+  }
+
+  claim if fails :too_heavy { edges.sum(edge => rules.weight_of(edge)) > Int.max_value() }
+  claim never fails :contradiction(_)
+
   var total = 0
   for at, edge in edges {
+    invariant total == edges[..at].sum(each => rules.weight_of(each))
+
     if not (0 <= edge.a < node_count and 0 <= edge.b < node_count) { fail :unknown_node(at) }
     total = total.checked_add(edge.weight()) else fail :too_heavy
   }

@@ -4,7 +4,7 @@
 import ./chains { Loop, close_loop, edges_by_node }
 import ./judgments { Edge }
 import ./partitions { NodeCount, connect }
-import ./rules { is_permitted }
+import ./rules { is_contradiction, is_permitted }
 
 // Returns each node's bundle.
 pub fn bundle_nodes(node_count: NodeCount, edges: [Edge]) -> List<Size> {
@@ -13,6 +13,8 @@ pub fn bundle_nodes(node_count: NodeCount, edges: [Edge]) -> List<Size> {
 
 // Finds the first must_differ edge that's inside a bundle, and the chain that ties its ends.
 pub fn find_contradiction(edges: [Edge], bundle_of: [Size]) -> Loop? {
+  claim if result is some(found) { is_contradiction(edges, found) }
+
   at = try edges.find_where(edge => {
     edge.judgment is :must_differ and bundle_of[edge.a] == bundle_of[edge.b]
   })

@@ -4,8 +4,9 @@
 // "same", which closes the loop of a "different" edge inside it. And two groups with a "same" edge
 // between them would have been joined unless they also had one that says "different".
 
-import ./chains { Loop, Step, close_loop, edges_by_node }
+import ./chains { Loop, Step, close_loop, edges_by_node, is_index }
 import ./judgments { Edge }
+import ./rules { connects, explains_overruling, goes_against, has_ends_below }
 
 // Returns a loop for each of the heaviest overruled edges, heaviest first.
 pub fn find_loops(
@@ -14,24 +15,52 @@ pub fn find_loops(
   overruled: [Size],
   max_loops: Size,
 ) -> List<Loop> {
+  proved require every at in overruled { at < edges.size and goes_against(group_of, edges[at]) }
+  proved require every edge in edges { has_ends_below(edge, group_of.size) }
+  claim result.size == min(max_loops, overruled.size)
+  claim every found in result { explains_overruling(edges, group_of, found) }
+
   var loops = List<Loop>()
   if max_loops == 0 or overruled.is_empty() { return loops }
 
   touching = edges_by_node(group_of.size, edges)
   heaviest_first = overruled.sorted_by(at => -edges[at].weight())
-  for at in heaviest_first.first_items(max_loops) {
-    found = close_loop(edges, touching, at, step => may_explain(edges[at], step, group_of))
-      else panic("groups are connected, and no join would help")
-    loops.push(found)
+  for rank, at in heaviest_first.first_items(max_loops) {
+    invariant loops.size == rank
+    invariant every found in loops { explains_overruling(edges, group_of, found) }
+
+    loops.push(explain(edges, touching, at, group_of))
   }
 
   loops
+}
+
+fn explain(edges: [Edge], touching: [List<Size>], at: Size, group_of: [Size]) -> Loop {
+  proved require is_index(touching, edges), at < edges.size, goes_against(group_of, edges[at])
+  proved require every edge in edges { has_ends_below(edge, group_of.size) }
+  claim explains_overruling(edges, group_of, result)
+
+  overruled = edges[at]
+  found = close_loop(edges, touching, at, step => may_explain(overruled, step, group_of))
+    else panic("groups are connected, and no join would help")
+  prove every i, via in found.chain { not goes_against(group_of, edges[via]) } by {
+    spec step = Step { edge: edges[via], from: found.nodes[i], to: found.nodes[i + 1] }
+    prove connects(step.edge, step.from, step.to)
+    prove 0 <= step.from < group_of.size and 0 <= step.to < group_of.size
+    prove may_explain(overruled, step, group_of)
+  }
+
+  found
 }
 
 // Whether the chain for the `overruled` edge may use `step`. It follows "same" edges inside a
 // group, and "different" edges only from the group where it starts to the one where it ends. So it
 // never uses an overruled edge, and the whole loop has exactly one edge that says "different".
 fn may_explain(overruled: Edge, step: Step, group_of: [Size]) -> Bool {
+  claim if result and connects(step.edge, step.from, step.to) {
+    not goes_against(group_of, step.edge)
+  }
+
   (from, to) = (group_of[step.from], group_of[step.to])
   if from == to { return step.edge.says_same() }
   step.edge.says_different() and from == group_of[overruled.a] and to == group_of[overruled.b]

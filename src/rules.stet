@@ -1,6 +1,7 @@
 // The terms that the package's claims are written in. They say what a judgment means without
 // calling any of the search's code, so that one slip can't change both.
 
+import ./chains { Loop }
 import ./judgments { Edge }
 
 pub spec fn has_ends_below(edge: Edge, node_count: Int) -> Bool {
@@ -57,4 +58,37 @@ pub spec fn lists_members(groups: [List<Size>], group_of: [Size]) -> Bool {
 
 pub spec fn is_ascending(numbers: [Size]) -> Bool {
   every i in 1..numbers.size { numbers[i - 1] < numbers[i] }
+}
+
+pub spec fn connects(edge: Edge, from: Int, to: Int) -> Bool {
+  (edge.a == from and edge.b == to) or (edge.a == to and edge.b == from)
+}
+
+// Each edge of `chain` leads from one of `nodes` to the next.
+pub spec fn is_walk(edges: [Edge], chain: [Size], nodes: [Size]) -> Bool {
+  nodes.size == chain.size + 1 and every i, at in chain {
+    at < edges.size and connects(edges[at], nodes[i], nodes[i + 1])
+  }
+}
+
+// The chain leads from one end of the loop's edge to the other.
+pub spec fn is_closed(edges: [Edge], found: Loop) -> Bool {
+  found.edge < edges.size
+    and is_walk(edges, found.chain, found.nodes)
+    and found.nodes[0] == edges[found.edge].a
+    and found.nodes[found.chain.size] == edges[found.edge].b
+}
+
+// A must_differ edge, and a chain of must_be_same edges between its ends.
+pub spec fn is_contradiction(edges: [Edge], found: Loop) -> Bool {
+  is_closed(edges, found)
+    and edges[found.edge].judgment is :must_differ
+    and every at in found.chain { edges[at].judgment is :must_be_same }
+}
+
+// An overruled edge, and a chain of upheld edges between its ends.
+pub spec fn explains_overruling(edges: [Edge], group_of: [Size], found: Loop) -> Bool {
+  is_closed(edges, found)
+    and goes_against(group_of, edges[found.edge])
+    and every at in found.chain { not goes_against(group_of, edges[at]) }
 }
