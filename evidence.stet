@@ -5,7 +5,9 @@
 
 pub module
 
-import ./src/absolutes { bundle_nodes, find_contradiction, keeps_absolutes }
+import ./src/absolutes {
+  bundle_nodes, find_contradiction, keeps_absolutes, settled_bundles_settle_nodes,
+}
 import ./src/chains
 import ./src/judgments
 import ./src/outcome { find_overruled, list_members }
@@ -84,6 +86,7 @@ pub fn cluster(node_count: NodeCount, edges: [Edge], max_loops: Size = 100) -> C
   claim if succeeds { result.group_of.size == node_count }
   claim if succeeds { rules.lists_members(result.groups, result.group_of) }
   claim if succeeds { rules.is_permitted(edges, result.group_of) }
+  claim if succeeds { rules.no_move_helps(edges, result.group_of) }
   claim if succeeds {
     rules.lists_overruled(result.overruled, edges, result.group_of)
   }
@@ -109,8 +112,10 @@ pub fn cluster(node_count: NodeCount, edges: [Edge], max_loops: Size = 100) -> C
   bundle_of = bundle_nodes(node_count, edges)
   if find_contradiction(edges, bundle_of) is some(found) { fail :contradiction(found) }
 
-  group_of = compose(bundle_of, search(count_groups(bundle_of), contract(edges, bundle_of)))
+  group_of_bundle = search(count_groups(bundle_of), contract(edges, bundle_of))
+  group_of = compose(bundle_of, group_of_bundle)
   if not keeps_absolutes(edges, group_of) { panic("the search violated an absolute judgment") }
+  proof settled_bundles_settle_nodes(edges, bundle_of, group_of_bundle, group_of)
 
   overruled = find_overruled(edges, group_of)
   Clustering {

@@ -16,6 +16,8 @@ type Joiner {
 
 // Starts with each node alone, and joins groups until no permitted join lowers the cost.
 pub fn join_groups(node_count: NodeCount, edges: [Edge]) -> List<Size> {
+  claim result.size == node_count
+
   var joiner = Joiner(node_count, edges), sets = UnionFind()
   while joiner.offers.pop(is_better) is some(offer) {
     if joiner.bonds[offer.low].get(offer.high) != (Bond { pull: offer.pull }) { continue }

@@ -1,16 +1,26 @@
 // Moves one node at a time to the group that pulls it hardest.
 
+part proofs/moves
+
 import ./bonds { Bond, bond_of }
 import ./judgments { Edge }
-import ./partitions { count_groups }
+import ./partitions { count_groups, is_contracted }
+import ./rules { cost_of, is_permitted, move_helps, no_move_helps }
 
 // An edge, as one of its ends sees it.
 pub data Link { to: Size, bond: Bond }
 
 // Returns each node's links. No edge may have the same node at both ends.
 pub fn link_nodes(node_count: Size, edges: [Edge]) -> List<List<Link>> {
+  proved require is_contracted(edges, node_count)
+  claim result.size == node_count
+  claim every node, own in result { own == links_of(edges, node) }
+
   var links = List.filled(node_count, List<Link>())
-  for edge in edges {
+  for at, edge in edges {
+    invariant links.size == node_count
+    invariant every node, own in links { own == links_of(edges[..at], node) }
+
     links[edge.a].push(Link { to: edge.b, bond: bond_of(edge) })
     links[edge.b].push(Link { to: edge.a, bond: bond_of(edge) })
   }
@@ -21,16 +31,30 @@ pub fn link_nodes(node_count: Size, edges: [Edge]) -> List<List<Link>> {
 // Makes permitted moves while they lower the cost, and returns whether it made any. It may leave
 // gaps in the numbers of the groups.
 pub fn move_nodes(links: [List<Link>], edit group_of: List<Size>) -> Bool {
+  claim group_of.size == old group_of.size
+  claim if not result { group_of == old group_of }
+  claim if not result {
+    every node, own in links { is_content(own, group_of, group_of[node]) }
+  }
+
   var unused_group = count_groups(group_of), has_moved = false
   var waiting = Worklist(links.size)
   for first in 0..links.size {
-    // A move can only give its neighbors a reason to move, so those are looked at again at once.
+    invariant group_of.size == old group_of.size
+    invariant has_moved or group_of == old group_of
+    invariant has_moved
+      or every node in 0..first { is_content(links[node], group_of, group_of[node]) }
+
+    if better_group(links[first], group_of, group_of[first], unused_group) is none { continue }
+    has_moved = true
+
+    // A move can only give its neighbors a reason to move. Those that this pass has already seen
+    // are looked at again at once, so that a long run of moves doesn't take a pass for each.
     waiting.add(first)
     while waiting.next() is some(node) {
       target = better_group(links[node], group_of, group_of[node], unused_group) else continue
       if target == unused_group { unused_group += 1 }
       group_of[node] = target
-      has_moved = true
       for link in links[node] {
         if link.to <= first { waiting.add(link.to) }
       }
@@ -42,15 +66,44 @@ pub fn move_nodes(links: [List<Link>], edit group_of: List<Size>) -> Bool {
 
 // Returns the best group that a node with these links may move to, if that beats the one it's in.
 fn better_group(links: [Link], group_of: [Size], current: Size, unused_group: Size) -> Size? {
+  claim if result is none { is_content(links, group_of, current) }
+
   var bonds = Map<Size, Bond>()
-  for link in links {
+  for at, link in links {
+    invariant every group: Size {
+      (bonds.get(group)?.pull else 0) == pull_toward(links[..at], group_of, group)
+    }
+
+    invariant every group, bond in bonds {
+      if bond.is_barred { is_barred_from(links, group_of, group) }
+    }
+
     bonds.get_or_insert(group_of[link.to], Bond {}).add(link.bond)
   }
 
   var best: Size? = none, best_pull = bonds.get(current)?.pull else 0
   if best_pull < 0 { (best, best_pull) = (unused_group, 0) }
   for group, bond in bonds {
+    invariant best_pull >= 0
+    invariant best is not none or best_pull == pull_toward(links, group_of, current)
+    invariant best is not none or every seen, total in bonds {
+      _rest.has(seen) or total.is_barred or total.pull <= best_pull
+    }
+
     if bond.pull > best_pull and not bond.is_barred { (best, best_pull) = (group, bond.pull) }
+  }
+
+  prove if best is none {
+    best_pull >= 0 and best_pull == pull_toward(links, group_of, current)
+  }
+
+  prove every group: Size {
+    if best is none {
+      is_barred_from(links, group_of, group) or pull_toward(links, group_of, group) <= best_pull
+    }
+  } by {
+    prove (bonds.get(group)?.pull else 0) == pull_toward(links, group_of, group)
+    if bonds.get(group) is some(bond) { prove bond.is_barred or bond.pull <= best_pull }
   }
 
   best
@@ -71,4 +124,31 @@ fn Worklist.next(edit self) -> Size? {
   node = try @queue.pop_front()
   @is_queued[node] = false
   node
+}
+
+// The claims above are written in these terms.
+
+pub spec fn links_of(edges: [Edge], node: Int) -> [Link] {
+  edge = edges.last() else return []
+  earlier = links_of(edges[..edges.size - 1], node)
+  other = if edge.a == node { edge.b } else { edge.a }
+  if edge.a != node and edge.b != node { return earlier }
+  to = Size.of(other) else return earlier
+  earlier + [Link { to, bond: bond_of(edge) }]
+}
+
+pub spec fn pull_toward(links: [Link], group_of: [Size], group: Size) -> Int {
+  links.sum(link => if group_of.get(link.to) == group { link.bond.pull } else { 0 })
+}
+
+pub spec fn is_barred_from(links: [Link], group_of: [Size], group: Size) -> Bool {
+  any link in links { link.bond.is_barred and group_of.get(link.to) == group }
+}
+
+// No group that a node with these links may join pulls it harder than `current` does.
+pub spec fn is_content(links: [Link], group_of: [Size], current: Size) -> Bool {
+  every group: Size {
+    is_barred_from(links, group_of, group)
+      or pull_toward(links, group_of, group) <= pull_toward(links, group_of, current)
+  }
 }

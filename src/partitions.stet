@@ -2,6 +2,7 @@
 
 import graph { UnionFind }
 import ./judgments { Edge }
+import ./rules { has_ends_below }
 
 // A UnionFind keeps its nodes in 32 bits.
 pub type NodeCount = Int where 0 <= it <= 1 << 32
@@ -9,9 +10,21 @@ pub type NodeCount = Int where 0 <= it <= 1 << 32
 // Numbers the sets from 0, in the order of their lowest nodes, and returns each node's number.
 pub fn number_sets(sets: UnionFind, node_count: NodeCount) -> List<Size> {
   claim result.size == node_count
+  claim every node, number in result {
+    every other, other_number in result {
+      if number == other_number { sets.smallest_in_set(node) == sets.smallest_in_set(other) }
+    }
+  }
 
   var numbers = List<Size>(), set_count = 0
   for node, lowest in sets.labels(node_count) {
+    invariant numbers.size == node and every number in numbers { number < set_count }
+    invariant every one, number in numbers {
+      every other, other_number in numbers {
+        if number == other_number { sets.smallest_in_set(one) == sets.smallest_in_set(other) }
+      }
+    }
+
     if lowest == node {
       numbers.push(set_count)
       set_count += 1
@@ -25,22 +38,46 @@ pub fn number_sets(sets: UnionFind, node_count: NodeCount) -> List<Size> {
 
 // Groups the nodes that are connected by edges that pass `connects`.
 pub fn connect(node_count: NodeCount, edges: [Edge], connects: fn(Edge) -> Bool) -> List<Size> {
+  claim result.size == node_count
+  claim every node, group in result {
+    every other, other_group in result {
+      if other != node and other_group == group {
+        any edge in edges { connects(edge) and leaves(edge, node) }
+      }
+    }
+  }
+
   var sets = UnionFind()
   for edge in edges {
+    invariant every node: Int {
+      lowest = sets.smallest_in_set(node)
+      lowest == node
+        or ((any each in edges { connects(each) and leaves(each, node) })
+          and any each in edges { connects(each) and leaves(each, lowest) })
+    }
+
     if connects(edge) { _ = sets.union(edge.a, edge.b) }
   }
 
   number_sets(sets, node_count)
 }
 
-pub fn count_groups(group_of: [Size]) -> Size {
+pub fn count_groups(group_of: [Size]) -> Int {
+  claim every group in group_of { group < result }
+
   if group_of.max() is some(last) { last + 1 } else { 0 }
 }
 
 // Returns the edges of the graph whose nodes are the groups. Those inside a group are left out.
 pub fn contract(edges: [Edge], group_of: [Size]) -> List<Edge> {
+  claim result == contracted(edges, group_of)
+  claim is_contracted(result, count_groups(group_of))
+
   var between = List<Edge>()
-  for edge in edges {
+  for at, edge in edges {
+    invariant between == contracted(edges[..at], group_of)
+    invariant is_contracted(between, count_groups(group_of))
+
     (a, b) = (group_of[edge.a], group_of[edge.b])
     if a != b { between.push(Edge { a, b, judgment: edge.judgment }) }
   }
@@ -50,5 +87,28 @@ pub fn contract(edges: [Edge], group_of: [Size]) -> List<Edge> {
 
 // Undoes a contraction: each node goes to the group that its part went to.
 pub fn compose(part_of: [Size], group_of_part: [Size]) -> List<Size> {
+  claim is_composed(result, part_of, group_of_part)
+
   part_of.map(part => group_of_part[part])
 }
+
+// Each edge joins two different nodes.
+pub spec fn is_contracted(edges: [Edge], node_count: Int) -> Bool {
+  every edge in edges { has_ends_below(edge, node_count) and edge.a != edge.b }
+}
+
+pub spec fn contracted(edges: [Edge], group_of: [Size]) -> [Edge] {
+  edge = edges.last() else return []
+  earlier = contracted(edges[..edges.size - 1], group_of)
+  a = group_of.get(edge.a) else return earlier
+  b = group_of.get(edge.b) else return earlier
+  if a == b { earlier } else { earlier + [Edge { a, b, judgment: edge.judgment }] }
+}
+
+pub spec fn is_composed(group_of: [Size], part_of: [Size], group_of_part: [Size]) -> Bool {
+  group_of.size == part_of.size
+    and every node, part in part_of { group_of_part.get(part) == group_of[node] }
+}
+
+// The edge goes from this node to another.
+pub spec fn leaves(edge: Edge, node: Int) -> Bool { (edge.a == node) != (edge.b == node) }

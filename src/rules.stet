@@ -92,3 +92,16 @@ pub spec fn explains_overruling(edges: [Edge], group_of: [Size], found: Loop) ->
     and goes_against(group_of, edges[found.edge])
     and every at in found.chain { not goes_against(group_of, edges[at]) }
 }
+
+// Moving just this node to that group, which may be a new one, is permitted and lowers the cost.
+pub spec fn move_helps(edges: [Edge], group_of: [Size], node: Int, target: Size) -> Bool {
+  if not 0 <= node < group_of.size { return false }
+  moved = group_of.with_item_at(node, target)
+  is_permitted(edges, moved) and cost_of(edges, moved) < cost_of(edges, group_of)
+}
+
+pub spec fn no_move_helps(edges: [Edge], group_of: [Size]) -> Bool {
+  every node in 0..group_of.size {
+    every target: Size { not move_helps(edges, group_of, node, target) }
+  }
+}

@@ -1,0 +1,77 @@
+// Why a search over bundles leaves no single node with a better move.
+
+part of absolutes
+
+// A node that's tied to another can't move by itself. Any other is a whole bundle, so the search
+// has tried moving it.
+pub proof fn settled_bundles_settle_nodes(
+  edges: [Edge],
+  bundle_of: [Size],
+  group_of_bundle: [Size],
+  group_of: [Size],
+) {
+  require every edge in edges { has_ends_below(edge, bundle_of.size) }
+  require only_tied_nodes_share(edges, bundle_of), is_composed(group_of, bundle_of, group_of_bundle)
+  require is_permitted(edges, group_of),
+    no_move_helps(contracted(edges, bundle_of), group_of_bundle)
+  claim no_move_helps(edges, group_of)
+
+  prove every node in 0..group_of.size {
+    every target: Size { not move_helps(edges, group_of, node, target) }
+  } by {
+    moved = group_of.with_item_at(node, target)
+    moved_bundles = group_of_bundle.with_item_at(bundle_of[node], target)
+    if target == group_of[node] {
+      prove moved == group_of
+    } else if edges.first_where(edge => edge.judgment is :must_be_same and leaves(edge, node))
+        is some(tie) {
+      prove not goes_against(group_of, tie) and goes_against(moved, tie)
+    } else {
+      prove is_composed(moved, bundle_of, moved_bundles)
+      prove not move_helps(contracted(edges, bundle_of), group_of_bundle, bundle_of[node], target)
+      contraction_keeps_cost(edges, bundle_of, group_of_bundle, group_of)
+      contraction_keeps_cost(edges, bundle_of, moved_bundles, moved)
+      contraction_keeps_permission(edges, bundle_of, moved_bundles, moved)
+    }
+  }
+}
+
+// What the edges inside bundles cost, which no grouping of the bundles can change.
+spec fn cost_inside(edges: [Edge], bundle_of: [Size]) -> Int {
+  edges.sum(edge => {
+    if is_together(edge, bundle_of) and goes_against(bundle_of, edge) { weight_of(edge) } else { 0 }
+  })
+}
+
+proof fn contraction_keeps_cost(
+  edges: [Edge],
+  bundle_of: [Size],
+  group_of_bundle: [Size],
+  group_of: [Size],
+) {
+  require every edge in edges { has_ends_below(edge, bundle_of.size) }
+  require is_composed(group_of, bundle_of, group_of_bundle)
+  claim cost_of(edges, group_of)
+    == cost_of(contracted(edges, bundle_of), group_of_bundle) + cost_inside(edges, bundle_of)
+
+  if edges.size > 0 {
+    contraction_keeps_cost(edges[..edges.size - 1], bundle_of, group_of_bundle, group_of)
+  }
+}
+
+proof fn contraction_keeps_permission(
+  edges: [Edge],
+  bundle_of: [Size],
+  group_of_bundle: [Size],
+  group_of: [Size],
+) {
+  require every edge in edges { has_ends_below(edge, bundle_of.size) }
+  require is_composed(group_of, bundle_of, group_of_bundle)
+  claim if is_permitted(edges, group_of) {
+    is_permitted(contracted(edges, bundle_of), group_of_bundle)
+  }
+
+  if edges.size > 0 {
+    contraction_keeps_permission(edges[..edges.size - 1], bundle_of, group_of_bundle, group_of)
+  }
+}

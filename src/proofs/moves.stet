@@ -1,0 +1,42 @@
+// Why a node's links are enough to tell that no move of it would help.
+
+part of moves
+
+// If no node is drawn anywhere more than to its own group, no permitted move lowers the cost.
+pub proof fn content_nodes_cant_improve(edges: [Edge], group_of: [Size]) {
+  require is_contracted(edges, group_of.size)
+  require every node in 0..group_of.size {
+    is_content(links_of(edges, node), group_of, group_of[node])
+  }
+
+  claim no_move_helps(edges, group_of)
+
+  prove every node in 0..group_of.size {
+    every target: Size { not move_helps(edges, group_of, node, target) }
+  } by {
+    cost_of_move(edges, group_of, node, target)
+    barred_move_is_not_permitted(edges, group_of, node, target)
+  }
+}
+
+proof fn cost_of_move(edges: [Edge], group_of: [Size], node: Int, target: Size) {
+  require is_contracted(edges, group_of.size), 0 <= node < group_of.size
+  claim cost_of(edges, group_of.with_item_at(node, target)) - cost_of(edges, group_of)
+    == pull_toward(links_of(edges, node), group_of, group_of[node])
+      - pull_toward(links_of(edges, node), group_of, target)
+
+  if edges.size > 0 {
+    cost_of_move(edges[..edges.size - 1], group_of, node, target)
+  }
+}
+
+proof fn barred_move_is_not_permitted(edges: [Edge], group_of: [Size], node: Int, target: Size) {
+  require is_contracted(edges, group_of.size), 0 <= node < group_of.size
+  claim if is_barred_from(links_of(edges, node), group_of, target) {
+    not is_permitted(edges, group_of.with_item_at(node, target))
+  }
+
+  if edges.size > 0 {
+    barred_move_is_not_permitted(edges[..edges.size - 1], group_of, node, target)
+  }
+}
