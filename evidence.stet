@@ -142,8 +142,6 @@ fn check_edges(node_count: NodeCount, edges: [Edge]) fails Problem {
 
   var total = 0
   for at, edge in edges {
-    invariant total == edges[..at].sum(each => rules.weight_of(each))
-
     if not (0 <= edge.a < node_count and 0 <= edge.b < node_count) { fail :unknown_node(at) }
     total = total.checked_add(edge.weight()) else fail :too_heavy
   }

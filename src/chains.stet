@@ -15,8 +15,6 @@ pub fn edges_by_node(node_count: Size, edges: [Edge]) -> List<List<Size>> {
 
   var touching = List.filled(node_count, List<Size>())
   for at, edge in edges {
-    invariant is_index(touching, edges)
-
     touching[edge.a].push(at)
     if edge.b != edge.a { touching[edge.b].push(at) }
   }

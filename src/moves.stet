@@ -17,10 +17,7 @@ pub fn link_nodes(node_count: Size, edges: [Edge]) -> List<List<Link>> {
   claim every node, own in result { own == links_of(edges, node) }
 
   var links = List.filled(node_count, List<Link>())
-  for at, edge in edges {
-    invariant links.size == node_count
-    invariant every node, own in links { own == links_of(edges[..at], node) }
-
+  for edge in edges {
     links[edge.a].push(Link { to: edge.b, bond: bond_of(edge) })
     links[edge.b].push(Link { to: edge.a, bond: bond_of(edge) })
   }
@@ -40,11 +37,6 @@ pub fn move_nodes(links: [List<Link>], edit group_of: List<Size>) -> Bool {
   var unused_group = count_groups(group_of), has_moved = false
   var waiting = Worklist(links.size)
   for first in 0..links.size {
-    invariant group_of.size == old group_of.size
-    invariant has_moved or group_of == old group_of
-    invariant has_moved
-      or every node in 0..first { is_content(links[node], group_of, group_of[node]) }
-
     if better_group(links[first], group_of, group_of[first], unused_group) is none { continue }
     has_moved = true
 

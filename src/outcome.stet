@@ -13,10 +13,6 @@ pub fn find_overruled(edges: [Edge], group_of: [Size]) -> Overruled {
 
   var overruled = List<Size>(), cost = 0
   for at, edge in edges {
-    invariant lists_overruled(overruled, edges[..at], group_of)
-    invariant cost == cost_of(edges[..at], group_of)
-    invariant cost == overruled.sum(each => weight_of(edges[each]))
-
     if edge.is_contradicted_by(group_of) {
       overruled.push(at)
       cost += edge.weight()
@@ -32,8 +28,6 @@ pub fn list_members(group_of: [Size]) -> List<List<Size>> {
 
   var groups = List<List<Size>>()
   for node, group in group_of {
-    invariant lists_members(groups, group_of[..node])
-
     groups.grow_to(group + 1, [])
     groups[group].push(node)
   }

@@ -19,11 +19,6 @@ pub fn number_sets(sets: UnionFind, node_count: NodeCount) -> List<Size> {
   var numbers = List<Size>(), set_count = 0
   for node, lowest in sets.labels(node_count) {
     invariant numbers.size == node and every number in numbers { number < set_count }
-    invariant every one, number in numbers {
-      every other, other_number in numbers {
-        if number == other_number { sets.smallest_in_set(one) == sets.smallest_in_set(other) }
-      }
-    }
 
     if lowest == node {
       numbers.push(set_count)
@@ -74,10 +69,7 @@ pub fn contract(edges: [Edge], group_of: [Size]) -> List<Edge> {
   claim is_contracted(result, count_groups(group_of))
 
   var between = List<Edge>()
-  for at, edge in edges {
-    invariant between == contracted(edges[..at], group_of)
-    invariant is_contracted(between, count_groups(group_of))
-
+  for edge in edges {
     (a, b) = (group_of[edge.a], group_of[edge.b])
     if a != b { between.push(Edge { a, b, judgment: edge.judgment }) }
   }

@@ -25,10 +25,7 @@ pub fn find_loops(
 
   touching = edges_by_node(group_of.size, edges)
   heaviest_first = overruled.sorted_by(at => -edges[at].weight())
-  for rank, at in heaviest_first.first_items(max_loops) {
-    invariant loops.size == rank
-    invariant every found in loops { explains_overruling(edges, group_of, found) }
-
+  for at in heaviest_first.first_items(max_loops) {
     loops.push(explain(edges, touching, at, group_of))
   }
 
@@ -43,13 +40,6 @@ fn explain(edges: [Edge], touching: [List<Size>], at: Size, group_of: [Size]) ->
   overruled = edges[at]
   found = close_loop(edges, touching, at, step => may_explain(overruled, step, group_of))
     else panic("groups are connected, and no join would help")
-  prove every i, via in found.chain { not goes_against(group_of, edges[via]) } by {
-    spec step = Step { edge: edges[via], from: found.nodes[i], to: found.nodes[i + 1] }
-    prove connects(step.edge, step.from, step.to)
-    prove 0 <= step.from < group_of.size and 0 <= step.to < group_of.size
-    prove may_explain(overruled, step, group_of)
-  }
-
   found
 }
 

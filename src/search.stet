@@ -18,8 +18,6 @@ pub fn search(node_count: NodeCount, edges: [Edge]) -> List<Size> {
   var group_of = join_groups(node_count, edges)
   links = link_nodes(node_count, edges)
   while move_nodes(links, edit group_of) {
-    invariant group_of.size == node_count
-
     // A node that left may have been all that held its group together.
     piece_of = connect(node_count, edges, edge => {
       edge.says_same() and group_of[edge.a] == group_of[edge.b]

@@ -27,9 +27,12 @@ pub proof fn settled_bundles_settle_nodes(
         is some(tie) {
       prove not goes_against(group_of, tie) and goes_against(moved, tie)
     } else {
+      // Moving the node is moving its bundle.
       prove is_composed(moved, bundle_of, moved_bundles)
       prove not move_helps(contracted(edges, bundle_of), group_of_bundle, bundle_of[node], target)
       contraction_keeps_cost(edges, bundle_of, group_of_bundle, group_of)
+
+      // The cost changes by as much for the nodes as for the bundles.
       contraction_keeps_cost(edges, bundle_of, moved_bundles, moved)
       contraction_keeps_permission(edges, bundle_of, moved_bundles, moved)
     }
