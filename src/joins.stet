@@ -3,7 +3,7 @@
 import graph { UnionFind }
 import ./bonds { Bond, bond_of }
 import ./judgments { Edge }
-import ./partitions { NodeCount, number_sets }
+import ./partitions { NodeCount, is_contracted, number_sets }
 
 // A join that would have saved `pull` when it was queued. It's stale if that has changed since.
 data Offer { pull: Int, low: Size, high: Size }
@@ -16,6 +16,7 @@ type Joiner {
 
 // Starts with each node alone, and joins groups until no permitted join lowers the cost.
 pub fn join_groups(node_count: NodeCount, edges: [Edge]) -> List<Size> {
+  proved require is_contracted(edges, node_count)
   claim result.size == node_count
 
   var joiner = Joiner(node_count, edges), sets = UnionFind()
@@ -36,7 +37,6 @@ fn is_better(x: Offer, y: Offer) -> Bool {
 fn Joiner.new(group_count: Size, edges: [Edge]) -> Joiner {
   var bonds = List.filled_by(group_count, _ => Map<Size, Bond>())
   for edge in edges {
-    if edge.a == edge.b { continue }
     bonds[edge.a].get_or_insert(edge.b, Bond {}).add(bond_of(edge))
     bonds[edge.b].get_or_insert(edge.a, Bond {}).add(bond_of(edge))
   }
