@@ -181,3 +181,37 @@ test "evidence that agrees with itself is never overruled" (labels: List<Node>, 
 
   expect cluster(labels.size, edges).overruled.is_empty()
 }
+
+// The least price of any labels that begin with these. Each new label is one more than any before
+// it, so that each grouping is tried once.
+fn least_price(edit labels: List<Size>, node_count: Size, edges: [Edge]) -> Int? {
+  if labels.size == node_count { return price(labels, edges) }
+
+  var prices = List<Int>()
+  for label in 0..=Set.of(labels).size {
+    labels.push(label)
+    if least_price(edit labels, node_count, edges) is some(least) { prices.push(least) }
+    _ = labels.pop()
+  }
+
+  prices.min()
+}
+
+// The rules would allow much worse answers than the search gives, so this holds it to its quality.
+test "nearly all small graphs get the cheapest groups there are" {
+  set_time_limit(120s)
+  var rng = random.new(7), solved = 0, cheapest = 0
+  while solved < 200 {
+    edges = noisy_edges(edit rng, 7)
+    var labels = List<Size>()
+    least = least_price(edit labels, 7, edges) else {
+      expect cluster(7, edges) fails :contradiction(_)
+      continue
+    }
+
+    solved += 1
+    if cluster(7, edges).cost == least { cheapest += 1 }
+  }
+
+  expect cheapest >= 190
+}
