@@ -13,3 +13,12 @@
 4. I can't lower the cost by moving one node, unless the move breaks an absolute judgment.
 5. Every node is in exactly one group.
 6. Every loop that I'm asked to review is made of my own edges, and really is contradictory.
+
+## Other rules that a user would notice
+- An edge of weight 0 is no evidence. It's never overruled, and never in a loop.
+- An edge may have the same node at both ends. A `different` one is then always overruled, and a `must_differ` one is refused. Its loop has an empty chain.
+- Groups whose evidence cancels out exactly aren't joined, and a node doesn't move for a tie.
+- The same input always gives the same result. Where choices tie, numbering the nodes or ordering the edges another way may give another.
+- Of several contradictions, the refusal shows the first `must_differ` edge, with its shortest chain. An unknown node or too much weight is reported before any contradiction.
+- Loops of equally heavy edges come in the order of those edges.
+- There can be at most 2^32 nodes.
