@@ -54,7 +54,7 @@ Nodes that must be the same are treated as one. The search keeps merging the two
 
 The cheapest grouping is NP-hard to find, so this one may cost more. On 200 random graphs of seven nodes, it was the cheapest in 193.
 
-On one core, 100,000 records with 500,000 judgments took under a second. A million with five million took 12 s, or 39 s when the judgments were pure noise, and under 1.5 GB. There's no bound on the number of rounds. Each loop may search all of its one or two groups, so asking for every loop of a huge group is slow.
+On one core, 100,000 records with 500,000 judgments took under a second. A million with five million took about 15 s, or 50 s when the judgments were pure noise, and under 1.5 GB. There's no bound on the number of rounds. Each loop may search all of its one or two groups, so asking for every loop of a huge group is slow.
 
 ## What's proved
 These hold for every call that returns or fails. The claims are on `cluster`, in the terms of src/rules.stet.
