@@ -6,6 +6,7 @@ import ./bonds { Bond, bond_of }
 import ./judgments { Edge }
 import ./partitions { count_groups, is_contracted }
 import ./rules { cost_of, is_permitted, move_helps, no_move_helps }
+import ./worklist { Worklist }
 
 // An edge, as one of its ends sees it.
 pub data Link { to: Size, bond: Bond }
@@ -35,22 +36,20 @@ pub fn move_nodes(links: [List<Link>], edit group_of: List<Size>) -> Bool {
   }
 
   var unused_group = count_groups(group_of), has_moved = false
-  var waiting = Worklist(links.size)
-  for first in 0..links.size {
-    if better_group(links[first], group_of, group_of[first], unused_group) is none { continue }
+  var waiting = Worklist(links.map(own => own.size))
+  while waiting.next() is some(node) {
+    invariant has_moved or group_of == old group_of
+    invariant has_moved or every seen, own in links {
+      waiting.has(seen) or is_content(own, group_of, group_of[seen])
+    }
+
+    target = better_group(links[node], group_of, group_of[node], unused_group) else continue
+    if target == unused_group { unused_group += 1 }
+    group_of[node] = target
     has_moved = true
 
-    // A move can only give its neighbors a reason to move. Those that this pass has already seen
-    // are looked at again at once, so that a long run of moves doesn't take a pass for each.
-    waiting.add(first)
-    while waiting.next() is some(node) {
-      target = better_group(links[node], group_of, group_of[node], unused_group) else continue
-      if target == unused_group { unused_group += 1 }
-      group_of[node] = target
-      for link in links[node] {
-        if link.to <= first { waiting.add(link.to) }
-      }
-    }
+    // A move can only give its neighbors a reason to move.
+    for link in links[node] { waiting.add(link.to) }
   }
 
   has_moved
@@ -99,23 +98,6 @@ fn better_group(links: [Link], group_of: [Size], current: Size, unused_group: Si
   }
 
   best
-}
-
-// A queue that holds each node at most once.
-type Worklist { queue: Deque<Size>, is_queued: List<Bool> }
-
-fn Worklist.new(node_count: Size) -> Worklist {
-  Worklist { queue: Deque(), is_queued: List.filled(node_count, false) }
-}
-
-fn Worklist.add(edit self, node: Size) {
-  if not replace(edit @is_queued[node], true) { @queue.push_back(node) }
-}
-
-fn Worklist.next(edit self) -> Size? {
-  node = try @queue.pop_front()
-  @is_queued[node] = false
-  node
 }
 
 // The claims above are written in these terms.

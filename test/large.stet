@@ -5,8 +5,21 @@ import evidence { Clustering, Edge, cluster, different, must_be_same, must_diffe
 import random
 
 data WrongAnswer { shape: Text }
+data TooSlow { shape: Text }
 
+// The slowest shape takes about a tenth of this, and a time that grows with the square of the input
+// takes several times as much.
+const time_for_each_edge = 30us
+
+// The search visits nodes by their numbers, so each shape is also tried with those reversed.
 fn timed(shape: Str, node_count: Size, edges: [Edge], is_right: fn(Clustering) -> Bool) {
+  timed_once(shape, node_count, edges, is_right)
+  last = node_count - 1
+  reversed = edges.map(edge => Edge { ..edge, a: last - edge.a, b: last - edge.b })
+  timed_once("{shape}, reversed", node_count, reversed, is_right)
+}
+
+fn timed_once(shape: Str, node_count: Size, edges: [Edge], is_right: fn(Clustering) -> Bool) {
   start = Clock.monotonic()
   found = cluster(node_count, edges)
   elapsed = Clock.monotonic() - start
@@ -15,6 +28,7 @@ fn timed(shape: Str, node_count: Size, edges: [Edge], is_right: fn(Clustering) -
   )
 
   if not is_right(found) { fail WrongAnswer { shape } }
+  if elapsed > 1s + time_for_each_edge * edges.size { fail TooSlow { shape } }
 }
 
 // Each run of five nodes is one thing, and a tenth of the judgments are wrong. The answer has to
@@ -60,6 +74,52 @@ fn star(node_count: Size) {
   timed("star", node_count, edges, found => found.cost == (node_count - 1) / 2)
 }
 
+// Node 0 is a junk record that matches nothing, and one in every four of the others has to move.
+fn junk_record(node_count: Size) {
+  var edges = List<Edge>()
+  for i in 1..node_count - 3 by 4 {
+    edges.extend([same(i, i + 1, 10), same(i + 1, i + 2, 6), same(i + 1, i + 3, 6)])
+    edges.extend([same(i + 2, i + 3, 9), different(i, i + 2, 20)])
+  }
+
+  for node in 1..node_count { edges.push(different(0, node, 1)) }
+  timed("junk record", node_count, edges, found => found.cost == (node_count - 1) / 4 * 10)
+}
+
+// Each mover is first merged with its own seat, but prefers the seat before it, and can only take
+// that once its mover has left. So the moves come one at a time, all next to the junk record 0.
+fn musical_chairs(node_count: Size) {
+  top = node_count + 10
+  var edges: List<Edge> = [same(3, 4, top), must_differ(1, 4)]
+
+  // The first mover, 3, leaves its seat for these two.
+  edges.extend([same(1, 2, top - 1), same(1, 3, top - 2), same(2, 3, top - 2)])
+  var settled_cost = top
+  for mover in 5..node_count - 1 by 2 {
+    (seat, weight) = (mover + 1, top - mover)
+    edges.extend([same(mover, seat, weight), same(mover, seat - 2, weight + 1)])
+    edges.extend([must_differ(mover, mover - 2), must_differ(seat, seat - 2)])
+    settled_cost += weight
+  }
+
+  for node in 1..node_count { edges.push(different(0, node, 1)) }
+  timed("musical chairs", node_count, edges, found => found.cost == settled_cost)
+}
+
+// Every two nodes have an edge, so each move is next to all of the others.
+fn dense_noise(node_count: Size) {
+  var rng = random.new(3), edges = List<Edge>(), cost_alone = 0
+  for a in 0..node_count {
+    for b in 0..a {
+      (weight, says_same) = (rng.between(1, 100), rng.chance(0.5))
+      if says_same { cost_alone += weight }
+      edges.push(if says_same { same(a, b, weight) } else { different(a, b, weight) })
+    }
+  }
+
+  timed("dense noise", node_count, edges, found => found.cost < cost_alone)
+}
+
 // The only loop goes through every node.
 fn ring(node_count: Size) {
   var edges = List.filled_by(node_count - 1, node => same(node, node + 1, 1))
@@ -83,12 +143,15 @@ fn long_contradiction(node_count: Size) {
 fn main() {
   node_count = match Env.args() {
     [count] => count.to_int() else panic("the argument is a number of nodes")
-    else => 50_000
+    else => 160_001
   }
 
   duplicates(node_count)
   star(node_count)
+  junk_record(node_count)
+  musical_chairs(node_count)
   ring(node_count)
   long_contradiction(node_count)
   noise(node_count)
+  dense_noise((5 * node_count).isqrt())
 }
