@@ -46,6 +46,12 @@ test "the weights may add up to the largest Int, and no more" {
   expect cluster(2, [same(0, 1, half + 1), different(0, 1, half + 1)]) fails :too_heavy
 }
 
+test "an unknown node or too much weight is reported before a contradiction" {
+  heavy = same(0, 1, Int.max_value())
+  expect cluster(2, [must_differ(0, 0), same(0, 2, 1)]) fails :unknown_node(1)
+  expect cluster(2, [must_differ(0, 0), heavy, heavy]) fails :too_heavy
+}
+
 test "an absolute judgment outweighs any evidence" {
   heaviest = Int.max_value()
   expect cluster(2, [different(0, 1, heaviest), must_be_same(0, 1)]).groups == [[0, 1]]

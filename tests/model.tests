@@ -1,6 +1,6 @@
 // Checks results against the rules, by slow and plain code that calls none of the package's.
 
-import evidence { Edge, Loop, cluster }
+import evidence { Clustering, Edge, Judgment, Loop, cluster }
 import random
 
 // What a judgment says, and what it costs to go against it. An absolute one has no price.
@@ -55,6 +55,57 @@ fn expect_contradictory(edges: [Edge], found: Loop) {
   expect whole.all(at => meaning(edges[at]).price != 0)
 }
 
+// The fewest `usable` edges that would close a loop with `closing`, so that the loop has exactly
+// one edge that says "different". It lists every place that a chain can reach, one step at a time.
+fn shortest_chain(closing: Edge, usable: [Edge]) -> Int? {
+  // A place is a node, and how many "different" edges the loop has so far.
+  var places = Set.of([(closing.a, Int(not meaning(closing).is_same))])
+  for length in 0..=2 * usable.size {
+    if places.has((closing.b, 1)) { return length }
+
+    var further = Set<(Int, Int)>()
+    for (node, differences) in places {
+      for edge in usable {
+        total = differences + Int(not meaning(edge).is_same)
+        if total <= 1 and edge.a == node { further.add((edge.b, total)) }
+        if total <= 1 and edge.b == node { further.add((edge.a, total)) }
+      }
+    }
+
+    places = further
+  }
+
+  none
+}
+
+fn expect_first_contradiction(edges: [Edge], bundles: [Size], shown: Loop) {
+  expect_contradictory(edges, shown)
+  expect (shown.chain + [shown.edge]).all(at => meaning(edges[at]).price is none)
+
+  absolutes = edges.filter(edge => meaning(edge).price is none)
+  expect edges.find_where(edge => absolutes.has(edge) and goes_against(bundles, edge)) == shown.edge
+  expect shortest_chain(edges[shown.edge], absolutes) == shown.chain.size
+}
+
+// `found` has to have a loop for every overruled edge.
+fn expect_loops(edges: [Edge], found: Clustering) {
+  heaviest_first = found.overruled.sorted_by(at => (-(meaning(edges[at]).price else 0), at))
+  expect found.loops.map(shown => shown.edge) == heaviest_first
+
+  upheld = edges.filter(edge => meaning(edge).price != 0 and not goes_against(found.group_of, edge))
+  for shown in found.loops {
+    expect_contradictory(edges, shown)
+    expect shown.chain.all(at => upheld.has(edges[at]))
+    expect shortest_chain(edges[shown.edge], upheld) == shown.chain.size
+  }
+
+  // Asking for fewer keeps the first of those, and changes nothing else.
+  for max_loops in [0, 1, found.loops.size / 2, max(found.loops.size - 1, 0)] {
+    expect cluster(found.group_of.size, edges, max_loops)
+      == Clustering { ..found, loops: found.loops.first_items(max_loops) }
+  }
+}
+
 // Moves the nodes that pass `is_moving` to each group in turn, and to a new one.
 fn expect_no_better_move(labels: [Size], edges: [Edge], cost: Int, is_moving: fn(Int) -> Bool) {
   for target in 0..=labels.size {
@@ -73,8 +124,7 @@ fn expect_rules(node_count: Size, edges: [Edge]) {
   found = cluster(node_count, edges, max_loops: edges.size) catch problem {
     :contradiction(shown) = problem else panic("the edges are in range and light")
     expect price(bundles, edges) is none
-    expect_contradictory(edges, shown)
-    expect (shown.chain + [shown.edge]).all(at => meaning(edges[at]).price is none)
+    expect_first_contradiction(edges, bundles, shown)
     return
   }
 
@@ -102,13 +152,7 @@ fn expect_rules(node_count: Size, edges: [Edge]) {
   })
 
   expect Set.of(pieces).size == found.groups.size
-
-  expect found.loops.map(shown => shown.edge).sorted() == found.overruled
-  expect found.loops.map(shown => -(meaning(edges[shown.edge]).price else 0)).is_sorted()
-  for shown in found.loops {
-    expect_contradictory(edges, shown)
-    expect not shown.chain.any(at => goes_against(labels, edges[at]))
-  }
+  expect_loops(edges, found)
 }
 
 type Node = Int where 0 <= it < 6
@@ -145,15 +189,41 @@ test "noisy graphs keep the rules" (seed: u32) {
   for node_count in [4, 9, 14, 20] { expect_rules(node_count, noisy_edges(edit rng, node_count)) }
 }
 
+// Sparse graphs have long chains, and several of different lengths between the same two nodes.
+fn sparse_edges(edit rng: random.Rng, node_count: Size, judgments: [Judgment]) -> List<Edge> {
+  List.filled_by(2 * node_count, _ => {
+    (a, distance) = (rng.below(node_count), 1 + rng.below(4))
+    Edge { a, b: (a + distance) % node_count, judgment: judgments[rng.below(judgments.size)] }
+  })
+}
+
+test "sparse graphs are explained by their shortest chains" (seed: u32) {
+  var rng = random.new(seed)
+  judgments: List<Judgment> = [:same(1), :same(9), :same(9), :must_be_same, :different(2), :same(0)]
+  expect_rules(18, sparse_edges(edit rng, 18, judgments + [:different(0), :different(20)]))
+}
+
+test "of many contradictions, the first is shown with its shortest chain" (seed: u32) {
+  var rng = random.new(seed)
+  judgments: List<Judgment> = [:must_be_same, :must_be_same, :must_be_same, :must_differ, :same(9)]
+  expect_rules(18, sparse_edges(edit rng, 18, judgments))
+}
+
+// A node with more than 32 links waits in another queue than the rest.
+test "graphs with hubs keep the rules" (seed: u32) {
+  var rng = random.new(seed), edges = noisy_edges(edit rng, 8)
+  for _ in 0..90 {
+    (hub, other, weight) = (rng.below(3) / 2, rng.below(8), rng.below(9))
+    judgment: Judgment = if rng.chance(0.5) { :same(weight) } else { :different(weight) }
+    edges.push(Edge { a: hub, b: other, judgment })
+  }
+
+  expect_rules(8, edges)
+}
+
 test "every graph of four nodes with these judgments keeps the rules" {
   set_time_limit(120s)
-  choices: List<evidence.Judgment> = [
-    :same(2),
-    :same(3),
-    :different(4),
-    :must_be_same,
-    :must_differ,
-  ]
+  choices: List<Judgment> = [:same(2), :same(3), :different(4), :must_be_same, :must_differ]
   pairs = [(0, 1), (0, 2), (0, 3), (1, 2), (1, 3), (2, 3)]
   for code in 0..choices.size.pow(pairs.size) {
     var edges = List<Edge>(), rest = code
@@ -170,11 +240,7 @@ test "evidence that agrees with itself is never overruled" (labels: List<Node>, 
   var rng = random.new(seed), edges = List<Edge>()
   for _ in 0..3 * labels.size {
     (a, b, weight) = (rng.below(labels.size), rng.below(labels.size), rng.below(9))
-    judgment: evidence.Judgment = if labels[a] == labels[b] {
-      :same(weight)
-    } else {
-      :different(weight)
-    }
+    judgment: Judgment = if labels[a] == labels[b] { :same(weight) } else { :different(weight) }
 
     edges.push(Edge { a, b, judgment })
   }
