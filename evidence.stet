@@ -101,6 +101,8 @@ pub fn cluster(node_count: NodeCount, edges: [Edge], max_loops: Size = 100) -> C
     every found in result.loops { rules.explains_overruling(edges, result.group_of, found) }
   }
 
+  claim if succeeds { rules.lists_heaviest(result.loops, edges, result.overruled) }
+
   claim if fails :contradiction(found) { rules.is_contradiction(edges, found) }
   claim if fails :unknown_node(at) {
     at < edges.size and not rules.has_ends_below(edges[at], node_count)

@@ -2,30 +2,50 @@
 // its proofs.
 
 import ./evidence { Edge, Loop }
-import ./src/rules { is_contradiction, is_permitted, is_walk }
+import ./src/rules {
+  count_different, goes_against, is_contradiction, is_contradictory, is_permitted, is_walk,
+  says_different, says_same,
+}
 
 // A refusal for a contradiction is never a mistake: no groups at all could keep those absolutes.
 pub proof fn nothing_keeps_a_contradiction(edges: [Edge], found: Loop, group_of: [Size]) {
   require is_contradiction(edges, found)
   claim not is_permitted(edges, group_of)
 
-  if is_permitted(edges, group_of) {
-    walk_stays_in_group(edges, found.chain, found.nodes, group_of, found.chain.size)
+  prove count_different(edges, found.chain) == 0
+
+  nothing_upholds_a_loop(edges, found, group_of)
+}
+
+// A person is never asked to review edges that could all be right: any groups overrule one of them.
+pub proof fn nothing_upholds_a_loop(edges: [Edge], found: Loop, group_of: [Size]) {
+  require is_contradictory(edges, found)
+  claim goes_against(group_of, edges[found.edge])
+    or any at in found.chain { goes_against(group_of, edges[at]) }
+
+  if every at in found.chain { not goes_against(group_of, edges[at]) } {
+    follow_upheld_walk(edges, found.chain, found.nodes, group_of, found.chain.size)
   }
 }
 
-proof fn walk_stays_in_group(
+// A walk of upheld edges is in its first group before any "different" edge, and out of it after
+// one.
+proof fn follow_upheld_walk(
   edges: [Edge],
   chain: [Size],
   nodes: [Size],
   group_of: [Size],
   steps: Int,
 ) {
-  require is_permitted(edges, group_of), is_walk(edges, chain, nodes), 0 <= steps <= chain.size
-  require every at in chain { edges[at].judgment is :must_be_same }
-  claim group_of.get(nodes[steps]) == group_of.get(nodes[0])
-
-  if steps > 0 {
-    walk_stays_in_group(edges, chain, nodes, group_of, steps - 1)
+  require is_walk(edges, chain, nodes), 0 <= steps <= chain.size
+  require every at in chain {
+    (says_same(edges[at]) or says_different(edges[at])) and not goes_against(group_of, edges[at])
   }
+
+  spec crossings = count_different(edges, chain[..steps])
+  claim if crossings <= 1 {
+    (group_of.get(nodes[steps]) == group_of.get(nodes[0])) == (crossings == 0)
+  }
+
+  if steps > 0 { follow_upheld_walk(edges, chain, nodes, group_of, steps - 1) }
 }

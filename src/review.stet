@@ -4,9 +4,14 @@
 // "same", which closes the loop of a "different" edge inside it. And two groups with a "same" edge
 // between them would have been joined unless they also had one that says "different".
 
+part proofs/review
+
 import ./chains { Loop, Step, close_loop, edges_by_node, is_index }
 import ./judgments { Edge }
-import ./rules { connects, explains_overruling, goes_against, has_ends_below }
+import ./rules {
+  connects, count_different, explains_overruling, goes_against, has_ends_below, is_ascending,
+  is_walk, lists_heaviest, outranks, says_different, says_same,
+}
 
 // Returns a loop for each of the heaviest overruled edges, heaviest first.
 pub fn find_loops(
@@ -17,15 +22,31 @@ pub fn find_loops(
 ) -> List<Loop> {
   proved require every at in overruled { at < edges.size and goes_against(group_of, edges[at]) }
   proved require every edge in edges { has_ends_below(edge, group_of.size) }
+  proved require is_ascending(overruled)
   claim result.size == min(max_loops, overruled.size)
   claim every found in result { explains_overruling(edges, group_of, found) }
+  claim lists_heaviest(result, edges, overruled)
 
   var loops = List<Loop>()
   if max_loops == 0 or overruled.is_empty() { return loops }
 
   touching = edges_by_node(group_of.size, edges)
   heaviest_first = overruled.sorted_by(at => -edges[at].weight())
+  prove every later in 0..overruled.size {
+    every earlier in 0..later { overruled[earlier] < overruled[later] }
+  }
+
+  prove every later in 0..heaviest_first.size {
+    every earlier in 0..later {
+      outranks(edges, heaviest_first[earlier], heaviest_first[later])
+    }
+  }
+
+  prove every at in overruled { heaviest_first.has(at) }
+
   for at in heaviest_first.first_items(max_loops) {
+    invariant every i, found in loops { found.edge == heaviest_first[i] }
+
     loops.push(explain(edges, touching, at, group_of))
   }
 
@@ -35,11 +56,12 @@ pub fn find_loops(
 fn explain(edges: [Edge], touching: [List<Size>], at: Size, group_of: [Size]) -> Loop {
   proved require is_index(touching, edges), at < edges.size, goes_against(group_of, edges[at])
   proved require every edge in edges { has_ends_below(edge, group_of.size) }
-  claim explains_overruling(edges, group_of, result)
+  claim result.edge == at and explains_overruling(edges, group_of, result)
 
   overruled = edges[at]
   found = close_loop(edges, touching, at, step => may_explain(overruled, step, group_of))
     else panic("groups are connected, and no join would help")
+  proof chain_crosses_once(edges, group_of, overruled, found.chain, found.nodes, found.chain.size)
   found
 }
 

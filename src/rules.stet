@@ -86,11 +86,50 @@ pub spec fn is_contradiction(edges: [Edge], found: Loop) -> Bool {
     and every at in found.chain { edges[at].judgment is :must_be_same }
 }
 
-// An overruled edge, and a chain of upheld edges between its ends.
-pub spec fn explains_overruling(edges: [Edge], group_of: [Size], found: Loop) -> Bool {
+// An edge that weighs nothing says neither "same" nor "different".
+pub spec fn says_same(edge: Edge) -> Bool {
+  edge.judgment is :must_be_same or (edge.judgment is :same(weight) and weight > 0)
+}
+
+pub spec fn says_different(edge: Edge) -> Bool {
+  edge.judgment is :must_differ or (edge.judgment is :different(weight) and weight > 0)
+}
+
+pub spec fn count_different(edges: [Edge], positions: [Size]) -> Int {
+  positions.count(at => edges.get(at) is some(edge) and says_different(edge))
+}
+
+// Exactly one of the loop's edges says "different", and all of the others say "same".
+pub spec fn is_contradictory(edges: [Edge], found: Loop) -> Bool {
   is_closed(edges, found)
+    and (says_same(edges[found.edge]) or says_different(edges[found.edge]))
+    and (every at in found.chain { says_same(edges[at]) or says_different(edges[at]) })
+    and count_different(edges, found.chain) + Int(says_different(edges[found.edge])) == 1
+}
+
+// An overruled edge, and a chain of upheld edges between its ends that says the opposite.
+pub spec fn explains_overruling(edges: [Edge], group_of: [Size], found: Loop) -> Bool {
+  is_contradictory(edges, found)
     and goes_against(group_of, edges[found.edge])
     and every at in found.chain { not goes_against(group_of, edges[at]) }
+}
+
+// The edge at `first` is heavier than the one at `second`, or as heavy and earlier in the list.
+pub spec fn outranks(edges: [Edge], first: Size, second: Size) -> Bool {
+  edges.get(first) is some(x)
+    and edges.get(second) is some(y)
+    and (weight_of(x) > weight_of(y) or (weight_of(x) == weight_of(y) and first < second))
+}
+
+// The loops come heaviest first, so no edge has two, and they outrank each edge that has none.
+pub spec fn lists_heaviest(loops: [Loop], edges: [Edge], overruled: [Size]) -> Bool {
+  (every later in 0..loops.size {
+    every earlier in 0..later { outranks(edges, loops[earlier].edge, loops[later].edge) }
+  })
+    and every at in overruled {
+      (any found in loops { found.edge == at })
+        or every found in loops { outranks(edges, found.edge, at) }
+    }
 }
 
 // Moving just this node to that group, which may be a new one, is permitted and lowers the cost.
