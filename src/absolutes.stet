@@ -5,7 +5,9 @@ part proofs/absolutes
 
 import ./chains { Loop, close_loop, edges_by_node }
 import ./judgments { Edge }
-import ./partitions { NodeCount, connect, contracted, is_composed, leaves }
+import ./partitions {
+  NodeCount, connect, contracted, is_composed, is_finest, keeps_apart, keeps_together, leaves,
+}
 import ./rules {
   cost_of, goes_against, has_ends_below, is_contradiction, is_permitted, is_together, move_helps,
   no_move_helps, weight_of,
@@ -13,21 +15,27 @@ import ./rules {
 
 // Returns each node's bundle.
 pub fn bundle_nodes(node_count: NodeCount, edges: [Edge]) -> List<Size> {
+  proved require every edge in edges { has_ends_below(edge, node_count) }
   claim result.size == node_count and only_tied_nodes_share(edges, result)
+  claim keeps_together(edges, is_tie, result) and is_finest(edges, is_tie, result)
 
-  connect(node_count, edges, edge => edge.judgment is :must_be_same)
+  connect(node_count, edges, is_tie)
 }
+
+fn is_tie(edge: Edge) -> Bool { edge.judgment is :must_be_same }
 
 // Finds the first must_differ edge that's inside a bundle, and the chain that ties its ends.
 pub fn find_contradiction(edges: [Edge], bundle_of: [Size]) -> Loop? {
+  proved require every edge in edges { has_ends_below(edge, bundle_of.size) }
   claim if result is some(found) { is_contradiction(edges, found) }
+  claim (result is none) == keeps_apart(edges, bundle_of)
 
   at = try edges.find_where(edge => {
     edge.judgment is :must_differ and bundle_of[edge.a] == bundle_of[edge.b]
   })
 
   touching = edges_by_node(bundle_of.size, edges)
-  found = close_loop(edges, touching, at, step => step.edge.judgment is :must_be_same)
+  found = close_loop(edges, touching, at, step => is_tie(step.edge))
     else panic("a bundle is connected by must_be_same edges")
   found
 }

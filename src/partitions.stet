@@ -2,7 +2,7 @@
 
 import graph { UnionFind }
 import ./judgments { Edge }
-import ./rules { has_ends_below }
+import ./rules { has_ends_below, is_together }
 
 // A UnionFind keeps its nodes in 32 bits.
 pub type NodeCount = Int where 0 <= it <= 1 << 32
@@ -12,7 +12,7 @@ pub fn number_sets(sets: UnionFind, node_count: NodeCount) -> List<Size> {
   claim result.size == node_count
   claim every node, number in result {
     every other, other_number in result {
-      if number == other_number { sets.smallest_in_set(node) == sets.smallest_in_set(other) }
+      (number == other_number) == (sets.smallest_in_set(node) == sets.smallest_in_set(other))
     }
   }
 
@@ -33,7 +33,9 @@ pub fn number_sets(sets: UnionFind, node_count: NodeCount) -> List<Size> {
 
 // Groups the nodes that are connected by edges that pass `connects`.
 pub fn connect(node_count: NodeCount, edges: [Edge], connects: fn(Edge) -> Bool) -> List<Size> {
+  proved require every edge in edges { has_ends_below(edge, node_count) }
   claim result.size == node_count
+  claim keeps_together(edges, connects, result) and is_finest(edges, connects, result)
   claim every node, group in result {
     every other, other_group in result {
       if other != node and other_group == group {
@@ -43,7 +45,17 @@ pub fn connect(node_count: NodeCount, edges: [Edge], connects: fn(Edge) -> Bool)
   }
 
   var sets = UnionFind()
-  for edge in edges {
+  for at, edge in edges {
+    invariant every done in edges[..at] {
+      if connects(done) { sets.smallest_in_set(done.a) == sets.smallest_in_set(done.b) }
+    }
+
+    invariant every labels: List<Size> {
+      if keeps_together(edges, connects, labels) {
+        every node: Int { labels.get(node) == labels.get(sets.smallest_in_set(node)) }
+      }
+    }
+
     invariant every node: Int {
       lowest = sets.smallest_in_set(node)
       lowest == node
@@ -82,6 +94,35 @@ pub fn compose(part_of: [Size], group_of_part: [Size]) -> List<Size> {
   claim is_composed(result, part_of, group_of_part)
 
   part_of.map(part => group_of_part[part])
+}
+
+pub spec fn keeps_together(edges: [Edge], connects: fn(Edge) -> Bool, labels: [Size]) -> Bool {
+  every edge in edges {
+    if connects(edge) { is_together(edge, labels) }
+  }
+}
+
+// No must_differ edge is inside a group.
+pub spec fn keeps_apart(edges: [Edge], group_of: [Size]) -> Bool {
+  every edge in edges {
+    if edge.judgment is :must_differ { not is_together(edge, group_of) }
+  }
+}
+
+// Nodes of one group have one label.
+pub spec fn refines(group_of: [Size], labels: [Size]) -> Bool {
+  every node, group in group_of {
+    every other, other_group in group_of {
+      if group == other_group { labels.get(node) == labels.get(other) }
+    }
+  }
+}
+
+// No group can be split without cutting an edge that passes `connects`.
+pub spec fn is_finest(edges: [Edge], connects: fn(Edge) -> Bool, group_of: [Size]) -> Bool {
+  every labels: List<Size> {
+    if keeps_together(edges, connects, labels) { refines(group_of, labels) }
+  }
 }
 
 // Each edge joins two different nodes.
