@@ -1,29 +1,46 @@
 // Joins groups greedily: always the two that the evidence pulls together hardest.
 
+part proofs/joins
+
 import graph { UnionFind }
 import ./bonds { Bond, bond_of }
 import ./judgments { Edge }
-import ./partitions { NodeCount, is_contracted, number_sets }
+import ./partitions { NodeCount, is_contracted, keeps_apart, number_sets }
+import ./rules { joined }
 
 // A join that would have saved `pull` when it was queued. It's stale if that has changed since.
 data Offer { pull: Int, low: Size, high: Size }
 
+// A group goes by the number of one of its nodes, which the proofs call its leader.
 type Joiner {
   // For each group, the sum of the edges to each of its neighbors. Both ends hold the same sum.
   bonds: List<Map<Size, Bond>>,
   offers: Heap<Offer>,
 }
+  claim has_neighbors_in_range(@bonds) and has_offers_in_range(@offers.items(), @bonds.size)
 
 // Starts with each node alone, and joins groups until no permitted join lowers the cost.
 pub fn join_groups(node_count: NodeCount, edges: [Edge]) -> List<Size> {
   proved require is_contracted(edges, node_count)
   claim result.size == node_count
+  claim keeps_apart(edges, result)
 
   var joiner = Joiner(node_count, edges), sets = UnionFind()
+  spec var leader_of = alone(node_count)
   while joiner.offers.pop(is_better) is some(offer) {
+    invariant joiner.bonds.size == node_count and leader_of.size == node_count
+    invariant sums_edges(joiner.bonds, edges, leader_of) and has_same_groups(sets, leader_of)
+    invariant keeps_apart(edges, leader_of)
+
     if joiner.bonds[offer.low].get(offer.high) != (Bond { pull: offer.pull }) { continue }
-    joiner.join(offer.low, offer.high)
-    _ = sets.union(offer.low, offer.high)
+    (kept, absorbed) = joiner.larger_first(offer.low, offer.high)
+    spec before = joiner.bonds
+    proof sums_are_symmetric(before, edges, leader_of)
+    proof attraction_makes_a_good_join(edges, leader_of, kept, absorbed)
+    joiner.join(kept, absorbed)
+    _ = sets.union(kept, absorbed)
+    proof join_keeps_sums(before, joiner.bonds, edges, leader_of, kept, absorbed)
+    spec leader_of = joined(leader_of, kept, absorbed)
   }
 
   number_sets(sets, node_count)
@@ -35,11 +52,34 @@ fn is_better(x: Offer, y: Offer) -> Bool {
 }
 
 fn Joiner.new(group_count: Size, edges: [Edge]) -> Joiner {
+  proved require is_contracted(edges, group_count)
+  claim result.bonds.size == group_count
+  claim sums_edges(result.bonds, edges, alone(group_count))
+
+  bonds = sum_edges(group_count, edges)
+  Joiner { offers: Heap.of(list_offers(bonds), is_better), bonds }
+}
+
+fn sum_edges(group_count: Size, edges: [Edge]) -> List<Map<Size, Bond>> {
+  proved require is_contracted(edges, group_count)
+  claim result.size == group_count and has_neighbors_in_range(result)
+  claim sums_edges(result, edges, alone(group_count))
+
   var bonds = List.filled_by(group_count, _ => Map<Size, Bond>())
-  for edge in edges {
+  for at, edge in edges {
+    invariant bonds.size == group_count and has_neighbors_in_range(bonds)
+    invariant sums_edges(bonds, edges[..at], alone(group_count))
+
     bonds[edge.a].get_or_insert(edge.b, Bond {}).add(bond_of(edge))
     bonds[edge.b].get_or_insert(edge.a, Bond {}).add(bond_of(edge))
   }
+
+  bonds
+}
+
+fn list_offers(bonds: [Map<Size, Bond>]) -> List<Offer> {
+  proved require has_neighbors_in_range(bonds)
+  claim has_offers_in_range(result, bonds.size)
 
   var offers = List<Offer>()
   for low, neighbors in bonds {
@@ -48,23 +88,60 @@ fn Joiner.new(group_count: Size, edges: [Edge]) -> Joiner {
     }
   }
 
-  Joiner { bonds, offers: Heap.of(offers, is_better) }
+  offers
 }
 
-fn Joiner.join(edit self, a: Size, b: Size) {
-  // The group with fewer neighbors is the one that's absorbed, or a hub would take quadratic time.
-  (kept, absorbed) = if @bonds[a].size >= @bonds[b].size { (a, b) } else { (b, a) }
-  for neighbor, bond in replace(edit @bonds[absorbed], Map()) {
+// The group with fewer neighbors is the one that's absorbed, or a hub would take quadratic time.
+fn Joiner.larger_first(self, a: Size, b: Size) -> (Size, Size) {
+  if @bonds[a].size >= @bonds[b].size { (a, b) } else { (b, a) }
+}
+
+fn Joiner.join(edit self, kept: Size, absorbed: Size) {
+  proved require kept < @bonds.size, absorbed < @bonds.size, kept != absorbed
+  proved require is_symmetric(@bonds)
+  claim @bonds.size == old @bonds.size
+  claim is_join_of(@bonds, old @bonds, kept, absorbed)
+
+  leaving = replace(edit @bonds[absorbed], Map())
+  for neighbor, bond in leaving {
+    invariant @bonds.size == old @bonds.size
+
+    // The bonds of the neighbors that are still to come are as they were.
+    invariant every x in 0..@bonds.size {
+      every y in 0..@bonds.size {
+        if x == absorbed {
+          bond_at(@bonds, x, y) == Bond {}
+        } else if (x == kept and _rest.has(y) and y != kept)
+            or (_rest.has(x) and (y == kept or y == absorbed)) {
+          bond_at(@bonds, x, y) == bond_at(old @bonds, x, y)
+        } else {
+          is_joined_at(@bonds, old @bonds, kept, absorbed, x, y)
+        }
+      }
+    }
+
     @bonds[neighbor].swap_remove(absorbed)
     if neighbor == kept { continue }
 
-    var total = @bonds[kept].get(neighbor) else Bond {}
+    var total = copy @bonds[kept].get(neighbor) else Bond {}
     total.add(bond)
-    @bonds[kept][neighbor] = total
-    @bonds[neighbor][kept] = total
-    if total.attracts() {
-      offer = Offer { pull: total.pull, low: min(kept, neighbor), high: max(kept, neighbor) }
-      @offers.push(offer, is_better)
+    @set_bond(kept, neighbor, total)
+  }
+}
+
+fn Joiner.set_bond(edit self, a: Size, b: Size, bond: Bond) {
+  proved require a < @bonds.size, b < @bonds.size, a != b
+  claim @bonds.size == old @bonds.size
+  claim every x in 0..@bonds.size {
+    every y in 0..@bonds.size {
+      bond_at(@bonds, x, y)
+        == if (x == a and y == b) or (x == b and y == a) { bond } else { bond_at(old @bonds, x, y) }
     }
+  }
+
+  @bonds[a][b] = bond
+  @bonds[b][a] = bond
+  if bond.attracts() {
+    @offers.push(Offer { pull: bond.pull, low: min(a, b), high: max(a, b) }, is_better)
   }
 }

@@ -144,3 +144,8 @@ pub spec fn no_move_helps(edges: [Edge], group_of: [Size]) -> Bool {
     every target: Size { not move_helps(edges, group_of, node, target) }
   }
 }
+
+// The groups after the nodes of one have all gone to another.
+pub spec fn joined(group_of: [Size], kept: Size, absorbed: Size) -> [Size] {
+  group_of.map(group => if group == absorbed { kept } else { group })
+}

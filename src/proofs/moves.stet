@@ -14,8 +14,19 @@ pub proof fn content_nodes_cant_improve(edges: [Edge], group_of: [Size]) {
   prove every node in 0..group_of.size {
     every target: Size { not move_helps(edges, group_of, node, target) }
   } by {
-    cost_of_move(edges, group_of, node, target)
+    content_node_cant_improve(edges, group_of, node, target)
+  }
+}
+
+proof fn content_node_cant_improve(edges: [Edge], group_of: [Size], node: Int, target: Size) {
+  require is_contracted(edges, group_of.size), 0 <= node < group_of.size
+  require is_content(links_of(edges, node), group_of, group_of[node])
+  claim not move_helps(edges, group_of, node, target)
+
+  if is_barred_from(links_of(edges, node), group_of, target) {
     barred_move_is_not_permitted(edges, group_of, node, target)
+  } else {
+    cost_of_move(edges, group_of, node, target)
   }
 }
 

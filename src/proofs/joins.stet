@@ -1,0 +1,209 @@
+// Why the joiner's table always holds the sums of the edges between its groups.
+
+part of joins
+
+// Each node is a group by itself.
+spec fn alone(node_count: Size) -> [Size] {
+  opaque
+
+  claim result.size == node_count and every node, leader in result { leader == node }
+
+  if node_count == 0 { [] } else { alone(node_count - 1) + [node_count - 1] }
+}
+
+// The sets are the groups, and a group's leader is one of its nodes.
+spec fn has_same_groups(sets: UnionFind, leader_of: [Size]) -> Bool {
+  every node, leader in leader_of {
+    leader_of.get(leader) == leader and every other, other_leader in leader_of {
+      (leader == other_leader) == (sets.smallest_in_set(node) == sets.smallest_in_set(other))
+    }
+  }
+}
+
+spec fn is_between(edge: Edge, group_of: [Size], x: Int, y: Int) -> Bool {
+  group_of.get(edge.a) is some(a)
+    and group_of.get(edge.b) is some(b)
+    and ((a == x and b == y) or (a == y and b == x))
+}
+
+spec fn pull_between(edges: [Edge], group_of: [Size], x: Int, y: Int) -> Int {
+  edges.sum(edge => if is_between(edge, group_of, x, y) { bond_of(edge).pull } else { 0 })
+}
+
+spec fn is_barred_between(edges: [Edge], group_of: [Size], x: Int, y: Int) -> Bool {
+  any edge in edges {
+    edge.judgment is :must_differ and is_between(edge, group_of, x, y)
+  }
+}
+
+spec fn bond_at(bonds: [Map<Size, Bond>], x: Int, y: Int) -> Bond {
+  neighbors = bonds.get(x) else return Bond {}
+  key = Size.of(y) else return Bond {}
+  neighbors.get(key) else Bond {}
+}
+
+spec fn has_neighbors_in_range(bonds: [Map<Size, Bond>]) -> Bool {
+  every group, neighbors in bonds {
+    every neighbor, _ in neighbors { neighbor < bonds.size and neighbor != group }
+  }
+}
+
+spec fn has_offers_in_range(offers: [Offer], group_count: Int) -> Bool {
+  every offer in offers { offer.low < offer.high < group_count and offer.pull > 0 }
+}
+
+spec fn is_symmetric(bonds: [Map<Size, Bond>]) -> Bool {
+  every x in 0..bonds.size {
+    every y in 0..bonds.size { bond_at(bonds, x, y) == bond_at(bonds, y, x) }
+  }
+}
+
+spec fn sums_edges(bonds: [Map<Size, Bond>], edges: [Edge], leader_of: [Size]) -> Bool {
+  every x in 0..bonds.size {
+    every y in 0..bonds.size {
+      x == y
+        or (bond_at(bonds, x, y).pull == pull_between(edges, leader_of, x, y)
+          and bond_at(bonds, x, y).is_barred == is_barred_between(edges, leader_of, x, y))
+    }
+  }
+}
+
+spec fn is_sum(total: Bond, first: Bond, second: Bond) -> Bool {
+  total.pull == first.pull + second.pull
+    and total.is_barred == (first.is_barred or second.is_barred)
+}
+
+// The kept group has taken over the absorbed one's bonds, and the rest are as they were.
+spec fn is_joined_at(
+  after: [Map<Size, Bond>],
+  before: [Map<Size, Bond>],
+  kept: Size,
+  absorbed: Size,
+  x: Int,
+  y: Int,
+) -> Bool {
+  bond = bond_at(after, x, y)
+  if x == absorbed or y == absorbed or x == y { return bond == Bond {} }
+  if x == kept {
+    return is_sum(bond, bond_at(before, kept, y), bond_at(before, absorbed, y))
+  }
+
+  if y == kept {
+    return is_sum(bond, bond_at(before, kept, x), bond_at(before, absorbed, x))
+  }
+
+  bond == bond_at(before, x, y)
+}
+
+spec fn is_join_of(
+  after: [Map<Size, Bond>],
+  before: [Map<Size, Bond>],
+  kept: Size,
+  absorbed: Size,
+) -> Bool {
+  every x in 0..after.size {
+    every y in 0..after.size { is_joined_at(after, before, kept, absorbed, x, y) }
+  }
+}
+
+spec fn attracts(edges: [Edge], group_of: [Size], x: Int, y: Int) -> Bool {
+  x != y
+    and pull_between(edges, group_of, x, y) > 0
+    and not is_barred_between(edges, group_of, x, y)
+}
+
+proof fn attraction_makes_a_good_join(edges: [Edge], group_of: [Size], kept: Size, absorbed: Size) {
+  require is_contracted(edges, group_of.size), attracts(edges, group_of, kept, absorbed)
+  claim group_of.has(kept) and group_of.has(absorbed)
+  claim if keeps_apart(edges, group_of) { keeps_apart(edges, joined(group_of, kept, absorbed)) }
+
+  pull_needs_an_edge(edges, group_of, kept, absorbed)
+}
+
+proof fn pull_needs_an_edge(edges: [Edge], group_of: [Size], x: Int, y: Int) {
+  require pull_between(edges, group_of, x, y) > 0
+  claim any edge in edges { bond_of(edge).pull > 0 and is_between(edge, group_of, x, y) }
+}
+
+proof fn sums_are_symmetric(bonds: [Map<Size, Bond>], edges: [Edge], leader_of: [Size]) {
+  require sums_edges(bonds, edges, leader_of)
+  claim is_symmetric(bonds)
+
+  prove every x in 0..bonds.size {
+    every y in 0..bonds.size { bond_at(bonds, x, y) == bond_at(bonds, y, x) }
+  } by {
+    prove pull_between(edges, leader_of, x, y) == pull_between(edges, leader_of, y, x)
+    prove is_barred_between(edges, leader_of, x, y) == is_barred_between(edges, leader_of, y, x)
+  }
+}
+
+proof fn join_keeps_sums(
+  before: [Map<Size, Bond>],
+  after: [Map<Size, Bond>],
+  edges: [Edge],
+  leader_of: [Size],
+  kept: Size,
+  absorbed: Size,
+) {
+  require after.size == before.size, kept < before.size, absorbed < before.size, kept != absorbed
+  require sums_edges(before, edges, leader_of), is_join_of(after, before, kept, absorbed)
+  claim sums_edges(after, edges, joined(leader_of, kept, absorbed))
+
+  next = joined(leader_of, kept, absorbed)
+  prove every x in 0..after.size {
+    every y in 0..after.size {
+      if x != y {
+        bond_at(after, x, y).pull == pull_between(edges, next, x, y)
+          and bond_at(after, x, y).is_barred == is_barred_between(edges, next, x, y)
+      }
+    }
+  } by {
+    prove is_joined_at(after, before, kept, absorbed, x, y)
+    pull_after_join(edges, leader_of, kept, absorbed, x, y)
+    bar_after_join(edges, leader_of, kept, absorbed, x, y)
+  }
+}
+
+proof fn pull_after_join(
+  edges: [Edge],
+  group_of: [Size],
+  kept: Size,
+  absorbed: Size,
+  x: Int,
+  y: Int,
+) {
+  require kept != absorbed, x != y
+  claim pull_between(edges, joined(group_of, kept, absorbed), x, y)
+    == if x == absorbed or y == absorbed {
+      0
+    } else if x == kept or y == kept {
+      pull_between(edges, group_of, kept, x + y - kept)
+        + pull_between(edges, group_of, absorbed, x + y - kept)
+    } else {
+      pull_between(edges, group_of, x, y)
+    }
+
+  if edges.size > 0 {
+    pull_after_join(edges[..edges.size - 1], group_of, kept, absorbed, x, y)
+  }
+}
+
+proof fn bar_after_join(
+  edges: [Edge],
+  group_of: [Size],
+  kept: Size,
+  absorbed: Size,
+  x: Int,
+  y: Int,
+) {
+  require kept != absorbed, x != y
+  claim is_barred_between(edges, joined(group_of, kept, absorbed), x, y)
+    == if x == absorbed or y == absorbed {
+      false
+    } else if x == kept or y == kept {
+      is_barred_between(edges, group_of, kept, x + y - kept)
+        or is_barred_between(edges, group_of, absorbed, x + y - kept)
+    } else {
+      is_barred_between(edges, group_of, x, y)
+    }
+}
