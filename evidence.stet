@@ -6,7 +6,7 @@
 pub module
 
 import ./src/absolutes {
-  bundle_nodes, find_contradiction, keeps_absolutes, settled_bundles_settle_nodes,
+  bundle_nodes, find_contradiction, bundles_keep_absolutes, settled_bundles_settle_nodes,
 }
 import ./src/chains
 import ./src/judgments
@@ -116,7 +116,7 @@ pub fn cluster(node_count: NodeCount, edges: [Edge], max_loops: Size = 100) -> C
 
   group_of_bundle = search(count_groups(bundle_of), contract(edges, bundle_of))
   group_of = compose(bundle_of, group_of_bundle)
-  if not keeps_absolutes(edges, group_of) { panic("the search violated an absolute judgment") }
+  proof bundles_keep_absolutes(edges, bundle_of, group_of_bundle, group_of)
   proof settled_bundles_settle_nodes(edges, bundle_of, group_of_bundle, group_of)
 
   overruled = find_overruled(edges, group_of)

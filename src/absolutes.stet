@@ -6,7 +6,8 @@ part proofs/absolutes
 import ./chains { Loop, close_loop, edges_by_node }
 import ./judgments { Edge }
 import ./partitions {
-  NodeCount, connect, contracted, is_composed, is_finest, keeps_apart, keeps_together, leaves,
+  NodeCount, connect, contracted, is_composed, expansion_keeps_apart, is_finest, keeps_apart,
+  keeps_together, leaves,
 }
 import ./rules {
   cost_of, goes_against, has_ends_below, is_contradiction, is_permitted, is_together, move_helps,
@@ -38,12 +39,6 @@ pub fn find_contradiction(edges: [Edge], bundle_of: [Size]) -> Loop? {
   found = close_loop(edges, touching, at, step => is_tie(step.edge))
     else panic("a bundle is connected by must_be_same edges")
   found
-}
-
-pub fn keeps_absolutes(edges: [Edge], group_of: [Size]) -> Bool {
-  claim if result { is_permitted(edges, group_of) }
-
-  edges.all(edge => not (edge.is_absolute() and edge.is_contradicted_by(group_of)))
 }
 
 // A node that shares its bundle has a must_be_same edge to some other node.

@@ -15,8 +15,6 @@ pub fn Edge.weight(self) -> Weight {
   }
 }
 
-pub fn Edge.is_absolute(self) -> Bool { @judgment is :must_be_same | :must_differ }
-
 // An edge that weighs nothing is no evidence, so it says neither "same" nor "different".
 pub fn Edge.says_same(self) -> Bool {
   match @judgment {

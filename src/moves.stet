@@ -4,18 +4,22 @@ part proofs/moves
 
 import ./bonds { Bond, bond_of }
 import ./judgments { Edge }
-import ./partitions { count_groups, is_contracted }
+import ./partitions { count_groups, is_contracted, keeps_apart }
 import ./rules { cost_of, is_permitted, move_helps, no_move_helps }
 import ./worklist { Worklist }
 
 // An edge, as one of its ends sees it.
 pub data Link { to: Size, bond: Bond }
 
-// Returns each node's links. No edge may have the same node at both ends.
-pub fn link_nodes(node_count: Size, edges: [Edge]) -> List<List<Link>> {
+// Edges, and the links that they give each node.
+pub type Graph { pub readonly edges: [Edge], pub readonly links: List<List<Link>> }
+  claim is_contracted(@edges, @links.size)
+  claim every node, own in @links { own == links_of(@edges, node) }
+
+// No edge may have the same node at both ends.
+pub fn link_nodes(node_count: Size, edges: [Edge]) -> Graph {
   proved require is_contracted(edges, node_count)
-  claim result.size == node_count
-  claim every node, own in result { own == links_of(edges, node) }
+  claim result.edges == edges and result.links.size == node_count
 
   var links = List.filled(node_count, List<Link>())
   for edge in edges {
@@ -23,27 +27,34 @@ pub fn link_nodes(node_count: Size, edges: [Edge]) -> List<List<Link>> {
     links[edge.b].push(Link { to: edge.a, bond: bond_of(edge) })
   }
 
-  links
+  Graph { edges, links }
 }
 
 // Makes permitted moves while they lower the cost, and returns whether it made any. It may leave
 // gaps in the numbers of the groups.
-pub fn move_nodes(links: [List<Link>], edit group_of: List<Size>) -> Bool {
-  claim group_of.size == old group_of.size
+pub fn move_nodes(graph: Graph, edit group_of: List<Size>) -> Bool {
+  spec edges = graph.edges
+
+  proved require group_of.size == graph.links.size, keeps_apart(edges, group_of)
+  claim group_of.size == old group_of.size and keeps_apart(edges, group_of)
   claim if not result { group_of == old group_of }
   claim if not result {
-    every node, own in links { is_content(own, group_of, group_of[node]) }
+    every node, own in graph.links { is_content(own, group_of, group_of[node]) }
   }
 
+  links = graph.links
   var unused_group = count_groups(group_of), has_moved = false
   var waiting = Worklist(links.map(own => own.size))
   while waiting.next() is some(node) {
+    invariant group_of.size == links.size and waiting.node_count() == links.size
+    invariant keeps_apart(edges, group_of) and every group in group_of { group < unused_group }
     invariant has_moved or group_of == old group_of
     invariant has_moved or every seen, own in links {
       waiting.has(seen) or is_content(own, group_of, group_of[seen])
     }
 
     target = better_group(links[node], group_of, group_of[node], unused_group) else continue
+    proof unbarred_move_keeps_apart(edges, group_of, node, target)
     if target == unused_group { unused_group += 1 }
     group_of[node] = target
     has_moved = true
@@ -57,7 +68,11 @@ pub fn move_nodes(links: [List<Link>], edit group_of: List<Size>) -> Bool {
 
 // Returns the best group that a node with these links may move to, if that beats the one it's in.
 fn better_group(links: [Link], group_of: [Size], current: Size, unused_group: Size) -> Size? {
+  proved require every group in group_of { group < unused_group }
   claim if result is none { is_content(links, group_of, current) }
+  claim if result is some(target) {
+    target <= unused_group and not is_barred_from(links, group_of, target)
+  }
 
   var bonds = Map<Size, Bond>()
   for at, link in links {
@@ -65,9 +80,11 @@ fn better_group(links: [Link], group_of: [Size], current: Size, unused_group: Si
       (bonds.get(group)?.pull else 0) == pull_toward(links[..at], group_of, group)
     }
 
-    invariant every group, bond in bonds {
-      if bond.is_barred { is_barred_from(links, group_of, group) }
+    invariant every group: Size {
+      (bonds.get(group)?.is_barred else false) == is_barred_from(links[..at], group_of, group)
     }
+
+    invariant every group, _ in bonds { group < unused_group }
 
     bonds.get_or_insert(group_of[link.to], Bond {}).add(link.bond)
   }
@@ -76,6 +93,10 @@ fn better_group(links: [Link], group_of: [Size], current: Size, unused_group: Si
   if best_pull < 0 { (best, best_pull) = (unused_group, 0) }
   for group, bond in bonds {
     invariant best_pull >= 0
+    invariant if best is some(target) {
+      target <= unused_group and not is_barred_from(links, group_of, target)
+    }
+
     invariant best is not none or best_pull == pull_toward(links, group_of, current)
     invariant best is not none or every seen, total in bonds {
       _rest.has(seen) or total.is_barred or total.pull <= best_pull

@@ -1,5 +1,7 @@
 // A partition is a list that gives each node the number of its group.
 
+part proofs/partitions
+
 import graph { UnionFind }
 import ./judgments { Edge }
 import ./rules { has_ends_below, is_together }

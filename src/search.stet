@@ -3,7 +3,10 @@
 import ./joins { join_groups }
 import ./judgments { Edge }
 import ./moves { link_nodes, move_nodes, content_nodes_cant_improve }
-import ./partitions { NodeCount, compose, connect, contract, count_groups, is_contracted }
+import ./partitions {
+  NodeCount, compose, connect, contract, count_groups, is_contracted, keeps_apart, refines,
+  expansion_keeps_apart,
+}
 import ./rules { no_move_helps }
 
 // Returns each node's group. The edges have to be contracted already, so that each joins two
@@ -13,19 +16,42 @@ import ./rules { no_move_helps }
 pub fn search(node_count: NodeCount, edges: [Edge]) -> List<Size> {
   proved require is_contracted(edges, node_count)
   claim result.size == node_count
-  claim no_move_helps(edges, result)
+  claim keeps_apart(edges, result) and no_move_helps(edges, result)
 
   var group_of = join_groups(node_count, edges)
-  links = link_nodes(node_count, edges)
-  while move_nodes(links, edit group_of) {
-    // A node that left may have been all that held its group together.
-    piece_of = connect(node_count, edges, edge => {
-      edge.says_same() and group_of[edge.a] == group_of[edge.b]
-    })
+  graph = link_nodes(node_count, edges)
+  while move_nodes(graph, edit group_of) {
+    invariant group_of.size == node_count and keeps_apart(edges, group_of)
 
-    group_of = compose(piece_of, join_groups(count_groups(piece_of), contract(edges, piece_of)))
+    group_of = rejoin(edges, split(node_count, edges, group_of))
   }
 
   proof content_nodes_cant_improve(edges, group_of)
+  group_of
+}
+
+// Splits each group into its connected pieces. A node that left may have been all that held its
+// group together.
+fn split(node_count: NodeCount, edges: [Edge], group_of: List<Size>) -> List<Size> {
+  proved require is_contracted(edges, node_count), group_of.size == node_count
+  proved require keeps_apart(edges, group_of)
+  claim result.size == node_count and keeps_apart(edges, result)
+
+  piece_of = connect(node_count, edges, edge => {
+    edge.says_same() and group_of[edge.a] == group_of[edge.b]
+  })
+
+  prove refines(piece_of, group_of)
+  piece_of
+}
+
+// Joins whole pieces until no permitted join lowers the cost.
+fn rejoin(edges: [Edge], piece_of: [Size]) -> List<Size> {
+  proved require is_contracted(edges, piece_of.size), keeps_apart(edges, piece_of)
+  claim result.size == piece_of.size and keeps_apart(edges, result)
+
+  group_of_piece = join_groups(count_groups(piece_of), contract(edges, piece_of))
+  group_of = compose(piece_of, group_of_piece)
+  proof expansion_keeps_apart(edges, piece_of, group_of_piece, group_of)
   group_of
 }

@@ -1,6 +1,21 @@
-// Why a search over bundles leaves no single node with a better move.
+// Why a search over bundles keeps the absolutes, and leaves no single node with a better move.
 
 part of absolutes
+
+pub proof fn bundles_keep_absolutes(
+  edges: [Edge],
+  bundle_of: [Size],
+  group_of_bundle: [Size],
+  group_of: [Size],
+) {
+  require every edge in edges { has_ends_below(edge, bundle_of.size) }
+  require is_composed(group_of, bundle_of, group_of_bundle)
+  require keeps_together(edges, is_tie, bundle_of), keeps_apart(edges, bundle_of)
+  require keeps_apart(contracted(edges, bundle_of), group_of_bundle)
+  claim is_permitted(edges, group_of)
+
+  expansion_keeps_apart(edges, bundle_of, group_of_bundle, group_of)
+}
 
 // A node that's tied to another can't move by itself. Any other is a whole bundle, so the search
 // has tried moving it.

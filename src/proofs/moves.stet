@@ -51,3 +51,13 @@ proof fn barred_move_is_not_permitted(edges: [Edge], group_of: [Size], node: Int
     barred_move_is_not_permitted(edges[..edges.size - 1], group_of, node, target)
   }
 }
+
+proof fn unbarred_move_keeps_apart(edges: [Edge], group_of: [Size], node: Int, target: Size) {
+  require is_contracted(edges, group_of.size), 0 <= node < group_of.size
+  require keeps_apart(edges, group_of), not is_barred_from(links_of(edges, node), group_of, target)
+  claim keeps_apart(edges, group_of.with_item_at(node, target))
+
+  if edges.size > 0 {
+    unbarred_move_keeps_apart(edges[..edges.size - 1], group_of, node, target)
+  }
+}
