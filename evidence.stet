@@ -11,7 +11,7 @@ import ./src/absolutes {
 import ./src/chains
 import ./src/judgments
 import ./src/outcome { find_overruled, list_members }
-import ./src/partitions { compose, contract, count_groups }
+import ./src/partitions { compose, contract, count_groups, expansion_leaves_no_join }
 import ./src/review { find_loops }
 import ./src/rules
 import ./src/search { search }
@@ -87,6 +87,7 @@ pub fn cluster(node_count: NodeCount, edges: [Edge], max_loops: Size = 100) -> C
   claim if succeeds { rules.lists_members(result.groups, result.group_of) }
   claim if succeeds { rules.is_permitted(edges, result.group_of) }
   claim if succeeds { rules.no_move_helps(edges, result.group_of) }
+  claim if succeeds { rules.no_join_helps(edges, result.group_of) }
   claim if succeeds {
     rules.lists_overruled(result.overruled, edges, result.group_of)
   }
@@ -118,6 +119,7 @@ pub fn cluster(node_count: NodeCount, edges: [Edge], max_loops: Size = 100) -> C
   group_of = compose(bundle_of, group_of_bundle)
   proof bundles_keep_absolutes(edges, bundle_of, group_of_bundle, group_of)
   proof settled_bundles_settle_nodes(edges, bundle_of, group_of_bundle, group_of)
+  proof expansion_leaves_no_join(edges, bundle_of, group_of_bundle, group_of)
 
   overruled = find_overruled(edges, group_of)
   Clustering {

@@ -6,8 +6,8 @@ part proofs/absolutes
 import ./chains { Loop, close_loop, edges_by_node }
 import ./judgments { Edge }
 import ./partitions {
-  NodeCount, connect, contracted, is_composed, expansion_keeps_apart, is_finest, keeps_apart,
-  keeps_together, leaves,
+  NodeCount, connect, contracted, contraction_keeps_cost, contraction_keeps_permission, is_composed,
+  expansion_keeps_apart, is_finest, keeps_apart, keeps_together, leaves,
 }
 import ./rules {
   cost_of, goes_against, has_ends_below, is_contradiction, is_permitted, is_together, move_helps,

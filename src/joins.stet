@@ -6,7 +6,7 @@ import graph { UnionFind }
 import ./bonds { Bond, bond_of }
 import ./judgments { Edge }
 import ./partitions { NodeCount, is_contracted, keeps_apart, number_sets }
-import ./rules { joined }
+import ./rules { cost_of, is_permitted, is_together, join_helps, joined, no_join_helps }
 
 // A join that would have saved `pull` when it was queued. It's stale if that has changed since.
 data Offer { pull: Int, low: Size, high: Size }
@@ -23,13 +23,14 @@ type Joiner {
 pub fn join_groups(node_count: NodeCount, edges: [Edge]) -> List<Size> {
   proved require is_contracted(edges, node_count)
   claim result.size == node_count
-  claim keeps_apart(edges, result)
+  claim keeps_apart(edges, result) and no_join_helps(edges, result)
 
   var joiner = Joiner(node_count, edges), sets = UnionFind()
   spec var leader_of = alone(node_count)
   while joiner.offers.pop(is_better) is some(offer) {
     invariant joiner.bonds.size == node_count and leader_of.size == node_count
     invariant sums_edges(joiner.bonds, edges, leader_of) and has_same_groups(sets, leader_of)
+    invariant is_all_offered(joiner.bonds, joiner.offers.items())
     invariant keeps_apart(edges, leader_of)
 
     if joiner.bonds[offer.low].get(offer.high) != (Bond { pull: offer.pull }) { continue }
@@ -43,7 +44,9 @@ pub fn join_groups(node_count: NodeCount, edges: [Edge]) -> List<Size> {
     spec leader_of = joined(leader_of, kept, absorbed)
   }
 
-  number_sets(sets, node_count)
+  group_of = number_sets(sets, node_count)
+  proof no_offer_means_no_join(joiner.bonds, edges, leader_of, group_of)
+  group_of
 }
 
 // Ties go to the lowest numbers, so that the answer doesn't depend on the heap's order.
@@ -55,6 +58,7 @@ fn Joiner.new(group_count: Size, edges: [Edge]) -> Joiner {
   proved require is_contracted(edges, group_count)
   claim result.bonds.size == group_count
   claim sums_edges(result.bonds, edges, alone(group_count))
+  claim is_all_offered(result.bonds, result.offers.items())
 
   bonds = sum_edges(group_count, edges)
   Joiner { offers: Heap.of(list_offers(bonds), is_better), bonds }
@@ -79,11 +83,21 @@ fn sum_edges(group_count: Size, edges: [Edge]) -> List<Map<Size, Bond>> {
 
 fn list_offers(bonds: [Map<Size, Bond>]) -> List<Offer> {
   proved require has_neighbors_in_range(bonds)
-  claim has_offers_in_range(result, bonds.size)
+  claim has_offers_in_range(result, bonds.size) and is_all_offered(bonds, result)
 
   var offers = List<Offer>()
   for low, neighbors in bonds {
+    invariant every x in 0..low {
+      every y in 0..bonds.size { is_offered(bonds, offers, x, y) }
+    }
+
     for high, bond in neighbors {
+      invariant every x in 0..=low {
+        every y in 0..bonds.size {
+          (x == low and _rest.has(y)) or is_offered(bonds, offers, x, y)
+        }
+      }
+
       if low < high and bond.attracts() { offers.push(Offer { pull: bond.pull, low, high }) }
     }
   }
@@ -101,10 +115,11 @@ fn Joiner.join(edit self, kept: Size, absorbed: Size) {
   proved require is_symmetric(@bonds)
   claim @bonds.size == old @bonds.size
   claim is_join_of(@bonds, old @bonds, kept, absorbed)
+  claim keeps_offers(self, old self)
 
   leaving = replace(edit @bonds[absorbed], Map())
   for neighbor, bond in leaving {
-    invariant @bonds.size == old @bonds.size
+    invariant @bonds.size == old @bonds.size and keeps_offers(self, old self)
 
     // The bonds of the neighbors that are still to come are as they were.
     invariant every x in 0..@bonds.size {
@@ -131,7 +146,7 @@ fn Joiner.join(edit self, kept: Size, absorbed: Size) {
 
 fn Joiner.set_bond(edit self, a: Size, b: Size, bond: Bond) {
   proved require a < @bonds.size, b < @bonds.size, a != b
-  claim @bonds.size == old @bonds.size
+  claim @bonds.size == old @bonds.size and keeps_offers(self, old self)
   claim every x in 0..@bonds.size {
     every y in 0..@bonds.size {
       bond_at(@bonds, x, y)

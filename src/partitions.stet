@@ -4,7 +4,10 @@ part proofs/partitions
 
 import graph { UnionFind }
 import ./judgments { Edge }
-import ./rules { has_ends_below, is_together }
+import ./rules {
+  cost_of, goes_against, has_ends_below, is_permitted, is_together, join_helps, joined,
+  no_join_helps, weight_of,
+}
 
 // A UnionFind keeps its nodes in 32 bits.
 pub type NodeCount = Int where 0 <= it <= 1 << 32

@@ -149,3 +149,15 @@ pub spec fn no_move_helps(edges: [Edge], group_of: [Size]) -> Bool {
 pub spec fn joined(group_of: [Size], kept: Size, absorbed: Size) -> [Size] {
   group_of.map(group => if group == absorbed { kept } else { group })
 }
+
+// Joining these two groups is permitted and lowers the cost.
+pub spec fn join_helps(edges: [Edge], group_of: [Size], kept: Size, absorbed: Size) -> Bool {
+  after = joined(group_of, kept, absorbed)
+  is_permitted(edges, after) and cost_of(edges, after) < cost_of(edges, group_of)
+}
+
+pub spec fn no_join_helps(edges: [Edge], group_of: [Size]) -> Bool {
+  every kept in group_of {
+    every absorbed in group_of { not join_helps(edges, group_of, kept, absorbed) }
+  }
+}

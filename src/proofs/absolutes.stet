@@ -53,43 +53,3 @@ pub proof fn settled_bundles_settle_nodes(
     }
   }
 }
-
-// What the edges inside bundles cost, which no grouping of the bundles can change.
-spec fn cost_inside(edges: [Edge], bundle_of: [Size]) -> Int {
-  edges.sum(edge => {
-    if is_together(edge, bundle_of) and goes_against(bundle_of, edge) { weight_of(edge) } else { 0 }
-  })
-}
-
-proof fn contraction_keeps_cost(
-  edges: [Edge],
-  bundle_of: [Size],
-  group_of_bundle: [Size],
-  group_of: [Size],
-) {
-  require every edge in edges { has_ends_below(edge, bundle_of.size) }
-  require is_composed(group_of, bundle_of, group_of_bundle)
-  claim cost_of(edges, group_of)
-    == cost_of(contracted(edges, bundle_of), group_of_bundle) + cost_inside(edges, bundle_of)
-
-  if edges.size > 0 {
-    contraction_keeps_cost(edges[..edges.size - 1], bundle_of, group_of_bundle, group_of)
-  }
-}
-
-proof fn contraction_keeps_permission(
-  edges: [Edge],
-  bundle_of: [Size],
-  group_of_bundle: [Size],
-  group_of: [Size],
-) {
-  require every edge in edges { has_ends_below(edge, bundle_of.size) }
-  require is_composed(group_of, bundle_of, group_of_bundle)
-  claim if is_permitted(edges, group_of) {
-    is_permitted(contracted(edges, bundle_of), group_of_bundle)
-  }
-
-  if edges.size > 0 {
-    contraction_keeps_permission(edges[..edges.size - 1], bundle_of, group_of_bundle, group_of)
-  }
-}

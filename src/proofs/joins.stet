@@ -52,6 +52,30 @@ spec fn has_offers_in_range(offers: [Offer], group_count: Int) -> Bool {
   every offer in offers { offer.low < offer.high < group_count and offer.pull > 0 }
 }
 
+// If these two groups attract each other, and are named in order, they have an offer that's fresh.
+spec fn is_offered(bonds: [Map<Size, Bond>], offers: [Offer], low: Int, high: Int) -> Bool {
+  bond = bond_at(bonds, low, high)
+  low >= high or bond.pull <= 0 or bond.is_barred or any offer in offers {
+    offer.low == low and offer.high == high and offer.pull == bond.pull
+  }
+}
+
+spec fn is_all_offered(bonds: [Map<Size, Bond>], offers: [Offer]) -> Bool {
+  every x in 0..bonds.size {
+    every y in 0..bonds.size { is_offered(bonds, offers, x, y) }
+  }
+}
+
+spec fn keeps_offers(after: Joiner, before: Joiner) -> Bool {
+  every x in 0..after.bonds.size {
+    every y in 0..after.bonds.size {
+      if is_offered(before.bonds, before.offers.items(), x, y) {
+        is_offered(after.bonds, after.offers.items(), x, y)
+      }
+    }
+  }
+}
+
 spec fn is_symmetric(bonds: [Map<Size, Bond>]) -> Bool {
   every x in 0..bonds.size {
     every y in 0..bonds.size { bond_at(bonds, x, y) == bond_at(bonds, y, x) }
@@ -206,4 +230,64 @@ proof fn bar_after_join(
     } else {
       is_barred_between(edges, group_of, x, y)
     }
+}
+
+proof fn cost_of_join(edges: [Edge], group_of: [Size], kept: Size, absorbed: Size) {
+  require is_contracted(edges, group_of.size), kept != absorbed
+  claim cost_of(edges, joined(group_of, kept, absorbed))
+    == cost_of(edges, group_of) - pull_between(edges, group_of, kept, absorbed)
+
+  if edges.size > 0 {
+    cost_of_join(edges[..edges.size - 1], group_of, kept, absorbed)
+  }
+}
+
+// Two numberings of the same groups.
+spec fn is_renumbering(first: [Size], second: [Size]) -> Bool {
+  first.size == second.size and every node, group in first {
+    every other, other_group in first { (group == other_group) == (second[node] == second[other]) }
+  }
+}
+
+proof fn renumbering_changes_nothing(edges: [Edge], first: [Size], second: [Size]) {
+  require is_contracted(edges, first.size), is_renumbering(first, second)
+  claim cost_of(edges, first) == cost_of(edges, second)
+  claim is_permitted(edges, first) == is_permitted(edges, second)
+
+  prove every edge in edges { is_together(edge, first) == is_together(edge, second) }
+}
+
+proof fn helpful_join_attracts(edges: [Edge], group_of: [Size], kept: Size, absorbed: Size) {
+  require is_contracted(edges, group_of.size)
+  claim if join_helps(edges, group_of, kept, absorbed) { attracts(edges, group_of, kept, absorbed) }
+
+  if kept == absorbed {
+    prove joined(group_of, kept, absorbed) == group_of
+  } else {
+    cost_of_join(edges, group_of, kept, absorbed)
+  }
+}
+
+proof fn no_offer_means_no_join(
+  bonds: [Map<Size, Bond>],
+  edges: [Edge],
+  leader_of: [Size],
+  group_of: [Size],
+) {
+  require is_contracted(edges, group_of.size), is_renumbering(group_of, leader_of)
+  require sums_edges(bonds, edges, leader_of), is_all_offered(bonds, [])
+  require every leader in leader_of { leader < bonds.size }
+  claim no_join_helps(edges, group_of)
+
+  sums_are_symmetric(bonds, edges, leader_of)
+  renumbering_changes_nothing(edges, group_of, leader_of)
+  prove every a, kept in group_of {
+    every b, absorbed in group_of { not join_helps(edges, group_of, kept, absorbed) }
+  } by {
+    (x, y) = (leader_of[a], leader_of[b])
+    prove is_offered(bonds, [], x, y) and is_offered(bonds, [], y, x)
+    prove not attracts(edges, leader_of, x, y)
+    helpful_join_attracts(edges, leader_of, x, y)
+    renumbering_changes_nothing(edges, joined(group_of, kept, absorbed), joined(leader_of, x, y))
+  }
 }

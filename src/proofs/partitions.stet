@@ -17,3 +17,65 @@ pub proof fn expansion_keeps_apart(
     expansion_keeps_apart(edges[..edges.size - 1], part_of, group_of_part, group_of)
   }
 }
+
+// What the edges inside parts cost, which no grouping of the parts can change.
+spec fn cost_inside(edges: [Edge], part_of: [Size]) -> Int {
+  edges.sum(edge => {
+    if is_together(edge, part_of) and goes_against(part_of, edge) { weight_of(edge) } else { 0 }
+  })
+}
+
+pub proof fn contraction_keeps_cost(
+  edges: [Edge],
+  part_of: [Size],
+  group_of_part: [Size],
+  group_of: [Size],
+) {
+  require every edge in edges { has_ends_below(edge, part_of.size) }
+  require is_composed(group_of, part_of, group_of_part)
+  claim cost_of(edges, group_of)
+    == cost_of(contracted(edges, part_of), group_of_part) + cost_inside(edges, part_of)
+
+  if edges.size > 0 {
+    contraction_keeps_cost(edges[..edges.size - 1], part_of, group_of_part, group_of)
+  }
+}
+
+pub proof fn contraction_keeps_permission(
+  edges: [Edge],
+  part_of: [Size],
+  group_of_part: [Size],
+  group_of: [Size],
+) {
+  require every edge in edges { has_ends_below(edge, part_of.size) }
+  require is_composed(group_of, part_of, group_of_part)
+  claim if is_permitted(edges, group_of) { is_permitted(contracted(edges, part_of), group_of_part) }
+
+  if edges.size > 0 {
+    contraction_keeps_permission(edges[..edges.size - 1], part_of, group_of_part, group_of)
+  }
+}
+
+// Joining two groups of nodes is joining two groups of parts.
+pub proof fn expansion_leaves_no_join(
+  edges: [Edge],
+  part_of: [Size],
+  group_of_part: [Size],
+  group_of: [Size],
+) {
+  require every edge in edges { has_ends_below(edge, part_of.size) }
+  require is_composed(group_of, part_of, group_of_part)
+  require no_join_helps(contracted(edges, part_of), group_of_part)
+  claim no_join_helps(edges, group_of)
+
+  prove every kept in group_of {
+    every absorbed in group_of { not join_helps(edges, group_of, kept, absorbed) }
+  } by {
+    (nodes, parts) = (joined(group_of, kept, absorbed), joined(group_of_part, kept, absorbed))
+    prove is_composed(nodes, part_of, parts)
+    prove not join_helps(contracted(edges, part_of), group_of_part, kept, absorbed)
+    contraction_keeps_cost(edges, part_of, group_of_part, group_of)
+    contraction_keeps_cost(edges, part_of, parts, nodes)
+    contraction_keeps_permission(edges, part_of, parts, nodes)
+  }
+}
