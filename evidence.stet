@@ -83,6 +83,7 @@ Problem is Shown {
 // them, pass `edges.size`.
 pub fn cluster(node_count: NodeCount, edges: [Edge], max_loops: Size = 100) -> Clustering
     fails Problem {
+  claim terminates
   claim if succeeds { result.group_of.size == node_count }
   claim if succeeds { rules.lists_members(result.groups, result.group_of) }
   claim if succeeds { rules.is_permitted(edges, result.group_of) }

@@ -5,7 +5,7 @@ part proofs/joins
 import graph { UnionFind }
 import ./bonds { Bond, bond_of }
 import ./judgments { Edge }
-import ./partitions { NodeCount, is_contracted, keeps_apart, number_sets }
+import ./partitions { NodeCount, alone, is_contracted, keeps_apart, number_sets }
 import ./rules { cost_of, is_permitted, is_together, join_helps, joined, no_join_helps }
 
 // A join that would have saved `pull` when it was queued. It's stale if that has changed since.
@@ -24,6 +24,8 @@ pub fn join_groups(node_count: NodeCount, edges: [Edge]) -> List<Size> {
   proved require is_contracted(edges, node_count)
   claim result.size == node_count
   claim keeps_apart(edges, result) and no_join_helps(edges, result)
+  claim cost_of(edges, result) <= cost_of(edges, alone(node_count))
+  claim terminates
 
   var joiner = Joiner(node_count, edges), sets = UnionFind()
   spec var leader_of = alone(node_count)
@@ -32,6 +34,8 @@ pub fn join_groups(node_count: NodeCount, edges: [Edge]) -> List<Size> {
     invariant sums_edges(joiner.bonds, edges, leader_of) and has_same_groups(sets, leader_of)
     invariant is_all_offered(joiner.bonds, joiner.offers.items())
     invariant keeps_apart(edges, leader_of)
+    invariant cost_of(edges, leader_of) <= cost_of(edges, alone(node_count))
+    decreases (cost_of(edges, leader_of), joiner.offers.size)
 
     if joiner.bonds[offer.low].get(offer.high) != (Bond { pull: offer.pull }) { continue }
     (kept, absorbed) = joiner.larger_first(offer.low, offer.high)
@@ -45,6 +49,7 @@ pub fn join_groups(node_count: NodeCount, edges: [Edge]) -> List<Size> {
   }
 
   group_of = number_sets(sets, node_count)
+  proof renumbering_changes_nothing(edges, group_of, leader_of)
   proof no_offer_means_no_join(joiner.bonds, edges, leader_of, group_of)
   group_of
 }

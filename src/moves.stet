@@ -37,6 +37,8 @@ pub fn move_nodes(graph: Graph, edit group_of: List<Size>) -> Bool {
 
   proved require group_of.size == graph.links.size, keeps_apart(edges, group_of)
   claim group_of.size == old group_of.size and keeps_apart(edges, group_of)
+  claim if result { cost_of(edges, group_of) < cost_of(edges, old group_of) }
+  claim terminates
   claim if not result { group_of == old group_of }
   claim if not result {
     every node, own in graph.links { is_content(own, group_of, group_of[node]) }
@@ -48,12 +50,20 @@ pub fn move_nodes(graph: Graph, edit group_of: List<Size>) -> Bool {
   while waiting.next() is some(node) {
     invariant group_of.size == links.size and waiting.node_count() == links.size
     invariant keeps_apart(edges, group_of) and every group in group_of { group < unused_group }
-    invariant has_moved or group_of == old group_of
+    invariant if has_moved {
+      cost_of(edges, group_of) < cost_of(edges, old group_of)
+    } else {
+      group_of == old group_of
+    }
+
     invariant has_moved or every seen, own in links {
       waiting.has(seen) or is_content(own, group_of, group_of[seen])
     }
 
+    decreases (cost_of(edges, group_of), waiting.count())
+
     target = better_group(links[node], group_of, group_of[node], unused_group) else continue
+    proof cost_of_move(edges, group_of, node, target)
     proof unbarred_move_keeps_apart(edges, group_of, node, target)
     if target == unused_group { unused_group += 1 }
     group_of[node] = target
@@ -70,6 +80,10 @@ pub fn move_nodes(graph: Graph, edit group_of: List<Size>) -> Bool {
 fn better_group(links: [Link], group_of: [Size], current: Size, unused_group: Size) -> Size? {
   proved require every group in group_of { group < unused_group }
   claim if result is none { is_content(links, group_of, current) }
+  claim if result is some(target) {
+    pull_toward(links, group_of, target) > pull_toward(links, group_of, current)
+  }
+
   claim if result is some(target) {
     target <= unused_group and not is_barred_from(links, group_of, target)
   }
@@ -93,6 +107,11 @@ fn better_group(links: [Link], group_of: [Size], current: Size, unused_group: Si
   if best_pull < 0 { (best, best_pull) = (unused_group, 0) }
   for group, bond in bonds {
     invariant best_pull >= 0
+    invariant if best is some(target) {
+      best_pull == pull_toward(links, group_of, target)
+        and best_pull > pull_toward(links, group_of, current)
+    }
+
     invariant if best is some(target) {
       target <= unused_group and not is_barred_from(links, group_of, target)
     }

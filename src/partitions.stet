@@ -101,6 +101,15 @@ pub fn compose(part_of: [Size], group_of_part: [Size]) -> List<Size> {
   part_of.map(part => group_of_part[part])
 }
 
+// Each node is a group by itself.
+pub spec fn alone(node_count: Size) -> [Size] {
+  opaque
+
+  claim result.size == node_count and every node, group in result { group == node }
+
+  if node_count == 0 { [] } else { alone(node_count - 1) + [node_count - 1] }
+}
+
 pub spec fn keeps_together(edges: [Edge], connects: fn(Edge) -> Bool, labels: [Size]) -> Bool {
   every edge in edges {
     if connects(edge) { is_together(edge, labels) }

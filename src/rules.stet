@@ -29,6 +29,8 @@ pub spec fn goes_against(group_of: [Size], edge: Edge) -> Bool {
 }
 
 pub spec fn cost_of(edges: [Edge], group_of: [Size]) -> Int {
+  claim result >= 0
+
   edges.sum(edge => if goes_against(group_of, edge) { weight_of(edge) } else { 0 })
 }
 

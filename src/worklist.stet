@@ -43,6 +43,7 @@ pub fn Worklist.add(edit self, node: Size) {
 pub fn Worklist.next(edit self) -> Size? {
   claim @node_count() == (old self).node_count()
   claim every other: Int { @has(other) == (result != other and (old self).has(other)) }
+  claim if result is not none { @count() < (old self).count() }
   claim if result is none {
     every other: Int { not @has(other) }
   }
@@ -54,5 +55,11 @@ pub fn Worklist.next(edit self) -> Size? {
 }
 
 pub spec fn Worklist.node_count(self) -> Int { @entries.size }
+
+pub spec fn Worklist.count(self) -> Int {
+  claim result >= 0
+
+  @queues.sum(queue => queue.size)
+}
 
 pub spec fn Worklist.has(self, node: Int) -> Bool { @entries.get(node)?.is_queued == true }

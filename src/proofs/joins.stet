@@ -2,15 +2,6 @@
 
 part of joins
 
-// Each node is a group by itself.
-spec fn alone(node_count: Size) -> [Size] {
-  opaque
-
-  claim result.size == node_count and every node, leader in result { leader == node }
-
-  if node_count == 0 { [] } else { alone(node_count - 1) + [node_count - 1] }
-}
-
 // The sets are the groups, and a group's leader is one of its nodes.
 spec fn has_same_groups(sets: UnionFind, leader_of: [Size]) -> Bool {
   every node, leader in leader_of {
@@ -140,8 +131,10 @@ proof fn attraction_makes_a_good_join(edges: [Edge], group_of: [Size], kept: Siz
   require is_contracted(edges, group_of.size), attracts(edges, group_of, kept, absorbed)
   claim group_of.has(kept) and group_of.has(absorbed)
   claim if keeps_apart(edges, group_of) { keeps_apart(edges, joined(group_of, kept, absorbed)) }
+  claim cost_of(edges, joined(group_of, kept, absorbed)) < cost_of(edges, group_of)
 
   pull_needs_an_edge(edges, group_of, kept, absorbed)
+  cost_of_join(edges, group_of, kept, absorbed)
 }
 
 proof fn pull_needs_an_edge(edges: [Edge], group_of: [Size], x: Int, y: Int) {

@@ -79,3 +79,22 @@ pub proof fn expansion_leaves_no_join(
     contraction_keeps_permission(edges, part_of, parts, nodes)
   }
 }
+
+pub proof fn expansion_adds_no_cost(
+  edges: [Edge],
+  part_of: [Size],
+  group_of_part: [Size],
+  group_of: [Size],
+) {
+  spec apart = alone(group_of_part.size)
+  spec between = contracted(edges, part_of)
+
+  require every edge in edges { has_ends_below(edge, part_of.size) }
+  require is_composed(group_of, part_of, group_of_part)
+  require cost_of(between, group_of_part) <= cost_of(between, apart)
+
+  claim cost_of(edges, group_of) <= cost_of(edges, part_of)
+
+  contraction_keeps_cost(edges, part_of, group_of_part, group_of)
+  contraction_keeps_cost(edges, part_of, apart, part_of)
+}
