@@ -11,7 +11,9 @@ import ./src/absolutes {
 import ./src/chains
 import ./src/judgments
 import ./src/outcome { find_overruled, list_members }
-import ./src/partitions { compose, contract, count_groups, expansion_leaves_no_join }
+import ./src/partitions {
+  compose, contract, count_groups, expansion_is_connected, expansion_leaves_no_join,
+}
 import ./src/review { find_loops }
 import ./src/rules
 import ./src/search { search }
@@ -86,6 +88,7 @@ pub fn cluster(node_count: NodeCount, edges: [Edge], max_loops: Size = 100) -> C
   claim terminates
   claim if succeeds { result.group_of.size == node_count }
   claim if succeeds { rules.lists_members(result.groups, result.group_of) }
+  claim if succeeds { rules.is_connected(edges, result.group_of) }
   claim if succeeds { rules.is_permitted(edges, result.group_of) }
   claim if succeeds { rules.no_move_helps(edges, result.group_of) }
   claim if succeeds { rules.no_join_helps(edges, result.group_of) }
@@ -120,6 +123,7 @@ pub fn cluster(node_count: NodeCount, edges: [Edge], max_loops: Size = 100) -> C
   group_of = compose(bundle_of, group_of_bundle)
   proof bundles_keep_absolutes(edges, bundle_of, group_of_bundle, group_of)
   proof settled_bundles_settle_nodes(edges, bundle_of, group_of_bundle, group_of)
+  proof expansion_is_connected(edges, bundle_of, group_of_bundle, group_of)
   proof expansion_leaves_no_join(edges, bundle_of, group_of_bundle, group_of)
 
   overruled = find_overruled(edges, group_of)

@@ -10,8 +10,8 @@ import ./partitions {
   expansion_keeps_apart, is_finest, keeps_apart, keeps_together, leaves,
 }
 import ./rules {
-  cost_of, goes_against, has_ends_below, is_contradiction, is_permitted, is_together, move_helps,
-  no_move_helps, weight_of,
+  cost_of, goes_against, has_ends_below, is_connected, is_contradiction, is_permitted, is_together,
+  move_helps, no_move_helps, weight_of,
 }
 
 // Returns each node's bundle.
@@ -19,6 +19,7 @@ pub fn bundle_nodes(node_count: NodeCount, edges: [Edge]) -> List<Size> {
   proved require every edge in edges { has_ends_below(edge, node_count) }
   claim result.size == node_count and only_tied_nodes_share(edges, result)
   claim keeps_together(edges, is_tie, result) and is_finest(edges, is_tie, result)
+  claim is_connected(edges, result)
 
   connect(node_count, edges, is_tie)
 }

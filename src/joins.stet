@@ -6,7 +6,10 @@ import graph { UnionFind }
 import ./bonds { Bond, bond_of }
 import ./judgments { Edge }
 import ./partitions { NodeCount, alone, is_contracted, keeps_apart, number_sets }
-import ./rules { cost_of, is_permitted, is_together, join_helps, joined, no_join_helps }
+import ./rules {
+  cost_of, cuts_no_group_edge, is_connected, refines, says_same, is_permitted, is_together,
+  join_helps, joined, no_join_helps,
+}
 
 // A join that would have saved `pull` when it was queued. It's stale if that has changed since.
 data Offer { pull: Int, low: Size, high: Size }
@@ -24,7 +27,7 @@ pub fn join_groups(node_count: NodeCount, edges: [Edge]) -> List<Size> {
   proved require is_contracted(edges, node_count)
   claim result.size == node_count
   claim keeps_apart(edges, result) and no_join_helps(edges, result)
-  claim cost_of(edges, result) <= cost_of(edges, alone(node_count))
+  claim cost_of(edges, result) <= cost_of(edges, alone(node_count)) and is_connected(edges, result)
   claim terminates
 
   var joiner = Joiner(node_count, edges), sets = UnionFind()
@@ -33,7 +36,7 @@ pub fn join_groups(node_count: NodeCount, edges: [Edge]) -> List<Size> {
     invariant joiner.bonds.size == node_count and leader_of.size == node_count
     invariant sums_edges(joiner.bonds, edges, leader_of) and has_same_groups(sets, leader_of)
     invariant is_all_offered(joiner.bonds, joiner.offers.items())
-    invariant keeps_apart(edges, leader_of)
+    invariant keeps_apart(edges, leader_of) and is_connected(edges, leader_of)
     invariant cost_of(edges, leader_of) <= cost_of(edges, alone(node_count))
     decreases (cost_of(edges, leader_of), joiner.offers.size)
 

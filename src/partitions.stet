@@ -5,8 +5,8 @@ part proofs/partitions
 import graph { UnionFind }
 import ./judgments { Edge }
 import ./rules {
-  cost_of, goes_against, has_ends_below, is_permitted, is_together, join_helps, joined,
-  no_join_helps, weight_of,
+  cost_of, goes_against, has_ends_below, cuts_no_group_edge, is_connected, refines, says_same,
+  is_permitted, is_together, join_helps, joined, no_join_helps, weight_of,
 }
 
 // A UnionFind keeps its nodes in 32 bits.
@@ -36,11 +36,16 @@ pub fn number_sets(sets: UnionFind, node_count: NodeCount) -> List<Size> {
   numbers
 }
 
-// Groups the nodes that are connected by edges that pass `connects`.
+// Groups the nodes that are connected by edges that pass `connects`, which have to say "same".
 pub fn connect(node_count: NodeCount, edges: [Edge], connects: fn(Edge) -> Bool) -> List<Size> {
   proved require every edge in edges { has_ends_below(edge, node_count) }
+  proved require every edge in edges {
+    if connects(edge) { says_same(edge) }
+  }
+
   claim result.size == node_count
   claim keeps_together(edges, connects, result) and is_finest(edges, connects, result)
+  claim is_connected(edges, result)
   claim every node, group in result {
     every other, other_group in result {
       if other != node and other_group == group {
@@ -71,7 +76,9 @@ pub fn connect(node_count: NodeCount, edges: [Edge], connects: fn(Edge) -> Bool)
     if connects(edge) { _ = sets.union(edge.a, edge.b) }
   }
 
-  number_sets(sets, node_count)
+  group_of = number_sets(sets, node_count)
+  proof finest_is_connected(edges, connects, group_of)
+  group_of
 }
 
 pub fn count_groups(group_of: [Size]) -> Int {
@@ -120,15 +127,6 @@ pub spec fn keeps_together(edges: [Edge], connects: fn(Edge) -> Bool, labels: [S
 pub spec fn keeps_apart(edges: [Edge], group_of: [Size]) -> Bool {
   every edge in edges {
     if edge.judgment is :must_differ { not is_together(edge, group_of) }
-  }
-}
-
-// Nodes of one group have one label.
-pub spec fn refines(group_of: [Size], labels: [Size]) -> Bool {
-  every node, group in group_of {
-    every other, other_group in group_of {
-      if group == other_group { labels.get(node) == labels.get(other) }
-    }
   }
 }
 

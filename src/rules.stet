@@ -163,3 +163,26 @@ pub spec fn no_join_helps(edges: [Edge], group_of: [Size]) -> Bool {
     every absorbed in group_of { not join_helps(edges, group_of, kept, absorbed) }
   }
 }
+
+// Nodes of one group have one label.
+pub spec fn refines(group_of: [Size], labels: [Size]) -> Bool {
+  every node, group in group_of {
+    every other, other_group in group_of {
+      if group == other_group { labels.get(node) == labels.get(other) }
+    }
+  }
+}
+
+// The labels cut none of the "same" edges that are inside groups.
+pub spec fn cuts_no_group_edge(edges: [Edge], group_of: [Size], labels: [Size]) -> Bool {
+  labels.size == group_of.size and every edge in edges {
+    if says_same(edge) and is_together(edge, group_of) { is_together(edge, labels) }
+  }
+}
+
+// No group can be split without cutting one of its "same" edges.
+pub spec fn is_connected(edges: [Edge], group_of: [Size]) -> Bool {
+  every labels: List<Size> {
+    if cuts_no_group_edge(edges, group_of, labels) { refines(group_of, labels) }
+  }
+}

@@ -4,10 +4,10 @@ import ./joins { join_groups }
 import ./judgments { Edge }
 import ./moves { link_nodes, move_nodes, content_nodes_cant_improve }
 import ./partitions {
-  NodeCount, compose, expansion_adds_no_cost, connect, contract, count_groups, is_contracted,
-  keeps_apart, refines, expansion_keeps_apart, expansion_leaves_no_join,
+  NodeCount, expansion_is_connected, compose, expansion_adds_no_cost, connect, contract,
+  count_groups, is_contracted, keeps_apart, expansion_keeps_apart, expansion_leaves_no_join,
 }
-import ./rules { cost_of, goes_against, no_join_helps, no_move_helps }
+import ./rules { cost_of, goes_against, is_connected, refines, no_join_helps, no_move_helps }
 
 // Returns each node's group. The edges have to be contracted already, so that each joins two
 // different nodes and none is a must_be_same.
@@ -17,13 +17,14 @@ pub fn search(node_count: NodeCount, edges: [Edge]) -> List<Size> {
   proved require is_contracted(edges, node_count)
   claim result.size == node_count
   claim keeps_apart(edges, result) and no_move_helps(edges, result) and no_join_helps(edges, result)
+  claim is_connected(edges, result)
   claim terminates
 
   var group_of = join_groups(node_count, edges)
   graph = link_nodes(node_count, edges)
   while move_nodes(graph, edit group_of) {
     invariant group_of.size == node_count and keeps_apart(edges, group_of)
-    invariant no_join_helps(edges, group_of)
+    invariant no_join_helps(edges, group_of) and is_connected(edges, group_of)
     decreases cost_of(edges, group_of)
 
     group_of = rejoin(edges, split(node_count, edges, group_of))
@@ -39,7 +40,7 @@ fn split(node_count: NodeCount, edges: [Edge], group_of: List<Size>) -> List<Siz
   proved require is_contracted(edges, node_count), group_of.size == node_count
   proved require keeps_apart(edges, group_of)
   claim result.size == node_count and keeps_apart(edges, result)
-  claim cost_of(edges, result) <= cost_of(edges, group_of)
+  claim cost_of(edges, result) <= cost_of(edges, group_of) and is_connected(edges, result)
 
   piece_of = connect(node_count, edges, edge => {
     edge.says_same() and group_of[edge.a] == group_of[edge.b]
@@ -56,13 +57,15 @@ fn split(node_count: NodeCount, edges: [Edge], group_of: List<Size>) -> List<Siz
 // Joins whole pieces until no permitted join lowers the cost.
 fn rejoin(edges: [Edge], piece_of: [Size]) -> List<Size> {
   proved require is_contracted(edges, piece_of.size), keeps_apart(edges, piece_of)
+  proved require is_connected(edges, piece_of)
   claim result.size == piece_of.size and keeps_apart(edges, result) and no_join_helps(edges, result)
-  claim cost_of(edges, result) <= cost_of(edges, piece_of)
+  claim cost_of(edges, result) <= cost_of(edges, piece_of) and is_connected(edges, result)
 
   group_of_piece = join_groups(count_groups(piece_of), contract(edges, piece_of))
   group_of = compose(piece_of, group_of_piece)
   proof expansion_keeps_apart(edges, piece_of, group_of_piece, group_of)
   proof expansion_adds_no_cost(edges, piece_of, group_of_piece, group_of)
+  proof expansion_is_connected(edges, piece_of, group_of_piece, group_of)
   proof expansion_leaves_no_join(edges, piece_of, group_of_piece, group_of)
   group_of
 }

@@ -132,14 +132,33 @@ proof fn attraction_makes_a_good_join(edges: [Edge], group_of: [Size], kept: Siz
   claim group_of.has(kept) and group_of.has(absorbed)
   claim if keeps_apart(edges, group_of) { keeps_apart(edges, joined(group_of, kept, absorbed)) }
   claim cost_of(edges, joined(group_of, kept, absorbed)) < cost_of(edges, group_of)
+  claim if is_connected(edges, group_of) { is_connected(edges, joined(group_of, kept, absorbed)) }
 
   pull_needs_an_edge(edges, group_of, kept, absorbed)
+  if is_connected(edges, group_of) { join_is_connected(edges, group_of, kept, absorbed) }
   cost_of_join(edges, group_of, kept, absorbed)
+}
+
+proof fn join_is_connected(edges: [Edge], group_of: [Size], kept: Size, absorbed: Size) {
+  require is_contracted(edges, group_of.size), is_connected(edges, group_of)
+  require any edge in edges {
+    says_same(edge) and is_between(edge, group_of, kept, absorbed)
+  }
+
+  claim is_connected(edges, joined(group_of, kept, absorbed))
+
+  after = joined(group_of, kept, absorbed)
+  prove every labels: List<Size> {
+    if cuts_no_group_edge(edges, after, labels) { refines(after, labels) }
+  } by {
+    prove cuts_no_group_edge(edges, group_of, labels)
+    prove refines(group_of, labels)
+  }
 }
 
 proof fn pull_needs_an_edge(edges: [Edge], group_of: [Size], x: Int, y: Int) {
   require pull_between(edges, group_of, x, y) > 0
-  claim any edge in edges { bond_of(edge).pull > 0 and is_between(edge, group_of, x, y) }
+  claim any edge in edges { says_same(edge) and is_between(edge, group_of, x, y) }
 }
 
 proof fn sums_are_symmetric(bonds: [Map<Size, Bond>], edges: [Edge], leader_of: [Size]) {
@@ -246,6 +265,7 @@ proof fn renumbering_changes_nothing(edges: [Edge], first: [Size], second: [Size
   require is_contracted(edges, first.size), is_renumbering(first, second)
   claim cost_of(edges, first) == cost_of(edges, second)
   claim is_permitted(edges, first) == is_permitted(edges, second)
+  claim if is_connected(edges, second) { is_connected(edges, first) }
 
   prove every edge in edges { is_together(edge, first) == is_together(edge, second) }
 }

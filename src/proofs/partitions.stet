@@ -98,3 +98,72 @@ pub proof fn expansion_adds_no_cost(
   contraction_keeps_cost(edges, part_of, group_of_part, group_of)
   contraction_keeps_cost(edges, part_of, apart, part_of)
 }
+
+proof fn finest_is_connected(edges: [Edge], connects: fn(Edge) -> Bool, group_of: [Size]) {
+  require keeps_together(edges, connects, group_of), is_finest(edges, connects, group_of)
+  require every edge in edges {
+    if connects(edge) { says_same(edge) }
+  }
+
+  claim is_connected(edges, group_of)
+
+  prove every labels: List<Size> {
+    if cuts_no_group_edge(edges, group_of, labels) { refines(group_of, labels) }
+  } by {
+    prove keeps_together(edges, connects, labels)
+  }
+}
+
+// Labels that cut no edge inside a group are the same all over each part, so they label the parts.
+pub proof fn expansion_is_connected(
+  edges: [Edge],
+  part_of: [Size],
+  group_of_part: [Size],
+  group_of: [Size],
+) {
+  require every edge in edges { has_ends_below(edge, part_of.size) }
+  require is_composed(group_of, part_of, group_of_part), group_of_part.size <= 1 << 32
+  require is_connected(edges, part_of), is_connected(contracted(edges, part_of), group_of_part)
+  claim is_connected(edges, group_of)
+
+  prove every labels: List<Size> {
+    if cuts_no_group_edge(edges, group_of, labels) { refines(group_of, labels) }
+  } by {
+    prove cuts_no_group_edge(edges, part_of, labels)
+    prove refines(part_of, labels)
+    part_labels = label_parts(part_of, labels, group_of_part.size)
+    prove is_composed(labels, part_of, part_labels)
+    contraction_cuts_no_edge(edges, part_of, group_of_part, group_of, part_labels, labels)
+    prove refines(group_of_part, part_labels)
+  }
+}
+
+// Gives each part the label of its first node.
+spec fn label_parts(part_of: [Size], labels: [Size], part_count: Size) -> [Size] {
+  alone(part_count).map(part => labels.get(part_of.find(part) else 0) else 0)
+}
+
+proof fn contraction_cuts_no_edge(
+  edges: [Edge],
+  part_of: [Size],
+  group_of_part: [Size],
+  group_of: [Size],
+  part_labels: [Size],
+  labels: [Size],
+) {
+  require every edge in edges { has_ends_below(edge, part_of.size) }
+  require is_composed(group_of, part_of, group_of_part), is_composed(labels, part_of, part_labels)
+  require cuts_no_group_edge(edges, group_of, labels), part_labels.size == group_of_part.size
+  claim cuts_no_group_edge(contracted(edges, part_of), group_of_part, part_labels)
+
+  if edges.size > 0 {
+    contraction_cuts_no_edge(
+      edges[..edges.size - 1],
+      part_of,
+      group_of_part,
+      group_of,
+      part_labels,
+      labels,
+    )
+  }
+}
