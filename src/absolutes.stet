@@ -29,6 +29,8 @@ fn is_tie(edge: Edge) -> Bool { edge.judgment is :must_be_same }
 // Finds the first must_differ edge that's inside a bundle, and the chain that ties its ends.
 pub fn find_contradiction(edges: [Edge], bundle_of: [Size]) -> Loop? {
   proved require every edge in edges { has_ends_below(edge, bundle_of.size) }
+  proved require is_finest(edges, is_tie, bundle_of)
+  claim never panics
   claim if result is some(found) { is_contradiction(edges, found) }
   claim (result is none) == keeps_apart(edges, bundle_of)
 

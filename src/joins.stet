@@ -5,7 +5,7 @@ part proofs/joins
 import graph { UnionFind }
 import ./bonds { Bond, bond_of }
 import ./judgments { Edge }
-import ./partitions { NodeCount, alone, is_contracted, keeps_apart, number_sets }
+import ./partitions { NodeCount, alone, is_between, is_contracted, keeps_apart, number_sets }
 import ./rules {
   cost_of, cuts_no_group_edge, is_connected, refines, says_same, is_permitted, is_together,
   join_helps, joined, no_join_helps,

@@ -117,6 +117,12 @@ pub spec fn alone(node_count: Size) -> [Size] {
   if node_count == 0 { [] } else { alone(node_count - 1) + [node_count - 1] }
 }
 
+pub spec fn is_between(edge: Edge, group_of: [Size], x: Int, y: Int) -> Bool {
+  group_of.get(edge.a) is some(a)
+    and group_of.get(edge.b) is some(b)
+    and ((a == x and b == y) or (a == y and b == x))
+}
+
 pub spec fn keeps_together(edges: [Edge], connects: fn(Edge) -> Bool, labels: [Size]) -> Bool {
   every edge in edges {
     if connects(edge) { is_together(edge, labels) }

@@ -6,11 +6,13 @@
 
 part proofs/review
 
-import ./chains { Loop, Step, close_loop, edges_by_node, is_index }
+import ./chains { Loop, Step, close_loop, edges_by_node, is_barrier, is_index }
 import ./judgments { Edge }
+import ./partitions { is_between }
 import ./rules {
   connects, count_different, explains_overruling, goes_against, has_ends_below, is_ascending,
-  is_walk, lists_heaviest, outranks, says_different, says_same,
+  is_permitted, is_connected, no_join_helps, join_helps, joined, cost_of, cuts_no_group_edge,
+  refines, is_walk, lists_heaviest, outranks, says_different, says_same,
 }
 
 // Returns a loop for each of the heaviest overruled edges, heaviest first.
@@ -23,6 +25,10 @@ pub fn find_loops(
   proved require every at in overruled { at < edges.size and goes_against(group_of, edges[at]) }
   proved require every edge in edges { has_ends_below(edge, group_of.size) }
   proved require is_ascending(overruled)
+  proved require is_permitted(edges, group_of),
+    is_connected(edges, group_of),
+    no_join_helps(edges, group_of)
+  claim never panics
   claim result.size == min(max_loops, overruled.size)
   claim every found in result { explains_overruling(edges, group_of, found) }
   claim lists_heaviest(result, edges, overruled)
@@ -56,9 +62,15 @@ pub fn find_loops(
 fn explain(edges: [Edge], touching: [List<Size>], at: Size, group_of: [Size]) -> Loop {
   proved require is_index(touching, edges), at < edges.size, goes_against(group_of, edges[at])
   proved require every edge in edges { has_ends_below(edge, group_of.size) }
+  proved require touching.size == group_of.size
+  proved require is_permitted(edges, group_of),
+    is_connected(edges, group_of),
+    no_join_helps(edges, group_of)
+  claim never panics
   claim result.edge == at and explains_overruling(edges, group_of, result)
 
   overruled = edges[at]
+  proof nothing_bars_an_explanation(edges, group_of, overruled)
   found = close_loop(edges, touching, at, step => may_explain(overruled, step, group_of))
     else panic("groups are connected, and no join would help")
   proof chain_crosses_once(edges, group_of, overruled, found.chain, found.nodes, found.chain.size)

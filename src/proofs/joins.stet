@@ -11,12 +11,6 @@ spec fn has_same_groups(sets: UnionFind, leader_of: [Size]) -> Bool {
   }
 }
 
-spec fn is_between(edge: Edge, group_of: [Size], x: Int, y: Int) -> Bool {
-  group_of.get(edge.a) is some(a)
-    and group_of.get(edge.b) is some(b)
-    and ((a == x and b == y) or (a == y and b == x))
-}
-
 spec fn pull_between(edges: [Edge], group_of: [Size], x: Int, y: Int) -> Int {
   edges.sum(edge => if is_between(edge, group_of, x, y) { bond_of(edge).pull } else { 0 })
 }

@@ -25,3 +25,48 @@ proof fn chain_crosses_once(
     chain_crosses_once(edges, group_of, overruled, chain, nodes, steps - 1)
   }
 }
+
+// An overruled edge always has a chain, since no barrier has its a on one side and its b on the
+// other.
+proof fn nothing_bars_an_explanation(edges: [Edge], group_of: [Size], overruled: Edge) {
+  require every edge in edges { has_ends_below(edge, group_of.size) }
+  require edges.has(overruled), goes_against(group_of, overruled)
+  require is_permitted(edges, group_of),
+    is_connected(edges, group_of),
+    no_join_helps(edges, group_of)
+  claim every side_of: List<Size> {
+    if side_of.size == group_of.size
+        and is_barrier(edges, side_of, step => may_explain(overruled, step, group_of)) {
+      side_of[overruled.a] >= side_of[overruled.b]
+    }
+  } by {
+    prove cuts_no_group_edge(edges, group_of, side_of)
+    prove refines(group_of, side_of)
+    if group_of[overruled.a] != group_of[overruled.b] {
+      parted_groups_are_opposed(edges, group_of, overruled)
+    }
+  }
+}
+
+// Two groups with a "same" edge between them also have a "different" one, or a join would help.
+proof fn parted_groups_are_opposed(edges: [Edge], group_of: [Size], parted: Edge) {
+  require every edge in edges { has_ends_below(edge, group_of.size) }
+  require edges.has(parted), says_same(parted), goes_against(group_of, parted)
+  require is_permitted(edges, group_of), no_join_helps(edges, group_of)
+
+  spec (x, y) = (group_of[parted.a], group_of[parted.b])
+  claim any edge in edges { says_different(edge) and is_between(edge, group_of, x, y) }
+
+  prove not join_helps(edges, group_of, x, y)
+  if every edge in edges {
+    not (says_different(edge) and is_between(edge, group_of, x, y))
+  } {
+    after = joined(group_of, x, y)
+    prove every edge in edges {
+      if goes_against(after, edge) { goes_against(group_of, edge) }
+    }
+
+    prove is_permitted(edges, after) and not goes_against(after, parted)
+    prove cost_of(edges, after) < cost_of(edges, group_of)
+  }
+}
