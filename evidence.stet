@@ -6,7 +6,7 @@
 pub module
 
 import ./src/absolutes {
-  bundle_nodes, find_contradiction, bundles_keep_absolutes, settled_bundles_settle_nodes,
+  bundle_nodes, bundles_keep_absolutes, find_contradiction, settled_bundles_settle_nodes,
 }
 import ./src/chains
 import ./src/judgments
@@ -86,6 +86,7 @@ Problem is Shown {
 pub fn cluster(node_count: NodeCount, edges: [Edge], max_loops: Size = 100) -> Clustering
     fails Problem {
   claim terminates
+  claim never panics
   claim if succeeds { result.group_of.size == node_count }
   claim if succeeds { rules.lists_members(result.groups, result.group_of) }
   claim if succeeds { rules.is_connected(edges, result.group_of) }
@@ -113,7 +114,7 @@ pub fn cluster(node_count: NodeCount, edges: [Edge], max_loops: Size = 100) -> C
     at < edges.size and not rules.has_ends_below(edges[at], node_count)
   }
 
-  claim if fails :too_heavy { edges.sum(edge => rules.weight_of(edge)) > Int.max_value() }
+  claim if fails :too_heavy { not rules.is_light(edges) }
 
   check_edges(node_count, edges)
   bundle_of = bundle_nodes(node_count, edges)
@@ -142,11 +143,14 @@ fn check_edges(node_count: NodeCount, edges: [Edge]) fails Problem {
     every edge in edges { rules.has_ends_below(edge, node_count) }
   }
 
+  claim if succeeds { rules.is_light(edges) }
+  claim never panics
+
   claim if fails :unknown_node(at) {
     at < edges.size and not rules.has_ends_below(edges[at], node_count)
   }
 
-  claim if fails :too_heavy { edges.sum(edge => rules.weight_of(edge)) > Int.max_value() }
+  claim if fails :too_heavy { not rules.is_light(edges) }
   claim never fails :contradiction(_)
 
   var total = 0

@@ -6,8 +6,9 @@ part proofs/absolutes
 import ./chains { Loop, close_loop, edges_by_node }
 import ./judgments { Edge }
 import ./partitions {
-  NodeCount, connect, contracted, contraction_keeps_cost, contraction_keeps_permission, is_composed,
-  expansion_keeps_apart, is_finest, keeps_apart, keeps_together, leaves,
+  NodeCount, connect, contracted, contraction_keeps_cost, contraction_keeps_permission,
+  expansion_keeps_apart, is_composed, is_finest, is_numbered_below, keeps_apart, keeps_together,
+  leaves,
 }
 import ./rules {
   cost_of, goes_against, has_ends_below, is_connected, is_contradiction, is_permitted, is_together,
@@ -17,7 +18,9 @@ import ./rules {
 // Returns each node's bundle.
 pub fn bundle_nodes(node_count: NodeCount, edges: [Edge]) -> List<Size> {
   proved require every edge in edges { has_ends_below(edge, node_count) }
-  claim result.size == node_count and only_tied_nodes_share(edges, result)
+  claim never panics
+  claim result.size == node_count and is_numbered_below(result, node_count)
+  claim only_tied_nodes_share(edges, result)
   claim keeps_together(edges, is_tie, result) and is_finest(edges, is_tie, result)
   claim is_connected(edges, result)
 

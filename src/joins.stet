@@ -5,10 +5,12 @@ part proofs/joins
 import graph { UnionFind }
 import ./bonds { Bond, bond_of }
 import ./judgments { Edge }
-import ./partitions { NodeCount, alone, is_between, is_contracted, keeps_apart, number_sets }
+import ./partitions {
+  NodeCount, alone, is_between, is_contracted, is_numbered_below, keeps_apart, number_sets,
+}
 import ./rules {
-  cost_of, cuts_no_group_edge, is_connected, refines, says_same, is_permitted, is_together,
-  join_helps, joined, no_join_helps,
+  cost_of, cuts_no_group_edge, is_connected, is_light, is_permitted, is_together, join_helps,
+  joined, no_join_helps, refines, says_same, total_weight,
 }
 
 // A join that would have saved `pull` when it was queued. It's stale if that has changed since.
@@ -24,8 +26,9 @@ type Joiner {
 
 // Starts with each node alone, and joins groups until no permitted join lowers the cost.
 pub fn join_groups(node_count: NodeCount, edges: [Edge]) -> List<Size> {
-  proved require is_contracted(edges, node_count)
-  claim result.size == node_count
+  proved require is_contracted(edges, node_count), is_light(edges)
+  claim never panics
+  claim result.size == node_count and is_numbered_below(result, node_count)
   claim keeps_apart(edges, result) and no_join_helps(edges, result)
   claim cost_of(edges, result) <= cost_of(edges, alone(node_count)) and is_connected(edges, result)
   claim terminates
@@ -44,6 +47,7 @@ pub fn join_groups(node_count: NodeCount, edges: [Edge]) -> List<Size> {
     (kept, absorbed) = joiner.larger_first(offer.low, offer.high)
     spec before = joiner.bonds
     proof sums_are_symmetric(before, edges, leader_of)
+    proof joined_sums_fit(before, edges, leader_of, kept, absorbed)
     proof attraction_makes_a_good_join(edges, leader_of, kept, absorbed)
     joiner.join(kept, absorbed)
     _ = sets.union(kept, absorbed)
@@ -63,7 +67,8 @@ fn is_better(x: Offer, y: Offer) -> Bool {
 }
 
 fn Joiner.new(group_count: Size, edges: [Edge]) -> Joiner {
-  proved require is_contracted(edges, group_count)
+  proved require is_contracted(edges, group_count), is_light(edges)
+  claim never panics
   claim result.bonds.size == group_count
   claim sums_edges(result.bonds, edges, alone(group_count))
   claim is_all_offered(result.bonds, result.offers.items())
@@ -73,7 +78,8 @@ fn Joiner.new(group_count: Size, edges: [Edge]) -> Joiner {
 }
 
 fn sum_edges(group_count: Size, edges: [Edge]) -> List<Map<Size, Bond>> {
-  proved require is_contracted(edges, group_count)
+  proved require is_contracted(edges, group_count), is_light(edges)
+  claim never panics
   claim result.size == group_count and has_neighbors_in_range(result)
   claim sums_edges(result, edges, alone(group_count))
 
@@ -82,6 +88,8 @@ fn sum_edges(group_count: Size, edges: [Edge]) -> List<Map<Size, Bond>> {
     invariant bonds.size == group_count and has_neighbors_in_range(bonds)
     invariant sums_edges(bonds, edges[..at], alone(group_count))
 
+    proof pull_is_bounded(edges, at + 1, alone(group_count), edge.a, edge.b)
+    proof pull_is_bounded(edges, at + 1, alone(group_count), edge.b, edge.a)
     bonds[edge.a].get_or_insert(edge.b, Bond {}).add(bond_of(edge))
     bonds[edge.b].get_or_insert(edge.a, Bond {}).add(bond_of(edge))
   }
@@ -120,7 +128,8 @@ fn Joiner.larger_first(self, a: Size, b: Size) -> (Size, Size) {
 
 fn Joiner.join(edit self, kept: Size, absorbed: Size) {
   proved require kept < @bonds.size, absorbed < @bonds.size, kept != absorbed
-  proved require is_symmetric(@bonds)
+  proved require is_symmetric(@bonds), can_add_rows(@bonds, kept, absorbed)
+  claim never panics
   claim @bonds.size == old @bonds.size
   claim is_join_of(@bonds, old @bonds, kept, absorbed)
   claim keeps_offers(self, old self)
@@ -154,6 +163,7 @@ fn Joiner.join(edit self, kept: Size, absorbed: Size) {
 
 fn Joiner.set_bond(edit self, a: Size, b: Size, bond: Bond) {
   proved require a < @bonds.size, b < @bonds.size, a != b
+  claim never panics
   claim @bonds.size == old @bonds.size and keeps_offers(self, old self)
   claim every x in 0..@bonds.size {
     every y in 0..@bonds.size {

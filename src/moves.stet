@@ -4,8 +4,8 @@ part proofs/moves
 
 import ./bonds { Bond, bond_of }
 import ./judgments { Edge }
-import ./partitions { count_groups, is_contracted, keeps_apart }
-import ./rules { cost_of, is_permitted, move_helps, no_move_helps }
+import ./partitions { count_groups, is_contracted, is_numbered_below, keeps_apart }
+import ./rules { cost_of, is_light, is_permitted, move_helps, no_move_helps, total_weight }
 import ./worklist { Worklist }
 
 // An edge, as one of its ends sees it.
@@ -13,12 +13,13 @@ pub data Link { to: Size, bond: Bond }
 
 // Edges, and the links that they give each node.
 pub type Graph { pub readonly edges: [Edge], pub readonly links: List<List<Link>> }
-  claim is_contracted(@edges, @links.size)
+  claim is_contracted(@edges, @links.size) and is_light(@edges)
   claim every node, own in @links { own == links_of(@edges, node) }
 
 // No edge may have the same node at both ends.
 pub fn link_nodes(node_count: Size, edges: [Edge]) -> Graph {
-  proved require is_contracted(edges, node_count)
+  proved require is_contracted(edges, node_count), is_light(edges)
+  claim never panics
   claim result.edges == edges and result.links.size == node_count
 
   var links = List.filled(node_count, List<Link>())
@@ -36,6 +37,8 @@ pub fn move_nodes(graph: Graph, edit group_of: List<Size>) -> Bool {
   spec edges = graph.edges
 
   proved require group_of.size == graph.links.size, keeps_apart(edges, group_of)
+  proved require is_numbered_below(group_of, group_of.size)
+  claim never panics
   claim group_of.size == old group_of.size and keeps_apart(edges, group_of)
   claim if result { cost_of(edges, group_of) < cost_of(edges, old group_of) }
   claim terminates
@@ -49,7 +52,8 @@ pub fn move_nodes(graph: Graph, edit group_of: List<Size>) -> Bool {
   var waiting = Worklist(links.map(own => own.size))
   while waiting.next() is some(node) {
     invariant group_of.size == links.size and waiting.node_count() == links.size
-    invariant keeps_apart(edges, group_of) and every group in group_of { group < unused_group }
+    invariant keeps_apart(edges, group_of)
+    invariant is_numbered_below(group_of, unused_group) and unused_group <= 2 * links.size
     invariant if has_moved {
       cost_of(edges, group_of) < cost_of(edges, old group_of)
     } else {
@@ -62,12 +66,16 @@ pub fn move_nodes(graph: Graph, edit group_of: List<Size>) -> Bool {
 
     decreases (cost_of(edges, group_of), waiting.count())
 
+    proof links_are_sound(edges, links.size, node)
     target = better_group(links[node], group_of, group_of[node], unused_group) else continue
     proof cost_of_move(edges, group_of, node, target)
     proof unbarred_move_keeps_apart(edges, group_of, node, target)
     if target == unused_group { unused_group += 1 }
     group_of[node] = target
     has_moved = true
+
+    // Most of the numbers are gaps by now, so the caller can close those up and call again.
+    if unused_group > 2 * links.size { break }
 
     // A move can only give its neighbors a reason to move.
     for link in links[node] { waiting.add(link.to) }
@@ -78,7 +86,9 @@ pub fn move_nodes(graph: Graph, edit group_of: List<Size>) -> Bool {
 
 // Returns the best group that a node with these links may move to, if that beats the one it's in.
 fn better_group(links: [Link], group_of: [Size], current: Size, unused_group: Size) -> Size? {
-  proved require every group in group_of { group < unused_group }
+  proved require is_numbered_below(group_of, unused_group), strength(links) <= Int.max_value()
+  proved require every link in links { link.to < group_of.size }
+  claim never panics
   claim if result is none { is_content(links, group_of, current) }
   claim if result is some(target) {
     pull_toward(links, group_of, target) > pull_toward(links, group_of, current)
@@ -100,6 +110,7 @@ fn better_group(links: [Link], group_of: [Size], current: Size, unused_group: Si
 
     invariant every group, _ in bonds { group < unused_group }
 
+    proof pull_is_bounded(links, at + 1, group_of, group_of[link.to])
     bonds.get_or_insert(group_of[link.to], Bond {}).add(link.bond)
   }
 
@@ -154,6 +165,8 @@ pub spec fn links_of(edges: [Edge], node: Int) -> [Link] {
 pub spec fn pull_toward(links: [Link], group_of: [Size], group: Size) -> Int {
   links.sum(link => if group_of.get(link.to) == group { link.bond.pull } else { 0 })
 }
+
+spec fn strength(links: [Link]) -> Int { links.sum(link => max(link.bond.pull, -link.bond.pull)) }
 
 pub spec fn is_barred_from(links: [Link], group_of: [Size], group: Size) -> Bool {
   any link in links { link.bond.is_barred and group_of.get(link.to) == group }

@@ -1,18 +1,25 @@
 // Describes a grouping: who is in each group, and which evidence it goes against.
 
 import ./judgments { Edge }
-import ./rules { cost_of, lists_members, lists_overruled, weight_of }
+import ./rules {
+  cost_of, has_ends_below, is_light, lists_members, lists_overruled, total_weight, weight_of,
+}
 
 pub data Overruled { edges: List<Size>, cost: Int }
 
 // Returns the positions of the edges that the groups contradict, in order, and their total weight.
 pub fn find_overruled(edges: [Edge], group_of: [Size]) -> Overruled {
+  proved require is_light(edges), every edge in edges { has_ends_below(edge, group_of.size) }
+  claim never panics
   claim lists_overruled(result.edges, edges, group_of)
   claim result.cost == cost_of(edges, group_of)
   claim result.cost == result.edges.sum(at => weight_of(edges[at]))
 
   var overruled = List<Size>(), cost = 0
   for at, edge in edges {
+    invariant cost <= total_weight(edges[..at])
+
+    prove total_weight(edges[..at + 1]) <= total_weight(edges)
     if edge.is_contradicted_by(group_of) {
       overruled.push(at)
       cost += edge.weight()
@@ -24,6 +31,8 @@ pub fn find_overruled(edges: [Edge], group_of: [Size]) -> Overruled {
 
 // Returns each group's nodes, in ascending order.
 pub fn list_members(group_of: [Size]) -> List<List<Size>> {
+  proved require every group in group_of { group < group_of.size }
+  claim never panics
   claim lists_members(result, group_of)
 
   var groups = List<List<Size>>()

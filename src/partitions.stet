@@ -5,8 +5,8 @@ part proofs/partitions
 import graph { UnionFind }
 import ./judgments { Edge }
 import ./rules {
-  cost_of, goes_against, has_ends_below, cuts_no_group_edge, is_connected, refines, says_same,
-  is_permitted, is_together, join_helps, joined, no_join_helps, weight_of,
+  cost_of, cuts_no_group_edge, goes_against, has_ends_below, is_connected, is_permitted,
+  is_together, join_helps, joined, no_join_helps, refines, says_same, total_weight, weight_of,
 }
 
 // A UnionFind keeps its nodes in 32 bits.
@@ -14,7 +14,8 @@ pub type NodeCount = Int where 0 <= it <= 1 << 32
 
 // Numbers the sets from 0, in the order of their lowest nodes, and returns each node's number.
 pub fn number_sets(sets: UnionFind, node_count: NodeCount) -> List<Size> {
-  claim result.size == node_count
+  claim never panics
+  claim result.size == node_count and is_numbered_below(result, node_count)
   claim every node, number in result {
     every other, other_number in result {
       (number == other_number) == (sets.smallest_in_set(node) == sets.smallest_in_set(other))
@@ -43,7 +44,8 @@ pub fn connect(node_count: NodeCount, edges: [Edge], connects: fn(Edge) -> Bool)
     if connects(edge) { says_same(edge) }
   }
 
-  claim result.size == node_count
+  claim never panics
+  claim result.size == node_count and is_numbered_below(result, node_count)
   claim keeps_together(edges, connects, result) and is_finest(edges, connects, result)
   claim is_connected(edges, result)
   claim every node, group in result {
@@ -82,14 +84,17 @@ pub fn connect(node_count: NodeCount, edges: [Edge], connects: fn(Edge) -> Bool)
 }
 
 pub fn count_groups(group_of: [Size]) -> Int {
-  claim every group in group_of { group < result }
+  claim is_numbered_below(group_of, result)
+  claim result == 0 or group_of.has(result - 1)
 
   if group_of.max() is some(last) { last + 1 } else { 0 }
 }
 
 // Returns the edges of the graph whose nodes are the groups. Those inside a group are left out.
 pub fn contract(edges: [Edge], group_of: [Size]) -> List<Edge> {
-  claim result == contracted(edges, group_of)
+  proved require every edge in edges { has_ends_below(edge, group_of.size) }
+  claim never panics
+  claim result == contracted(edges, group_of) and total_weight(result) <= total_weight(edges)
   claim is_contracted(result, count_groups(group_of))
 
   var between = List<Edge>()
@@ -103,6 +108,8 @@ pub fn contract(edges: [Edge], group_of: [Size]) -> List<Edge> {
 
 // Undoes a contraction: each node goes to the group that its part went to.
 pub fn compose(part_of: [Size], group_of_part: [Size]) -> List<Size> {
+  proved require is_numbered_below(part_of, group_of_part.size)
+  claim never panics
   claim is_composed(result, part_of, group_of_part)
 
   part_of.map(part => group_of_part[part])
@@ -141,6 +148,10 @@ pub spec fn is_finest(edges: [Edge], connects: fn(Edge) -> Bool, group_of: [Size
   every labels: List<Size> {
     if keeps_together(edges, connects, labels) { refines(group_of, labels) }
   }
+}
+
+pub spec fn is_numbered_below(group_of: [Size], limit: Int) -> Bool {
+  every group in group_of { group < limit }
 }
 
 // Each edge joins two different nodes.

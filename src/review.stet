@@ -10,9 +10,9 @@ import ./chains { Loop, Step, close_loop, edges_by_node, is_barrier, is_index }
 import ./judgments { Edge }
 import ./partitions { is_between }
 import ./rules {
-  connects, count_different, explains_overruling, goes_against, has_ends_below, is_ascending,
-  is_permitted, is_connected, no_join_helps, join_helps, joined, cost_of, cuts_no_group_edge,
-  refines, is_walk, lists_heaviest, outranks, says_different, says_same,
+  connects, cost_of, count_different, cuts_no_group_edge, explains_overruling, goes_against,
+  has_ends_below, is_ascending, is_connected, is_permitted, is_walk, join_helps, joined,
+  lists_heaviest, no_join_helps, outranks, refines, says_different, says_same,
 }
 
 // Returns a loop for each of the heaviest overruled edges, heaviest first.

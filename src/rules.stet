@@ -19,6 +19,10 @@ pub spec fn weight_of(edge: Edge) -> Int {
   }
 }
 
+pub spec fn total_weight(edges: [Edge]) -> Int { edges.sum(edge => weight_of(edge)) }
+
+pub spec fn is_light(edges: [Edge]) -> Bool { total_weight(edges) <= Int.max_value() }
+
 pub spec fn goes_against(group_of: [Size], edge: Edge) -> Bool {
   match edge.judgment {
     :same(weight) => weight > 0 and not is_together(edge, group_of)

@@ -2,20 +2,24 @@
 
 import ./joins { join_groups }
 import ./judgments { Edge }
-import ./moves { link_nodes, move_nodes, content_nodes_cant_improve }
+import ./moves { content_nodes_cant_improve, link_nodes, move_nodes }
 import ./partitions {
-  NodeCount, expansion_is_connected, compose, expansion_adds_no_cost, connect, contract,
-  count_groups, is_contracted, keeps_apart, expansion_keeps_apart, expansion_leaves_no_join,
+  NodeCount, compose, connect, contract, count_groups, expansion_adds_no_cost,
+  expansion_is_connected, expansion_keeps_apart, expansion_leaves_no_join, is_contracted,
+  is_numbered_below, keeps_apart,
 }
-import ./rules { cost_of, goes_against, is_connected, refines, no_join_helps, no_move_helps }
+import ./rules {
+  cost_of, goes_against, is_connected, is_light, no_join_helps, no_move_helps, refines,
+}
 
 // Returns each node's group. The edges have to be contracted already, so that each joins two
 // different nodes and none is a must_be_same.
 //
 // This ends because each move and join lowers the cost, and no split raises it.
 pub fn search(node_count: NodeCount, edges: [Edge]) -> List<Size> {
-  proved require is_contracted(edges, node_count)
-  claim result.size == node_count
+  proved require is_contracted(edges, node_count), is_light(edges)
+  claim never panics
+  claim result.size == node_count and is_numbered_below(result, node_count)
   claim keeps_apart(edges, result) and no_move_helps(edges, result) and no_join_helps(edges, result)
   claim is_connected(edges, result)
   claim terminates
@@ -25,6 +29,7 @@ pub fn search(node_count: NodeCount, edges: [Edge]) -> List<Size> {
   while move_nodes(graph, edit group_of) {
     invariant group_of.size == node_count and keeps_apart(edges, group_of)
     invariant no_join_helps(edges, group_of) and is_connected(edges, group_of)
+    invariant is_numbered_below(group_of, node_count)
     decreases cost_of(edges, group_of)
 
     group_of = rejoin(edges, split(node_count, edges, group_of))
@@ -39,11 +44,14 @@ pub fn search(node_count: NodeCount, edges: [Edge]) -> List<Size> {
 fn split(node_count: NodeCount, edges: [Edge], group_of: List<Size>) -> List<Size> {
   proved require is_contracted(edges, node_count), group_of.size == node_count
   proved require keeps_apart(edges, group_of)
-  claim result.size == node_count and keeps_apart(edges, result)
+  claim never panics
+  claim result.size == node_count
+    and is_numbered_below(result, node_count)
+    and keeps_apart(edges, result)
   claim cost_of(edges, result) <= cost_of(edges, group_of) and is_connected(edges, result)
 
   piece_of = connect(node_count, edges, edge => {
-    edge.says_same() and group_of[edge.a] == group_of[edge.b]
+    edge.says_same() and group_of.get(edge.a) == group_of.get(edge.b)
   })
 
   prove refines(piece_of, group_of)
@@ -57,7 +65,10 @@ fn split(node_count: NodeCount, edges: [Edge], group_of: List<Size>) -> List<Siz
 // Joins whole pieces until no permitted join lowers the cost.
 fn rejoin(edges: [Edge], piece_of: [Size]) -> List<Size> {
   proved require is_contracted(edges, piece_of.size), keeps_apart(edges, piece_of)
-  proved require is_connected(edges, piece_of)
+  proved require is_connected(edges, piece_of), is_light(edges)
+  proved require piece_of.size <= 1 << 32, is_numbered_below(piece_of, piece_of.size)
+  claim never panics
+  claim is_numbered_below(result, piece_of.size)
   claim result.size == piece_of.size and keeps_apart(edges, result) and no_join_helps(edges, result)
   claim cost_of(edges, result) <= cost_of(edges, piece_of) and is_connected(edges, result)
 

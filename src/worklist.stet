@@ -13,12 +13,16 @@ data Entry { rank: Rank, is_queued: Bool }
 
 pub type Worklist { queues: List<Deque<Size>>, entries: List<Entry> }
   claim @queues.size == queue_count
+  claim every queue in @queues {
+    every node in queue { node < @entries.size }
+  }
   claim every node, entry in @entries {
     if entry.is_queued { @queues[entry.rank].items().has(node) }
   }
 
 // Every node starts out waiting.
 pub fn Worklist.new(link_counts: [Size]) -> Worklist {
+  claim never panics
   claim result.node_count() == link_counts.size
   claim every node in 0..link_counts.size { result.has(node) }
 
@@ -32,6 +36,8 @@ pub fn Worklist.new(link_counts: [Size]) -> Worklist {
 }
 
 pub fn Worklist.add(edit self, node: Size) {
+  proved require node < @node_count()
+  claim never panics
   claim @node_count() == (old self).node_count()
   claim every other: Int { @has(other) == (other == node or (old self).has(other)) }
 
@@ -41,6 +47,8 @@ pub fn Worklist.add(edit self, node: Size) {
 }
 
 pub fn Worklist.next(edit self) -> Size? {
+  claim never panics
+  claim if result is some(node) { node < @node_count() }
   claim @node_count() == (old self).node_count()
   claim every other: Int { @has(other) == (result != other and (old self).has(other)) }
   claim if result is not none { @count() < (old self).count() }

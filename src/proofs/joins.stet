@@ -77,6 +77,16 @@ spec fn sums_edges(bonds: [Map<Size, Bond>], edges: [Edge], leader_of: [Size]) -
   }
 }
 
+spec fn can_add_rows(bonds: [Map<Size, Bond>], a: Size, b: Size) -> Bool {
+  every other in 0..bonds.size {
+    other == a
+      or other == b
+      or -Int.max_value()
+        <= bond_at(bonds, a, other).pull + bond_at(bonds, b, other).pull
+        <= Int.max_value()
+  }
+}
+
 spec fn is_sum(total: Bond, first: Bond, second: Bond) -> Bool {
   total.pull == first.pull + second.pull
     and total.is_barred == (first.is_barred or second.is_barred)
@@ -296,5 +306,38 @@ proof fn no_offer_means_no_join(
     prove not attracts(edges, leader_of, x, y)
     helpful_join_attracts(edges, leader_of, x, y)
     renumbering_changes_nothing(edges, joined(group_of, kept, absorbed), joined(leader_of, x, y))
+  }
+}
+
+proof fn pull_is_bounded(edges: [Edge], count: Int, group_of: [Size], x: Int, y: Int) {
+  require 0 <= count <= edges.size
+  claim -total_weight(edges) <= pull_between(edges[..count], group_of, x, y) <= total_weight(edges)
+
+  prove total_weight(edges[..count]) <= total_weight(edges)
+  prove -total_weight(edges[..count])
+    <= pull_between(edges[..count], group_of, x, y)
+    <= total_weight(edges[..count])
+}
+
+proof fn joined_sums_fit(
+  bonds: [Map<Size, Bond>],
+  edges: [Edge],
+  leader_of: [Size],
+  kept: Size,
+  absorbed: Size,
+) {
+  require sums_edges(bonds, edges, leader_of), is_light(edges)
+  require kept < bonds.size, absorbed < bonds.size, kept != absorbed
+  claim can_add_rows(bonds, kept, absorbed)
+
+  prove every other in 0..bonds.size {
+    if other != kept and other != absorbed {
+      -Int.max_value()
+        <= bond_at(bonds, kept, other).pull + bond_at(bonds, absorbed, other).pull
+        <= Int.max_value()
+    }
+  } by {
+    pull_after_join(edges, leader_of, kept, absorbed, kept, other)
+    pull_is_bounded(edges, edges.size, joined(leader_of, kept, absorbed), kept, other)
   }
 }

@@ -61,3 +61,21 @@ proof fn unbarred_move_keeps_apart(edges: [Edge], group_of: [Size], node: Int, t
     unbarred_move_keeps_apart(edges[..edges.size - 1], group_of, node, target)
   }
 }
+
+proof fn links_are_sound(edges: [Edge], node_count: Int, node: Int) {
+  require is_contracted(edges, node_count)
+  claim every link in links_of(edges, node) { link.to < node_count }
+  claim strength(links_of(edges, node)) <= total_weight(edges)
+
+  if edges.size > 0 { links_are_sound(edges[..edges.size - 1], node_count, node) }
+}
+
+proof fn pull_is_bounded(links: [Link], count: Int, group_of: [Size], group: Size) {
+  require 0 <= count <= links.size
+  claim -strength(links) <= pull_toward(links[..count], group_of, group) <= strength(links)
+
+  prove strength(links[..count]) <= strength(links)
+  prove -strength(links[..count])
+    <= pull_toward(links[..count], group_of, group)
+    <= strength(links[..count])
+}
