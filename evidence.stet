@@ -109,6 +109,11 @@ pub fn cluster(node_count: NodeCount, edges: [Edge], max_loops: Size = 100) -> C
 
   claim if succeeds { rules.lists_heaviest(result.loops, edges, result.overruled) }
 
+  // Bad edges are always refused, and ahead of any contradiction.
+  claim if succeeds or fails :contradiction(_) {
+    rules.is_light(edges) and every edge in edges { rules.has_ends_below(edge, node_count) }
+  }
+
   claim if fails :contradiction(found) { rules.is_contradiction(edges, found) }
   claim if fails :unknown_node(at) {
     at < edges.size and not rules.has_ends_below(edges[at], node_count)

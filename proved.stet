@@ -1,10 +1,34 @@
 // What a caller would fear, ruled out by way of the claims on `cluster`. This file is only here for
 // its proofs.
 
-import ./evidence { Edge, Loop }
+import ./evidence { Clustering, Edge, Loop, NodeCount, Problem, cluster }
 import ./src/rules {
-  count_different, goes_against, is_contradiction, is_contradictory, is_permitted, is_walk,
-  says_different, says_same,
+  count_different, goes_against, has_ends_below, is_contradiction, is_contradictory, is_light,
+  is_permitted, is_walk, says_different, says_same,
+}
+
+// A call whose edges are in range and not too heavy gets groups if any groups could keep its
+// absolutes. Otherwise it's refused for a contradiction.
+pub fn cluster_valid_edges(node_count: NodeCount, edges: [Edge], max_loops: Size) -> Clustering
+    fails Problem {
+  proved require is_light(edges), every edge in edges { has_ends_below(edge, node_count) }
+  claim terminates
+  claim never panics
+  claim succeeds == any group_of: List<Size> {
+    group_of.size == node_count and is_permitted(edges, group_of)
+  }
+
+  claim succeeds or fails :contradiction(_)
+
+  cluster(node_count, edges, max_loops) catch problem {
+    if problem is :contradiction(found) {
+      prove every group_of: List<Size> { not is_permitted(edges, group_of) } by {
+        nothing_keeps_a_contradiction(edges, found, group_of)
+      }
+    }
+
+    fail problem
+  }
 }
 
 // A refusal for a contradiction is never a mistake: no groups at all could keep those absolutes.
