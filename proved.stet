@@ -36,8 +36,6 @@ pub proof fn nothing_keeps_a_contradiction(edges: [Edge], found: Loop, group_of:
   require is_contradiction(edges, found)
   claim not is_permitted(edges, group_of)
 
-  prove count_different(edges, found.chain) == 0
-
   nothing_upholds_a_loop(edges, found, group_of)
 }
 

@@ -6,13 +6,12 @@ part proofs/absolutes
 import ./chains { Loop, close_loop, edges_by_node }
 import ./judgments { Edge }
 import ./partitions {
-  NodeCount, connect, contracted, contraction_keeps_cost, contraction_keeps_permission,
-  expansion_keeps_apart, is_composed, is_finest, is_numbered_below, keeps_apart, keeps_together,
-  leaves,
+  NodeCount, connect, contracted, contraction_keeps_cost, contraction_keeps_permission, is_composed,
+  is_finest, is_numbered_below, keeps_apart, keeps_together, leaves,
 }
 import ./rules {
-  cost_of, goes_against, has_ends_below, is_connected, is_contradiction, is_permitted, is_together,
-  move_helps, no_move_helps, weight_of,
+  goes_against, has_ends_below, is_connected, is_contradiction, is_permitted, move_helps,
+  no_move_helps,
 }
 
 // Returns each node's bundle.

@@ -9,8 +9,7 @@ import ./partitions {
   NodeCount, alone, is_between, is_contracted, is_numbered_below, keeps_apart, number_sets,
 }
 import ./rules {
-  cost_of, cuts_no_group_edge, is_connected, is_light, is_permitted, is_together, join_helps,
-  joined, no_join_helps, refines, says_same, total_weight,
+  cost_of, is_connected, is_light, is_permitted, join_helps, joined, no_join_helps, total_weight,
 }
 
 // A join that would have saved `pull` when it was queued. It's stale if that has changed since.
@@ -56,7 +55,6 @@ pub fn join_groups(node_count: NodeCount, edges: [Edge]) -> List<Size> {
   }
 
   group_of = number_sets(sets, node_count)
-  proof renumbering_changes_nothing(edges, group_of, leader_of)
   proof no_offer_means_no_join(joiner.bonds, edges, leader_of, group_of)
   group_of
 }
@@ -108,12 +106,6 @@ fn list_offers(bonds: [Map<Size, Bond>]) -> List<Offer> {
     }
 
     for high, bond in neighbors {
-      invariant every x in 0..=low {
-        every y in 0..bonds.size {
-          (x == low and _rest.has(y)) or is_offered(bonds, offers, x, y)
-        }
-      }
-
       if low < high and bond.attracts() { offers.push(Offer { pull: bond.pull, low, high }) }
     }
   }

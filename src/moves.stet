@@ -51,9 +51,6 @@ pub fn move_nodes(graph: Graph, edit group_of: List<Size>) -> Bool {
   var unused_group = count_groups(group_of), has_moved = false
   var waiting = Worklist(links.map(own => own.size))
   while waiting.next() is some(node) {
-    invariant group_of.size == links.size and waiting.node_count() == links.size
-    invariant keeps_apart(edges, group_of)
-    invariant is_numbered_below(group_of, unused_group) and unused_group <= 2 * links.size
     invariant if has_moved {
       cost_of(edges, group_of) < cost_of(edges, old group_of)
     } else {

@@ -19,7 +19,6 @@ pub fn find_overruled(edges: [Edge], group_of: [Size]) -> Overruled {
   for at, edge in edges {
     invariant cost <= total_weight(edges[..at])
 
-    prove total_weight(edges[..at + 1]) <= total_weight(edges)
     if edge.is_contradicted_by(group_of) {
       overruled.push(at)
       cost += edge.weight()

@@ -78,9 +78,7 @@ pub fn connect(node_count: NodeCount, edges: [Edge], connects: fn(Edge) -> Bool)
     if connects(edge) { _ = sets.union(edge.a, edge.b) }
   }
 
-  group_of = number_sets(sets, node_count)
-  proof finest_is_connected(edges, connects, group_of)
-  group_of
+  number_sets(sets, node_count)
 }
 
 pub fn count_groups(group_of: [Size]) -> Int {

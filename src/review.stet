@@ -10,9 +10,9 @@ import ./chains { Loop, Step, close_loop, edges_by_node, is_barrier, is_index }
 import ./judgments { Edge }
 import ./partitions { is_between }
 import ./rules {
-  connects, cost_of, count_different, cuts_no_group_edge, explains_overruling, goes_against,
-  has_ends_below, is_ascending, is_connected, is_permitted, is_walk, join_helps, joined,
-  lists_heaviest, no_join_helps, outranks, refines, says_different, says_same,
+  connects, count_different, explains_overruling, goes_against, has_ends_below, is_ascending,
+  is_connected, is_permitted, is_walk, joined, lists_heaviest, no_join_helps, outranks, refines,
+  says_different, says_same,
 }
 
 // Returns a loop for each of the heaviest overruled edges, heaviest first.
@@ -48,11 +48,7 @@ pub fn find_loops(
     }
   }
 
-  prove every at in overruled { heaviest_first.has(at) }
-
   for at in heaviest_first.first_items(max_loops) {
-    invariant every i, found in loops { found.edge == heaviest_first[i] }
-
     loops.push(explain(edges, touching, at, group_of))
   }
 

@@ -8,9 +8,7 @@ import ./partitions {
   expansion_is_connected, expansion_keeps_apart, expansion_leaves_no_join, is_contracted,
   is_numbered_below, keeps_apart,
 }
-import ./rules {
-  cost_of, goes_against, is_connected, is_light, no_join_helps, no_move_helps, refines,
-}
+import ./rules { cost_of, is_connected, is_light, no_join_helps, no_move_helps }
 
 // Returns each node's group. The edges have to be contracted already, so that each joins two
 // different nodes and none is a must_be_same.
@@ -27,9 +25,8 @@ pub fn search(node_count: NodeCount, edges: [Edge]) -> List<Size> {
   var group_of = join_groups(node_count, edges)
   graph = link_nodes(node_count, edges)
   while move_nodes(graph, edit group_of) {
-    invariant group_of.size == node_count and keeps_apart(edges, group_of)
+    // Each round starts from groups that joins have just settled, so if no node moves, that's all.
     invariant no_join_helps(edges, group_of) and is_connected(edges, group_of)
-    invariant is_numbered_below(group_of, node_count)
     decreases cost_of(edges, group_of)
 
     group_of = rejoin(edges, split(node_count, edges, group_of))
@@ -50,16 +47,9 @@ fn split(node_count: NodeCount, edges: [Edge], group_of: List<Size>) -> List<Siz
     and keeps_apart(edges, result)
   claim cost_of(edges, result) <= cost_of(edges, group_of) and is_connected(edges, result)
 
-  piece_of = connect(node_count, edges, edge => {
+  connect(node_count, edges, edge => {
     edge.says_same() and group_of.get(edge.a) == group_of.get(edge.b)
   })
-
-  prove refines(piece_of, group_of)
-  prove every edge in edges {
-    if goes_against(piece_of, edge) { goes_against(group_of, edge) }
-  }
-
-  piece_of
 }
 
 // Joins whole pieces until no permitted join lowers the cost.

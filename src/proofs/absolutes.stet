@@ -13,8 +13,6 @@ pub proof fn bundles_keep_absolutes(
   require keeps_together(edges, is_tie, bundle_of), keeps_apart(edges, bundle_of)
   require keeps_apart(contracted(edges, bundle_of), group_of_bundle)
   claim is_permitted(edges, group_of)
-
-  expansion_keeps_apart(edges, bundle_of, group_of_bundle, group_of)
 }
 
 // A node that's tied to another can't move by itself. Any other is a whole bundle, so the search

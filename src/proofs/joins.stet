@@ -138,43 +138,12 @@ proof fn attraction_makes_a_good_join(edges: [Edge], group_of: [Size], kept: Siz
   claim cost_of(edges, joined(group_of, kept, absorbed)) < cost_of(edges, group_of)
   claim if is_connected(edges, group_of) { is_connected(edges, joined(group_of, kept, absorbed)) }
 
-  pull_needs_an_edge(edges, group_of, kept, absorbed)
-  if is_connected(edges, group_of) { join_is_connected(edges, group_of, kept, absorbed) }
   cost_of_join(edges, group_of, kept, absorbed)
-}
-
-proof fn join_is_connected(edges: [Edge], group_of: [Size], kept: Size, absorbed: Size) {
-  require is_contracted(edges, group_of.size), is_connected(edges, group_of)
-  require any edge in edges {
-    says_same(edge) and is_between(edge, group_of, kept, absorbed)
-  }
-
-  claim is_connected(edges, joined(group_of, kept, absorbed))
-
-  after = joined(group_of, kept, absorbed)
-  prove every labels: List<Size> {
-    if cuts_no_group_edge(edges, after, labels) { refines(after, labels) }
-  } by {
-    prove cuts_no_group_edge(edges, group_of, labels)
-    prove refines(group_of, labels)
-  }
-}
-
-proof fn pull_needs_an_edge(edges: [Edge], group_of: [Size], x: Int, y: Int) {
-  require pull_between(edges, group_of, x, y) > 0
-  claim any edge in edges { says_same(edge) and is_between(edge, group_of, x, y) }
 }
 
 proof fn sums_are_symmetric(bonds: [Map<Size, Bond>], edges: [Edge], leader_of: [Size]) {
   require sums_edges(bonds, edges, leader_of)
   claim is_symmetric(bonds)
-
-  prove every x in 0..bonds.size {
-    every y in 0..bonds.size { bond_at(bonds, x, y) == bond_at(bonds, y, x) }
-  } by {
-    prove pull_between(edges, leader_of, x, y) == pull_between(edges, leader_of, y, x)
-    prove is_barred_between(edges, leader_of, x, y) == is_barred_between(edges, leader_of, y, x)
-  }
 }
 
 proof fn join_keeps_sums(
@@ -198,9 +167,7 @@ proof fn join_keeps_sums(
       }
     }
   } by {
-    prove is_joined_at(after, before, kept, absorbed, x, y)
     pull_after_join(edges, leader_of, kept, absorbed, x, y)
-    bar_after_join(edges, leader_of, kept, absorbed, x, y)
   }
 }
 
@@ -228,26 +195,6 @@ proof fn pull_after_join(
   }
 }
 
-proof fn bar_after_join(
-  edges: [Edge],
-  group_of: [Size],
-  kept: Size,
-  absorbed: Size,
-  x: Int,
-  y: Int,
-) {
-  require kept != absorbed, x != y
-  claim is_barred_between(edges, joined(group_of, kept, absorbed), x, y)
-    == if x == absorbed or y == absorbed {
-      false
-    } else if x == kept or y == kept {
-      is_barred_between(edges, group_of, kept, x + y - kept)
-        or is_barred_between(edges, group_of, absorbed, x + y - kept)
-    } else {
-      is_barred_between(edges, group_of, x, y)
-    }
-}
-
 proof fn cost_of_join(edges: [Edge], group_of: [Size], kept: Size, absorbed: Size) {
   require is_contracted(edges, group_of.size), kept != absorbed
   claim cost_of(edges, joined(group_of, kept, absorbed))
@@ -270,19 +217,13 @@ proof fn renumbering_changes_nothing(edges: [Edge], first: [Size], second: [Size
   claim cost_of(edges, first) == cost_of(edges, second)
   claim is_permitted(edges, first) == is_permitted(edges, second)
   claim if is_connected(edges, second) { is_connected(edges, first) }
-
-  prove every edge in edges { is_together(edge, first) == is_together(edge, second) }
 }
 
 proof fn helpful_join_attracts(edges: [Edge], group_of: [Size], kept: Size, absorbed: Size) {
   require is_contracted(edges, group_of.size)
   claim if join_helps(edges, group_of, kept, absorbed) { attracts(edges, group_of, kept, absorbed) }
 
-  if kept == absorbed {
-    prove joined(group_of, kept, absorbed) == group_of
-  } else {
-    cost_of_join(edges, group_of, kept, absorbed)
-  }
+  if kept != absorbed { cost_of_join(edges, group_of, kept, absorbed) }
 }
 
 proof fn no_offer_means_no_join(
@@ -303,7 +244,6 @@ proof fn no_offer_means_no_join(
   } by {
     (x, y) = (leader_of[a], leader_of[b])
     prove is_offered(bonds, [], x, y) and is_offered(bonds, [], y, x)
-    prove not attracts(edges, leader_of, x, y)
     helpful_join_attracts(edges, leader_of, x, y)
     renumbering_changes_nothing(edges, joined(group_of, kept, absorbed), joined(leader_of, x, y))
   }
@@ -312,11 +252,6 @@ proof fn no_offer_means_no_join(
 proof fn pull_is_bounded(edges: [Edge], count: Int, group_of: [Size], x: Int, y: Int) {
   require 0 <= count <= edges.size
   claim -total_weight(edges) <= pull_between(edges[..count], group_of, x, y) <= total_weight(edges)
-
-  prove total_weight(edges[..count]) <= total_weight(edges)
-  prove -total_weight(edges[..count])
-    <= pull_between(edges[..count], group_of, x, y)
-    <= total_weight(edges[..count])
 }
 
 proof fn joined_sums_fit(

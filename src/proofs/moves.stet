@@ -73,9 +73,4 @@ proof fn links_are_sound(edges: [Edge], node_count: Int, node: Int) {
 proof fn pull_is_bounded(links: [Link], count: Int, group_of: [Size], group: Size) {
   require 0 <= count <= links.size
   claim -strength(links) <= pull_toward(links[..count], group_of, group) <= strength(links)
-
-  prove strength(links[..count]) <= strength(links)
-  prove -strength(links[..count])
-    <= pull_toward(links[..count], group_of, group)
-    <= strength(links[..count])
 }

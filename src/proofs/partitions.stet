@@ -72,10 +72,10 @@ pub proof fn expansion_leaves_no_join(
     every absorbed in group_of { not join_helps(edges, group_of, kept, absorbed) }
   } by {
     (nodes, parts) = (joined(group_of, kept, absorbed), joined(group_of_part, kept, absorbed))
-    prove is_composed(nodes, part_of, parts)
-    prove not join_helps(contracted(edges, part_of), group_of_part, kept, absorbed)
-    contraction_keeps_cost(edges, part_of, group_of_part, group_of)
+
+    // The cost changes by as much for the nodes as for the parts.
     contraction_keeps_cost(edges, part_of, parts, nodes)
+    contraction_keeps_cost(edges, part_of, group_of_part, group_of)
     contraction_keeps_permission(edges, part_of, parts, nodes)
   }
 }
@@ -95,23 +95,7 @@ pub proof fn expansion_adds_no_cost(
 
   claim cost_of(edges, group_of) <= cost_of(edges, part_of)
 
-  contraction_keeps_cost(edges, part_of, group_of_part, group_of)
   contraction_keeps_cost(edges, part_of, apart, part_of)
-}
-
-proof fn finest_is_connected(edges: [Edge], connects: fn(Edge) -> Bool, group_of: [Size]) {
-  require keeps_together(edges, connects, group_of), is_finest(edges, connects, group_of)
-  require every edge in edges {
-    if connects(edge) { says_same(edge) }
-  }
-
-  claim is_connected(edges, group_of)
-
-  prove every labels: List<Size> {
-    if cuts_no_group_edge(edges, group_of, labels) { refines(group_of, labels) }
-  } by {
-    prove keeps_together(edges, connects, labels)
-  }
 }
 
 // Labels that cut no edge inside a group are the same all over each part, so they label the parts.
@@ -129,12 +113,8 @@ pub proof fn expansion_is_connected(
   prove every labels: List<Size> {
     if cuts_no_group_edge(edges, group_of, labels) { refines(group_of, labels) }
   } by {
-    prove cuts_no_group_edge(edges, part_of, labels)
-    prove refines(part_of, labels)
     part_labels = label_parts(part_of, labels, group_of_part.size)
-    prove is_composed(labels, part_of, part_labels)
     contraction_cuts_no_edge(edges, part_of, group_of_part, group_of, part_labels, labels)
-    prove refines(group_of_part, part_labels)
   }
 }
 

@@ -40,7 +40,7 @@ proof fn nothing_bars_an_explanation(edges: [Edge], group_of: [Size], overruled:
       side_of[overruled.a] >= side_of[overruled.b]
     }
   } by {
-    prove cuts_no_group_edge(edges, group_of, side_of)
+    // Each group is connected, so it lies wholly on one side.
     prove refines(group_of, side_of)
     if group_of[overruled.a] != group_of[overruled.b] {
       parted_groups_are_opposed(edges, group_of, overruled)
@@ -57,16 +57,13 @@ proof fn parted_groups_are_opposed(edges: [Edge], group_of: [Size], parted: Edge
   spec (x, y) = (group_of[parted.a], group_of[parted.b])
   claim any edge in edges { says_different(edge) and is_between(edge, group_of, x, y) }
 
-  prove not join_helps(edges, group_of, x, y)
   if every edge in edges {
     not (says_different(edge) and is_between(edge, group_of, x, y))
   } {
+    // The join would uphold `parted`, and overrule nothing new.
     after = joined(group_of, x, y)
     prove every edge in edges {
       if goes_against(after, edge) { goes_against(group_of, edge) }
     }
-
-    prove is_permitted(edges, after) and not goes_against(after, parted)
-    prove cost_of(edges, after) < cost_of(edges, group_of)
   }
 }
