@@ -13,6 +13,7 @@
 4. I can't lower the cost by moving one node, unless the move breaks an absolute judgment.
 5. Every node is in exactly one group.
 6. Every loop that I'm asked to review is made of my own edges, and really is contradictory.
+7. Every call ends, with groups or a refusal, and never panics.
 
 ## Other rules that a user would notice
 - An edge of weight 0 is no evidence. It's never overruled, and never in a loop.

@@ -50,24 +50,31 @@ A loop has exactly one edge that says "different", so its edges can't all be rig
 | `:too_heavy` | The weights add up to more than an Int holds. |
 
 ## How it searches
-Nodes that must be the same are treated as one. The search keeps merging the two groups that are drawn together most strongly. Then it moves nodes, splits any group that has come apart and joins groups again, until none of that helps.
+Nodes that must be the same are treated as one. The search keeps merging the two groups that are drawn together most strongly. Then it moves nodes, splits any group that has come apart and joins groups again, until none of that helps. Nodes with few edges are tried first, so a record with an edge to every other isn't read again after each move.
 
 The cheapest grouping is NP-hard to find, so this one may cost more. On 200 random graphs of seven nodes, it was the cheapest in 193.
 
 On one core, 100,000 records with 500,000 judgments took under a second. A million with five million took about 15 s, or 50 s when the judgments were pure noise, and under 1.5 GB. There's no bound on the number of rounds. Each loop may search all of its one or two groups, so asking for every loop of a huge group is slow.
 
 ## What's proved
-These hold for every call that returns or fails. The claims are on `cluster`, in the terms of src/rules.stet.
-- Every node is in exactly one group, and `groups` and `group_of` agree.
+These hold for every call. The claims are on `cluster`, in the terms of src/rules.stet, and in proved.stet.
+- A call ends and doesn't panic.
+- No result violates an absolute judgment.
+- If your edges are in range and not too heavy, you get groups whenever any groups could keep your absolutes. Otherwise you're refused for a contradiction, with a real chain of them that can't all hold.
+- Edges that are out of range or too heavy are always refused, ahead of any contradiction, and the reason that's given is true.
+- Every node is in exactly one group, and `groups` and `group_of` agree. Each group is connected by "same" edges.
 - `overruled` has exactly the edges that the groups contradict, and `cost` is exactly their weight.
-- Moving any one node, to another group or a new one, either violates an absolute judgment or doesn't lower the cost.
-- A refusal for a contradiction shows a real chain of your absolutes, and no grouping could keep them all (proved.stet). The other two failures only happen for the reasons above.
-- There are as many loops as you asked for, or one for each overruled edge if that's fewer. Each is an overruled edge and an unbroken chain of upheld edges between its ends.
+- Moving any one node, to another group or a new one, either violates an absolute judgment or doesn't lower the cost. The same goes for joining any two groups.
+- Each loop is an overruled edge and an unbroken chain of upheld edges between its ends. Exactly one of its edges says "different" and none has weight 0, so no groups at all could uphold the whole loop.
+- There are as many loops as you asked for, or one for each overruled edge if that's fewer. They're those of the heaviest overruled edges, heaviest first, once each.
 
-**Checked on every call:** no result violates an absolute judgment. The package checks its answer, and would panic rather than return such a one.
+The proofs say nothing of how long a call takes, and suppose that memory doesn't run out. They rely on the claims of Stet's std and `graph`, among them an unproved one that a sort only asks for the keys of its own items.
 
 **Only tested,** against a plain model and by examples:
-- A call ends and doesn't panic, so contradictory absolutes do get their refusal.
-- It doesn't help to join two groups, or to move a set of nodes that must be the same.
-- No group is empty, each is connected by "same" edges, and they come in the order above.
-- Each loop has exactly one "different" edge and the shortest chain, and the loops are those of the heaviest overruled edges, once each.
+- Each chain is the shortest, and visits no node twice. A refusal shows the first `must_differ` that can't hold.
+- `max_loops` changes nothing but the loops.
+- It doesn't help to move a set of nodes that must be the same.
+- No group is empty, and they come in the order above.
+- `same`, `different`, `must_be_same` and `must_differ` make the edges that they name, and a failure prints as it should.
+- How near the cost comes to the cheapest.
+- Speed. test/large.stet fails if a large graph is slow, in any of several shapes and with its nodes numbered either way.

@@ -1,4 +1,5 @@
-// Why the joiner's table always holds the sums of the edges between its groups.
+// Why the joiner's table always holds the sums of the edges between its groups, and so why each
+// join that it makes is permitted and helps, and it misses none.
 
 part of joins
 

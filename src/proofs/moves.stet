@@ -1,4 +1,4 @@
-// Why a node's links are enough to tell that no move of it would help.
+// Why a node's links are enough to tell which moves of it are permitted and would help.
 
 part of moves
 

@@ -1,4 +1,4 @@
-// Why a chain that explains an overruled edge makes a contradictory loop with it.
+// Why each overruled edge has a chain that explains it, and why the two make a contradictory loop.
 
 part of review
 
