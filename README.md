@@ -68,7 +68,7 @@ These hold for every call. The claims are on `cluster`, in the terms of src/rule
 - Each loop is an overruled edge and an unbroken chain of upheld edges between its ends. Exactly one of its edges says "different" and none has weight 0, so no groups at all could uphold the whole loop.
 - There are as many loops as you asked for, or one for each overruled edge if that's fewer. They're those of the heaviest overruled edges, heaviest first, once each.
 
-The proofs say nothing of how long a call takes, and suppose that memory doesn't run out. They rely on the claims of Stet's std and `graph`, among them an unproved one that a sort only asks for the keys of its own items.
+The proofs say nothing of how long a call takes, and suppose that memory doesn't run out. They rely on the claims of Stet's std and `graph`, among them an unproved one that a sort only asks for the keys of its own items. A project that imports the package proves many of them again in its own `stet prove`, and slow/importer.sh checks that it can.
 
 **Only tested,** against a plain model and by examples:
 - Each chain is the shortest, and visits no node twice. A refusal shows the first `must_differ` that can't hold.

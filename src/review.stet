@@ -77,11 +77,14 @@ fn explain(edges: [Edge], touching: [List<Size>], at: Size, group_of: [Size]) ->
 // group, and "different" edges only from the group where it starts to the one where it ends. So it
 // never uses an overruled edge, and the whole loop has exactly one edge that says "different".
 fn may_explain(overruled: Edge, step: Step, group_of: [Size]) -> Bool {
+  claim result == is_explaining_step(overruled, step, group_of)
   claim if result and connects(step.edge, step.from, step.to) {
     not goes_against(group_of, step.edge)
   }
 
-  (from, to) = (group_of[step.from], group_of[step.to])
+  (from, to) = (group_of.get(step.from), group_of.get(step.to))
   if from == to { return step.edge.says_same() }
-  step.edge.says_different() and from == group_of[overruled.a] and to == group_of[overruled.b]
+  step.edge.says_different()
+    and from == group_of.get(overruled.a)
+    and to == group_of.get(overruled.b)
 }

@@ -2,8 +2,13 @@
 
 part of moves
 
+// A proof's lists can be of any size, but a link can only name a node that code's lists have room
+// for.
+const max_nodes = 1 << 48
+
 // If no node is drawn anywhere more than to its own group, no permitted move lowers the cost.
 pub proof fn content_nodes_cant_improve(edges: [Edge], group_of: [Size]) {
+  require group_of.size <= max_nodes
   require is_contracted(edges, group_of.size)
   require every node in 0..group_of.size {
     is_content(links_of(edges, node), group_of, group_of[node])
@@ -19,6 +24,7 @@ pub proof fn content_nodes_cant_improve(edges: [Edge], group_of: [Size]) {
 }
 
 proof fn content_node_cant_improve(edges: [Edge], group_of: [Size], node: Int, target: Size) {
+  require group_of.size <= max_nodes
   require is_contracted(edges, group_of.size), 0 <= node < group_of.size
   require is_content(links_of(edges, node), group_of, group_of[node])
   claim not move_helps(edges, group_of, node, target)
@@ -31,6 +37,7 @@ proof fn content_node_cant_improve(edges: [Edge], group_of: [Size], node: Int, t
 }
 
 proof fn cost_of_move(edges: [Edge], group_of: [Size], node: Int, target: Size) {
+  require group_of.size <= max_nodes
   require is_contracted(edges, group_of.size), 0 <= node < group_of.size
   claim cost_of(edges, group_of.with_item_at(node, target)) - cost_of(edges, group_of)
     == pull_toward(links_of(edges, node), group_of, group_of[node])
@@ -42,6 +49,7 @@ proof fn cost_of_move(edges: [Edge], group_of: [Size], node: Int, target: Size) 
 }
 
 proof fn barred_move_is_not_permitted(edges: [Edge], group_of: [Size], node: Int, target: Size) {
+  require group_of.size <= max_nodes
   require is_contracted(edges, group_of.size), 0 <= node < group_of.size
   claim if is_barred_from(links_of(edges, node), group_of, target) {
     not is_permitted(edges, group_of.with_item_at(node, target))
@@ -53,6 +61,7 @@ proof fn barred_move_is_not_permitted(edges: [Edge], group_of: [Size], node: Int
 }
 
 proof fn unbarred_move_keeps_apart(edges: [Edge], group_of: [Size], node: Int, target: Size) {
+  require group_of.size <= max_nodes
   require is_contracted(edges, group_of.size), 0 <= node < group_of.size
   require keeps_apart(edges, group_of), not is_barred_from(links_of(edges, node), group_of, target)
   claim keeps_apart(edges, group_of.with_item_at(node, target))

@@ -86,16 +86,15 @@ pub proof fn expansion_adds_no_cost(
   group_of_part: [Size],
   group_of: [Size],
 ) {
-  spec apart = alone(group_of_part.size)
   spec between = contracted(edges, part_of)
 
   require every edge in edges { has_ends_below(edge, part_of.size) }
-  require is_composed(group_of, part_of, group_of_part)
-  require cost_of(between, group_of_part) <= cost_of(between, apart)
+  require is_composed(group_of, part_of, group_of_part), group_of_part.size <= 1 << 32
+  require cost_of(between, group_of_part) <= cost_of(between, alone(group_of_part.size))
 
   claim cost_of(edges, group_of) <= cost_of(edges, part_of)
 
-  contraction_keeps_cost(edges, part_of, apart, part_of)
+  contraction_keeps_cost(edges, part_of, alone(group_of_part.size), part_of)
 }
 
 // Labels that cut no edge inside a group are the same all over each part, so they label the parts.

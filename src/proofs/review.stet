@@ -2,6 +2,15 @@
 
 part of review
 
+// What `may_explain` tests, in the terms of the rules.
+spec fn is_explaining_step(overruled: Edge, step: Step, group_of: [Size]) -> Bool {
+  (from, to) = (group_of.get(step.from), group_of.get(step.to))
+  if from == to { return says_same(step.edge) }
+  says_different(step.edge)
+    and from == group_of.get(overruled.a)
+    and to == group_of.get(overruled.b)
+}
+
 // A chain has taken one "different" edge if it has left its first group, and otherwise none.
 proof fn chain_crosses_once(
   edges: [Edge],
@@ -15,7 +24,11 @@ proof fn chain_crosses_once(
   require has_ends_below(overruled, group_of.size), is_walk(edges, chain, nodes)
   require nodes[0] == overruled.a, 0 <= steps <= chain.size
   require every i, at in chain {
-    may_explain(overruled, Step { edge: edges[at], from: nodes[i], to: nodes[i + 1] }, group_of)
+    is_explaining_step(
+      overruled,
+      Step { edge: edges[at], from: nodes[i], to: nodes[i + 1] },
+      group_of,
+    )
   }
 
   claim count_different(edges, chain[..steps])
