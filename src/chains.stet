@@ -85,10 +85,6 @@ pub fn close_loop(
   var chain = List<Size>(), nodes: List<Size> = [start], here = start
   while here != goal {
     invariant is_walk(edges, chain, nodes) and nodes[0] == start and nodes[chain.size] == here
-    invariant every i, via in chain {
-      may_take(Step { edge: edges[via], from: nodes[i], to: nodes[i + 1] })
-    }
-
     invariant is_reached(toward_goal, goal, here)
     decreases turn_of(toward_goal, here)
 

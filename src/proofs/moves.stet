@@ -30,6 +30,7 @@ proof fn content_node_cant_improve(edges: [Edge], group_of: [Size], node: Int, t
   claim not move_helps(edges, group_of, node, target)
 
   if is_barred_from(links_of(edges, node), group_of, target) {
+    // However hard that group pulls, the move would break a must_differ.
     barred_move_is_not_permitted(edges, group_of, node, target)
   } else {
     cost_of_move(edges, group_of, node, target)
