@@ -120,6 +120,31 @@ fn dense_noise(node_count: Size) {
   timed("dense noise", node_count, edges, found => found.cost < cost_alone)
 }
 
+// Nodes in a row, each compared with the next few. `pattern` repeats along the row, and gives a
+// node's scores, nearest first. A negative one says "different".
+fn band_edges(node_count: Size, pattern: [List<Int>]) -> List<Edge> {
+  var edges = List<Edge>()
+  for a in 0..node_count {
+    for gap, score in pattern[a % pattern.size].first_items(node_count - 1 - a) {
+      b = a + 1 + gap
+      if score > 0 { edges.push(same(a, b, score)) }
+      if score < 0 { edges.push(different(a, b, -score)) }
+    }
+  }
+
+  edges
+}
+
+fn beats_staying_alone(found: Clustering, edges: [Edge]) -> Bool {
+  found.cost < edges.sum(edge => if edge.judgment is :same(weight) { weight } else { 0 })
+}
+
+// A move makes a join help, which makes the next move help, and so on along the row.
+fn zipper(node_count: Size) {
+  edges = band_edges(node_count, [[7, 0, 0, -4], [6, 0, 0, -9, 8, -9]])
+  timed("zipper", node_count, edges, found => beats_staying_alone(found, edges))
+}
+
 // The only loop goes through every node.
 fn ring(node_count: Size) {
   var edges = List.filled_by(node_count - 1, node => same(node, node + 1, 1))
@@ -150,6 +175,7 @@ fn main() {
   star(node_count)
   junk_record(node_count)
   musical_chairs(node_count)
+  zipper(node_count / 5)
   ring(node_count)
   long_contradiction(node_count)
   noise(node_count)
