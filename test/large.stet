@@ -145,6 +145,18 @@ fn zipper(node_count: Size) {
   timed("zipper", node_count, edges, found => beats_staying_alone(found, edges))
 }
 
+// Whatever one change sets off in a repeating pattern can happen again all along the row. The last
+// node is a junk record, which is next to all of that.
+fn drawn_bands(node_count: Size) {
+  for seed in 0..200 {
+    var rng = random.new(seed)
+    pattern = List.filled_by(3, _ => List.filled_by(8, _ => rng.between(-9, 9)))
+    var edges = band_edges(node_count - 1, pattern)
+    for node in 0..node_count - 1 { edges.push(different(node_count - 1, node, 1)) }
+    timed_once("band {pattern}", node_count, edges, found => beats_staying_alone(found, edges))
+  }
+}
+
 // The only loop goes through every node.
 fn ring(node_count: Size) {
   var edges = List.filled_by(node_count - 1, node => same(node, node + 1, 1))
@@ -175,6 +187,7 @@ fn main() {
   star(node_count)
   junk_record(node_count)
   musical_chairs(node_count)
+  drawn_bands(node_count / 10)
   zipper(node_count / 5)
   ring(node_count)
   long_contradiction(node_count)
