@@ -50,7 +50,7 @@ A loop has exactly one edge that says "different", so its edges can't all be rig
 | `:too_heavy` | The weights add up to more than an Int holds. |
 
 ## How it searches
-Nodes that must be the same are treated as one. The search keeps merging the two groups that are drawn together most strongly. Then it moves nodes, splits any group that has come apart and joins groups again, until none of that helps. Nodes with few edges are tried first, so a record with an edge to every other isn't read again after each move.
+Nodes that must be the same are treated as one. The search keeps merging the two groups that are drawn together most strongly. Then it moves nodes, splits any group that has come apart and joins groups again, until none of that helps. Nodes with few edges are tried first, so a record with an edge to every other isn't read again after each move. If the rounds go on, small groups next to a move are split and joined on the spot.
 
 The cheapest grouping is NP-hard to find, so this one may cost more. On 200 random graphs of seven nodes, it was the cheapest in 193.
 

@@ -1,10 +1,11 @@
-// Moves one node at a time to the group that pulls it hardest.
+// Moves one node, or one piece of a group, at a time to the group that pulls it hardest.
 
 part proofs/moves
 
 import ./bonds { Bond, bond_of }
 import ./judgments { Edge }
 import ./partitions { count_groups, is_contracted, is_numbered_below, keeps_apart }
+import ./pieces { better_group_for_piece, find_piece, moved }
 import ./rules { cost_of, is_light, is_permitted, move_helps, no_move_helps, total_weight }
 import ./worklist { Worklist }
 
@@ -32,8 +33,9 @@ pub fn link_nodes(node_count: Size, edges: [Edge]) -> Graph {
 }
 
 // Makes permitted moves while they lower the cost, and returns whether it made any. It may leave
-// gaps in the numbers of the groups.
-pub fn move_nodes(graph: Graph, edit group_of: List<Size>) -> Bool {
+// gaps in the numbers of the groups. Next to each move it also tries whole pieces, if they have at
+// most `reach` nodes and links.
+pub fn move_nodes(graph: Graph, edit group_of: List<Size>, reach: Size) -> Bool {
   spec edges = graph.edges
 
   proved require group_of.size == graph.links.size, keeps_apart(edges, group_of)
@@ -49,8 +51,15 @@ pub fn move_nodes(graph: Graph, edit group_of: List<Size>) -> Bool {
 
   links = graph.links
   var unused_group = count_groups(group_of), has_moved = false
-  var waiting = Worklist(links.map(own => own.size))
-  while waiting.next() is some(node) {
+  var waiting = Worklist(links.map(own => own.size), reach)
+
+  // The groups that have lost a node, which may have been all that held them together.
+  var thinned = Set<Size>()
+  while waiting.next() is some(job) {
+    invariant group_of.size == links.size and keeps_apart(edges, group_of)
+    invariant is_numbered_below(group_of, unused_group) and 0 <= unused_group <= 2 * links.size
+    invariant waiting.node_count() == links.size
+    invariant has_moved or not waiting.has_pieces()
     invariant if has_moved {
       cost_of(edges, group_of) < cost_of(edges, old group_of)
     } else {
@@ -61,34 +70,77 @@ pub fn move_nodes(graph: Graph, edit group_of: List<Size>) -> Bool {
       waiting.has(seen) or is_content(own, group_of, group_of[seen])
     }
 
-    decreases (cost_of(edges, group_of), waiting.count())
+    decreases (cost_of(edges, group_of), 2 * links.size - unused_group, waiting.count())
 
-    proof links_are_sound(edges, links.size, node)
-    target = better_group(links[node], group_of, group_of[node], unused_group) else continue
-    proof cost_of_move(edges, group_of, node, target)
-    proof unbarred_move_keeps_apart(edges, group_of, node, target)
+    current = group_of[job.node]
+    var nodes: List<Size> = [job.node]
+    target = if job.is_for_piece {
+      piece = find_piece(graph, group_of, job.node, reach)
+      waiting.drop_pieces(piece.nodes)
+      if not piece.is_whole { continue }
+      nodes = piece.nodes
+      better_group_for_piece(graph, group_of, nodes, current, unused_group, thinned.has(current))
+        else continue
+    } else {
+      proof links_are_sound(edges, links.size, job.node)
+      better = better_group(links[job.node], group_of, current, unused_group) else continue
+      proof cost_of_move(edges, group_of, job.node, better)
+      proof unbarred_move_keeps_apart(edges, group_of, job.node, better)
+      prove moved(group_of, nodes, nodes.size, better) == group_of.with_item_at(job.node, better)
+      better
+    }
+
+    move_to(graph, edit group_of, edit waiting, nodes, target)
+    thinned.add(current)
     if target == unused_group { unused_group += 1 }
-    group_of[node] = target
     has_moved = true
 
     // Most of the numbers are gaps by now, so the caller can close those up and call again.
     if unused_group > 2 * links.size { break }
-
-    // A move can only give its neighbors a reason to move.
-    for link in links[node] { waiting.add(link.to) }
   }
 
   has_moved
 }
 
+// Moves the nodes, and wakes their neighbors, which are all that this can give a reason to move.
+fn move_to(
+  graph: Graph,
+  edit group_of: List<Size>,
+  edit waiting: Worklist,
+  nodes: [Size],
+  target: Size,
+) {
+  proved require group_of.size == graph.links.size, waiting.node_count() == group_of.size
+  proved require every node in nodes { node < group_of.size }
+  claim never panics
+  claim group_of == moved(old group_of, nodes, nodes.size, target)
+  claim waiting.node_count() == graph.links.size
+
+  for done, node in nodes {
+    invariant group_of == moved(old group_of, nodes, done, target)
+
+    group_of[node] = target
+    proof links_are_sound(graph.edges, graph.links.size, node)
+    for link in graph.links[node] { waiting.wake(link.to) }
+  }
+}
+
 // Returns the best group that a node with these links may move to, if that beats the one it's in.
-fn better_group(links: [Link], group_of: [Size], current: Size, unused_group: Size) -> Size? {
+// With `leaves_on_tie`, the unused group only has to be as good.
+pub fn better_group(
+  links: [Link],
+  group_of: [Size],
+  current: Size,
+  unused_group: Size,
+  leaves_on_tie: Bool = false,
+) -> Size? {
   proved require is_numbered_below(group_of, unused_group), strength(links) <= Int.max_value()
   proved require every link in links { link.to < group_of.size }
   claim never panics
   claim if result is none { is_content(links, group_of, current) }
   claim if result is some(target) {
-    pull_toward(links, group_of, target) > pull_toward(links, group_of, current)
+    gain = pull_toward(links, group_of, target) - pull_toward(links, group_of, current)
+    gain > 0 or (gain == 0 and leaves_on_tie and target == unused_group)
   }
 
   claim if result is some(target) {
@@ -145,7 +197,7 @@ fn better_group(links: [Link], group_of: [Size], current: Size, unused_group: Si
     if bonds.get(group) is some(bond) { prove bond.is_barred or bond.pull <= best_pull }
   }
 
-  best
+  if best is none and best_pull == 0 and leaves_on_tie { unused_group } else { best }
 }
 
 // The claims above are written in these terms.
@@ -163,7 +215,9 @@ pub spec fn pull_toward(links: [Link], group_of: [Size], group: Size) -> Int {
   links.sum(link => if group_of.get(link.to) == group { link.bond.pull } else { 0 })
 }
 
-spec fn strength(links: [Link]) -> Int { links.sum(link => max(link.bond.pull, -link.bond.pull)) }
+pub spec fn strength(links: [Link]) -> Int {
+  links.sum(link => max(link.bond.pull, -link.bond.pull))
+}
 
 pub spec fn is_barred_from(links: [Link], group_of: [Size], group: Size) -> Bool {
   any link in links { link.bond.is_barred and group_of.get(link.to) == group }

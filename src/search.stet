@@ -24,12 +24,17 @@ pub fn search(node_count: NodeCount, edges: [Edge]) -> List<Size> {
 
   var group_of = join_groups(node_count, edges)
   graph = link_nodes(node_count, edges)
-  while move_nodes(graph, edit group_of) {
+
+  // A round reads every edge, and a move that waits for a join would need a round of its own. So
+  // the more rounds there have been, the larger the pieces that are joined or split on the spot.
+  var round = 0
+  while move_nodes(graph, edit group_of, reach: round * round) {
     // Each round starts from groups that joins have just settled, so if no node moves, that's all.
     invariant no_join_helps(edges, group_of) and is_connected(edges, group_of)
     decreases cost_of(edges, group_of)
 
     group_of = rejoin(edges, split(node_count, edges, group_of))
+    if round * round < edges.size { round += 1 }
   }
 
   proof content_nodes_cant_improve(edges, group_of)

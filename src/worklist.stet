@@ -3,15 +3,27 @@
 // A look at a node reads all of its links, so nodes with few links go first. A hub then waits until
 // its small neighbors have settled, and isn't read again after each of their moves. Nodes of about
 // the same size take turns.
+//
+// A node that's woken also waits for a look at its whole piece. That may read `reach` links, so it
+// comes after the nodes of about that size or less, and before the hubs.
 
 // Nodes with fewer links than this share a queue, which keeps most graphs in their memory order.
 const few_links = 32
 const queue_count = 64
 
 type Rank = u8 where it < queue_count
-data Entry { rank: Rank, is_queued: Bool }
+data Entry { rank: Rank, is_in_reach: Bool, is_queued: Bool }
 
-pub type Worklist { queues: List<Deque<Size>>, entries: List<Entry> }
+// A look at a node, or at the piece that it's in.
+pub data Job { node: Size, is_for_piece: Bool = false }
+
+pub type Worklist {
+  queues: List<Deque<Size>>,
+  entries: List<Entry>,
+  pieces: Set<Size>,
+  piece_rank: Rank,
+}
+  claim every node in @pieces { node < @entries.size }
   claim @queues.size == queue_count
   claim every queue in @queues {
     every node in queue { node < @entries.size }
@@ -20,25 +32,34 @@ pub type Worklist { queues: List<Deque<Size>>, entries: List<Entry> }
     if entry.is_queued { @queues[entry.rank].items().has(node) }
   }
 
-// Every node starts out waiting.
-pub fn Worklist.new(link_counts: [Size]) -> Worklist {
+fn rank_of(link_count: Size) -> Rank { u8((link_count / few_links).bit_width()) }
+
+// Every node starts out waiting, and no piece does.
+pub fn Worklist.new(link_counts: [Size], reach: Size) -> Worklist {
   claim never panics
-  claim result.node_count() == link_counts.size
+  claim result.node_count() == link_counts.size and not result.has_pieces()
   claim every node in 0..link_counts.size { result.has(node) }
 
   entries = link_counts.map(count => {
-    Entry { rank: u8((count / few_links).bit_width()), is_queued: false }
+    Entry { rank: rank_of(count), is_in_reach: count < reach, is_queued: false }
   })
 
-  var waiting = Worklist { queues: List.filled(queue_count, Deque<Size>()), entries }
+  var waiting = Worklist {
+    queues: List.filled(queue_count, Deque<Size>()),
+    entries,
+    pieces: Set(),
+    piece_rank: rank_of(reach),
+  }
+
   for node in 0..link_counts.size { waiting.add(node) }
   waiting
 }
 
-pub fn Worklist.add(edit self, node: Size) {
+fn Worklist.add(edit self, node: Size) {
   proved require node < @node_count()
   claim never panics
   claim @node_count() == (old self).node_count()
+  claim @has_pieces() == (old self).has_pieces()
   claim every other: Int { @has(other) == (other == node or (old self).has(other)) }
 
   if @entries[node].is_queued { return }
@@ -46,28 +67,61 @@ pub fn Worklist.add(edit self, node: Size) {
   @queues[@entries[node].rank].push_back(node)
 }
 
-pub fn Worklist.next(edit self) -> Size? {
+// Something next to this node has moved.
+pub fn Worklist.wake(edit self, node: Size) {
+  proved require node < @node_count()
   claim never panics
-  claim if result is some(node) { node < @node_count() }
   claim @node_count() == (old self).node_count()
-  claim every other: Int { @has(other) == (result != other and (old self).has(other)) }
+
+  @add(node)
+  if @entries[node].is_in_reach { @pieces.add(node) }
+}
+
+// One look at a piece does for all of its nodes.
+pub fn Worklist.drop_pieces(edit self, nodes: [Size]) {
+  claim never panics
+  claim @node_count() == (old self).node_count() and @count() <= (old self).count()
+  claim every node: Int { @has(node) == (old self).has(node) }
+
+  for node in nodes { @pieces.swap_remove(node) }
+}
+
+pub fn Worklist.next(edit self) -> Job? {
+  claim never panics
+  claim if result is some(job) { job.node < @node_count() }
+  claim @node_count() == (old self).node_count()
+  claim every other: Int {
+    is_taken = result is some(job) and job.node == other and not job.is_for_piece
+    @has(other) == ((old self).has(other) and not is_taken)
+  }
+
+  claim if @has_pieces() or result?.is_for_piece == true { (old self).has_pieces() }
   claim if result is not none { @count() < (old self).count() }
   claim if result is none {
     every other: Int { not @has(other) }
   }
 
-  rank = try @queues.find_where(queue => not queue.is_empty())
-  node = try @queues[rank].pop_front()
-  @entries[node].is_queued = false
-  node
+  first = @queues.find_where(queue => not queue.is_empty())
+  if first is some(rank) and (rank <= @piece_rank or @pieces.is_empty()) {
+    node = try @queues[rank].pop_front()
+    @entries[node].is_queued = false
+    return Job { node }
+  }
+
+  if @pieces.is_empty() { return none }
+  node = @pieces.key_at(@pieces.size - 1)
+  @pieces.swap_remove(node)
+  Job { node, is_for_piece: true }
 }
+
+pub spec fn Worklist.has_pieces(self) -> Bool { @pieces.size > 0 }
 
 pub spec fn Worklist.node_count(self) -> Int { @entries.size }
 
 pub spec fn Worklist.count(self) -> Int {
   claim result >= 0
 
-  @queues.sum(queue => queue.size)
+  @queues.sum(queue => queue.size) + @pieces.size
 }
 
 pub spec fn Worklist.has(self, node: Int) -> Bool { @entries.get(node)?.is_queued == true }

@@ -4,7 +4,7 @@ part of moves
 
 // A proof's lists can be of any size, but a link can only name a node that code's lists have room
 // for.
-const max_nodes = 1 << 48
+pub const max_nodes = 1 << 48
 
 // If no node is drawn anywhere more than to its own group, no permitted move lowers the cost.
 pub proof fn content_nodes_cant_improve(edges: [Edge], group_of: [Size]) {
@@ -72,7 +72,7 @@ proof fn unbarred_move_keeps_apart(edges: [Edge], group_of: [Size], node: Int, t
   }
 }
 
-proof fn links_are_sound(edges: [Edge], node_count: Int, node: Int) {
+pub proof fn links_are_sound(edges: [Edge], node_count: Int, node: Int) {
   require is_contracted(edges, node_count)
   claim every link in links_of(edges, node) { link.to < node_count }
   claim strength(links_of(edges, node)) <= total_weight(edges)
