@@ -12,16 +12,28 @@ data TooSlow { shape: Text }
 const time_for_each_edge = 30us
 
 // The search visits nodes by their numbers, so each shape is also tried with those reversed.
-fn timed(shape: Str, node_count: Size, edges: [Edge], is_right: fn(Clustering) -> Bool) {
-  timed_once(shape, node_count, edges, is_right)
+fn timed(
+  shape: Str,
+  node_count: Size,
+  edges: [Edge],
+  is_right: fn(Clustering) -> Bool,
+  max_loops: Size = 100,
+) {
+  timed_once(shape, node_count, edges, is_right, max_loops)
   last = node_count - 1
   reversed = edges.map(edge => Edge { ..edge, a: last - edge.a, b: last - edge.b })
-  timed_once("{shape}, reversed", node_count, reversed, is_right)
+  timed_once("{shape}, reversed", node_count, reversed, is_right, max_loops)
 }
 
-fn timed_once(shape: Str, node_count: Size, edges: [Edge], is_right: fn(Clustering) -> Bool) {
+fn timed_once(
+  shape: Str,
+  node_count: Size,
+  edges: [Edge],
+  is_right: fn(Clustering) -> Bool,
+  max_loops: Size = 100,
+) {
   start = Clock.monotonic()
-  found = cluster(node_count, edges)
+  found = cluster(node_count, edges, max_loops)
   elapsed = Clock.monotonic() - start
   Console.print(
     "{shape}: {edges.size} edges, {found.groups.size} groups, cost {found.cost}, {elapsed.ms()} ms"
@@ -157,6 +169,16 @@ fn drawn_bands(node_count: Size) {
   }
 }
 
+// Node 0 stays alone, but looks a little like one of each pair, so every loop passes through it.
+fn lookalike(node_count: Size) {
+  var edges = List<Edge>()
+  for i in 1..node_count - 1 by 2 {
+    edges.extend([same(i, i + 1, 10), same(i, 0, 1), different(i + 1, 0, 2)])
+  }
+
+  timed("lookalike", node_count, edges, found => found.loops.size == edges.size / 3, edges.size)
+}
+
 // The only loop goes through every node.
 fn ring(node_count: Size) {
   var edges = List.filled_by(node_count - 1, node => same(node, node + 1, 1))
@@ -183,6 +205,7 @@ fn main() {
     else => 160_001
   }
 
+  lookalike(node_count)
   duplicates(node_count)
   star(node_count)
   junk_record(node_count)
