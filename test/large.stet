@@ -179,6 +179,26 @@ fn lookalike(node_count: Size) {
   timed("lookalike", node_count, edges, found => found.loops.size == edges.size / 3, edges.size)
 }
 
+// Each run of four nodes is a group. Small groups are quick to explain, however many edges there
+// are at one node or between the same two, so each end is drawn from a few nodes, some or all.
+fn drawn_small_groups(node_count: Size) {
+  (few, some_runs, all_runs) = (2, node_count.isqrt(), node_count / 4)
+  var rng = random.new(4)
+  for a_runs in [few, some_runs, all_runs] {
+    for b_runs in [few, some_runs, all_runs] {
+      var edges = List.filled_by(node_count, node => must_be_same(node, node / 4 * 4))
+      for _ in 0..node_count {
+        (a, b) = (4 * rng.below(a_runs), 4 * rng.below(b_runs))
+        edges.push(same(a + rng.below(4), b + rng.below(4), 1))
+        edges.push(different(a + rng.below(4), b + rng.below(4), 2))
+      }
+
+      shape = "small groups, {a_runs} by {b_runs}"
+      timed_once(shape, node_count, edges, found => found.loops.size == node_count, edges.size)
+    }
+  }
+}
+
 // The only loop goes through every node.
 fn ring(node_count: Size) {
   var edges = List.filled_by(node_count - 1, node => same(node, node + 1, 1))
@@ -205,6 +225,7 @@ fn main() {
     else => 160_001
   }
 
+  drawn_small_groups(node_count / 2)
   lookalike(node_count)
   duplicates(node_count)
   star(node_count)
