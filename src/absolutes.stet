@@ -3,8 +3,9 @@
 
 part proofs/absolutes
 
-import ./chains { Loop, close_loop, edges_by_node }
+import ./chains { Loop, close_loop }
 import ./judgments { Edge }
+import ./neighbors { Neighbors }
 import ./partitions {
   NodeCount, connect, contracted, contraction_keeps_cost, contraction_keeps_permission, is_composed,
   is_finest, is_numbered_below, keeps_apart, keeps_together, leaves,
@@ -31,7 +32,7 @@ fn is_tie(edge: Edge) -> Bool { edge.judgment is :must_be_same }
 // Finds the first must_differ edge that's inside a bundle, and the chain that ties its ends.
 pub fn find_contradiction(edges: [Edge], bundle_of: [Size]) -> Loop? {
   proved require every edge in edges { has_ends_below(edge, bundle_of.size) }
-  proved require is_finest(edges, is_tie, bundle_of)
+  proved require keeps_together(edges, is_tie, bundle_of), is_finest(edges, is_tie, bundle_of)
   claim never panics
   claim if result is some(found) { is_contradiction(edges, found) }
   claim (result is none) == keeps_apart(edges, bundle_of)
@@ -40,8 +41,7 @@ pub fn find_contradiction(edges: [Edge], bundle_of: [Size]) -> Loop? {
     edge.judgment is :must_differ and bundle_of[edge.a] == bundle_of[edge.b]
   })
 
-  touching = edges_by_node(bundle_of.size, edges)
-  found = close_loop(edges, touching, at, step => is_tie(step.edge))
+  found = close_loop(Neighbors(edges, bundle_of, :ties), at)
     else panic("a bundle is connected by must_be_same edges")
   found
 }

@@ -36,6 +36,10 @@ pub fn Edge.is_contradicted_by(self, group_of: [Size]) -> Bool {
   if group_of[@a] == group_of[@b] { @says_different() } else { @says_same() }
 }
 
+pub fn Edge.is_upheld_by(self, group_of: [Size]) -> Bool {
+  if group_of[@a] == group_of[@b] { @says_same() } else { @says_different() }
+}
+
 // The end that isn't `node`, which has to be one of the ends.
 pub fn Edge.other_end(self, node: Int) -> Int {
   if @a == node { @b } else { @a }

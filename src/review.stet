@@ -6,8 +6,9 @@
 
 part proofs/review
 
-import ./chains { Loop, Step, close_loop, edges_by_node, is_barrier, is_index }
+import ./chains { Loop, close_loop, is_barrier, may_step }
 import ./judgments { Edge }
+import ./neighbors { Neighbors }
 import ./partitions { is_between }
 import ./rules {
   connects, count_different, explains_overruling, goes_against, has_ends_below, is_ascending,
@@ -36,7 +37,7 @@ pub fn find_loops(
   var loops = List<Loop>()
   if max_loops == 0 or overruled.is_empty() { return loops }
 
-  touching = edges_by_node(group_of.size, edges)
+  near = Neighbors(edges, group_of, :upheld)
   heaviest_first = overruled.sorted_by(at => -edges[at].weight())
   prove every later in 0..overruled.size {
     every earlier in 0..later { overruled[earlier] < overruled[later] }
@@ -48,43 +49,26 @@ pub fn find_loops(
     }
   }
 
-  for at in heaviest_first.first_items(max_loops) {
-    loops.push(explain(edges, touching, at, group_of))
-  }
+  for at in heaviest_first.first_items(max_loops) { loops.push(explain(near, at)) }
 
   loops
 }
 
-fn explain(edges: [Edge], touching: [List<Size>], at: Size, group_of: [Size]) -> Loop {
-  proved require is_index(touching, edges), at < edges.size, goes_against(group_of, edges[at])
-  proved require every edge in edges { has_ends_below(edge, group_of.size) }
-  proved require touching.size == group_of.size
+// A chain of upheld edges follows "same" edges inside a group, and a "different" one if it leaves
+// its first group. So the whole loop has exactly one edge that says "different".
+fn explain(near: Neighbors, at: Size) -> Loop {
+  spec edges = near.edges
+  spec group_of = near.group_of
+
+  proved require near.usable is :upheld, at < edges.size, goes_against(group_of, edges[at])
   proved require is_permitted(edges, group_of),
     is_connected(edges, group_of),
     no_join_helps(edges, group_of)
   claim never panics
   claim result.edge == at and explains_overruling(edges, group_of, result)
 
-  overruled = edges[at]
-  proof nothing_bars_an_explanation(edges, group_of, overruled)
-  found = close_loop(edges, touching, at, step => may_explain(overruled, step, group_of))
-    else panic("groups are connected, and no join would help")
-  proof chain_crosses_once(edges, group_of, overruled, found.chain, found.nodes, found.chain.size)
+  proof nothing_bars_an_explanation(near, edges[at])
+  found = close_loop(near, at) else panic("groups are connected, and no join would help")
+  proof chain_crosses_once(near, found.chain, found.nodes, found.chain.size)
   found
-}
-
-// Whether the chain for the `overruled` edge may use `step`. It follows "same" edges inside a
-// group, and "different" edges only from the group where it starts to the one where it ends. So it
-// never uses an overruled edge, and the whole loop has exactly one edge that says "different".
-fn may_explain(overruled: Edge, step: Step, group_of: [Size]) -> Bool {
-  claim result == is_explaining_step(overruled, step, group_of)
-  claim if result and connects(step.edge, step.from, step.to) {
-    not goes_against(group_of, step.edge)
-  }
-
-  (from, to) = (group_of.get(step.from), group_of.get(step.to))
-  if from == to { return step.edge.says_same() }
-  step.edge.says_different()
-    and from == group_of.get(overruled.a)
-    and to == group_of.get(overruled.b)
 }

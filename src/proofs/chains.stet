@@ -12,36 +12,26 @@ spec fn turn_of(toward_goal: Map<Int, Size>, node: Int) -> Int {
 }
 
 // From each node that's been reached, a permitted step leads to one that was reached before it.
-spec fn leads_to_goal(
-  toward_goal: Map<Int, Size>,
-  edges: [Edge],
-  goal: Int,
-  may_take: fn(Step) -> Bool,
-) -> Bool {
+spec fn leads_to_goal(toward_goal: Map<Int, Size>, near: Neighbors, start: Int, goal: Int) -> Bool {
   not toward_goal.has(goal) and every from, at in toward_goal {
-    edges.get(at) is some(edge)
-      and connects(edge, from, edge.other_end(from))
-      and may_take(Step { edge, from, to: edge.other_end(from) })
+    near.edges.get(at) is some(edge)
+      and may_step(near, start, edge, from, edge.other_end(from))
       and is_reached(toward_goal, goal, edge.other_end(from))
       and turn_of(toward_goal, edge.other_end(from)) < turn_of(toward_goal, from)
   }
 }
 
-// Each permitted step to this node, by an edge at one of `positions`, is from one that's been
-// reached.
+// Each permitted step to this node is from one that's been reached.
 spec fn has_spread(
   toward_goal: Map<Int, Size>,
-  edges: [Edge],
+  near: Neighbors,
+  start: Int,
   goal: Int,
   node: Int,
-  positions: [Size],
-  may_take: fn(Step) -> Bool,
 ) -> Bool {
-  every at in positions {
-    if edges.get(at) is some(edge)
-        and may_take(Step { edge, from: edge.other_end(node), to: node }) {
-      is_reached(toward_goal, goal, edge.other_end(node))
-    }
+  every edge in near.edges {
+    from = edge.other_end(node)
+    if may_step(near, start, edge, from, node) { is_reached(toward_goal, goal, from) }
   }
 }
 

@@ -2,56 +2,35 @@
 
 part of review
 
-// What `may_explain` tests, in the terms of the rules.
-spec fn is_explaining_step(overruled: Edge, step: Step, group_of: [Size]) -> Bool {
-  (from, to) = (group_of.get(step.from), group_of.get(step.to))
-  if from == to { return says_same(step.edge) }
-  says_different(step.edge)
-    and from == group_of.get(overruled.a)
-    and to == group_of.get(overruled.b)
-}
-
 // A chain has taken one "different" edge if it has left its first group, and otherwise none.
-proof fn chain_crosses_once(
-  edges: [Edge],
-  group_of: [Size],
-  overruled: Edge,
-  chain: [Size],
-  nodes: [Size],
-  steps: Int,
-) {
+proof fn chain_crosses_once(near: Neighbors, chain: [Size], nodes: [Size], steps: Int) {
+  spec edges = near.edges
+  spec group_of = near.group_of
+
   require every edge in edges { has_ends_below(edge, group_of.size) }
-  require has_ends_below(overruled, group_of.size), is_walk(edges, chain, nodes)
-  require nodes[0] == overruled.a, 0 <= steps <= chain.size
-  require every i, at in chain {
-    is_explaining_step(
-      overruled,
-      Step { edge: edges[at], from: nodes[i], to: nodes[i + 1] },
-      group_of,
-    )
-  }
+  require near.usable is :upheld, is_walk(edges, chain, nodes), 0 <= steps <= chain.size
+  require every i, at in chain { may_step(near, nodes[0], edges[at], nodes[i], nodes[i + 1]) }
 
   claim count_different(edges, chain[..steps])
-    == Int(group_of.get(nodes[steps]) != group_of[overruled.a])
+    == Int(group_of.get(nodes[steps]) != group_of.get(nodes[0]))
 
-  if steps > 0 {
-    chain_crosses_once(edges, group_of, overruled, chain, nodes, steps - 1)
-  }
+  if steps > 0 { chain_crosses_once(near, chain, nodes, steps - 1) }
 }
 
 // An overruled edge always has a chain, since no barrier has its a on one side and its b on the
 // other.
-proof fn nothing_bars_an_explanation(edges: [Edge], group_of: [Size], overruled: Edge) {
+proof fn nothing_bars_an_explanation(near: Neighbors, overruled: Edge) {
+  spec edges = near.edges
+  spec group_of = near.group_of
+
   require every edge in edges { has_ends_below(edge, group_of.size) }
-  require edges.has(overruled), goes_against(group_of, overruled)
+  require near.usable is :upheld, edges.has(overruled), goes_against(group_of, overruled)
   require is_permitted(edges, group_of),
     is_connected(edges, group_of),
     no_join_helps(edges, group_of)
+
   claim every side_of: List<Size> {
-    if side_of.size == group_of.size
-        and is_barrier(edges, side_of, step => may_explain(overruled, step, group_of)) {
-      side_of[overruled.a] >= side_of[overruled.b]
-    }
+    if is_barrier(near, overruled.a, side_of) { side_of[overruled.a] >= side_of[overruled.b] }
   } by {
     // Each group is connected, so it lies wholly on one side.
     prove refines(group_of, side_of)
