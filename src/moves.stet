@@ -5,12 +5,15 @@ part proofs/moves
 import ./bonds { Bond, bond_of }
 import ./judgments { Edge }
 import ./partitions { count_groups, is_contracted, is_numbered_below, keeps_apart }
-import ./pieces { better_group_for_piece, find_piece, moved }
+import ./pieces { find_piece, is_progress, move_for_piece, moved }
 import ./rules { cost_of, is_light, is_permitted, move_helps, no_move_helps, total_weight }
 import ./worklist { Worklist }
 
 // An edge, as one of its ends sees it.
 pub data Link { to: Size, bond: Bond }
+
+// Nodes of one group, and the group that they should go to.
+pub data Move { nodes: List<Size>, target: Size }
 
 // Edges, and the links that they give each node.
 pub type Graph { pub readonly edges: [Edge], pub readonly links: List<List<Link>> }
@@ -73,26 +76,19 @@ pub fn move_nodes(graph: Graph, edit group_of: List<Size>, reach: Size) -> Bool 
     decreases (cost_of(edges, group_of), 2 * links.size - unused_group, waiting.count())
 
     current = group_of[job.node]
-    var nodes: List<Size> = [job.node]
-    target = if job.is_for_piece {
+    better = if job.is_for_piece {
       piece = find_piece(graph, group_of, job.node, reach)
       waiting.drop_pieces(piece.nodes)
       if not piece.is_whole { continue }
-      nodes = piece.nodes
-      better_group_for_piece(graph, group_of, nodes, current, unused_group, thinned.has(current))
-        else continue
+      move_for_piece(graph, group_of, piece.nodes, current, unused_group, thinned.has(current))
     } else {
-      proof links_are_sound(edges, links.size, job.node)
-      better = better_group(links[job.node], group_of, current, unused_group) else continue
-      proof cost_of_move(edges, group_of, job.node, better)
-      proof unbarred_move_keeps_apart(edges, group_of, job.node, better)
-      prove moved(group_of, nodes, nodes.size, better) == group_of.with_item_at(job.node, better)
-      better
+      move_for_node(graph, group_of, job.node, unused_group)
     }
 
-    move_to(graph, edit group_of, edit waiting, nodes, target)
+    move = better else continue
+    make_move(graph, edit group_of, edit waiting, move)
     thinned.add(current)
-    if target == unused_group { unused_group += 1 }
+    if move.target == unused_group { unused_group += 1 }
     has_moved = true
 
     // Most of the numbers are gaps by now, so the caller can close those up and call again.
@@ -102,24 +98,40 @@ pub fn move_nodes(graph: Graph, edit group_of: List<Size>, reach: Size) -> Bool 
   has_moved
 }
 
-// Moves the nodes, and wakes their neighbors, which are all that this can give a reason to move.
-fn move_to(
-  graph: Graph,
-  edit group_of: List<Size>,
-  edit waiting: Worklist,
-  nodes: [Size],
-  target: Size,
-) {
-  proved require group_of.size == graph.links.size, waiting.node_count() == group_of.size
-  proved require every node in nodes { node < group_of.size }
+fn move_for_node(graph: Graph, group_of: [Size], node: Size, unused_group: Size) -> Move? {
+  spec edges = graph.edges
+
+  proved require group_of.size == graph.links.size, node < group_of.size
+  proved require is_numbered_below(group_of, unused_group), keeps_apart(edges, group_of)
   claim never panics
-  claim group_of == moved(old group_of, nodes, nodes.size, target)
+  claim if result is some(move) { is_progress(edges, group_of, move, unused_group) }
+  claim if result is some(move) {
+    cost_of(edges, moved(group_of, move.nodes, move.nodes.size, move.target))
+      < cost_of(edges, group_of)
+  }
+
+  claim if result is none { is_content(graph.links[node], group_of, group_of[node]) }
+
+  proof links_are_sound(edges, group_of.size, node)
+  target = try better_group(graph.links[node], group_of, group_of[node], unused_group)
+  proof cost_of_move(edges, group_of, node, target)
+  proof unbarred_move_keeps_apart(edges, group_of, node, target)
+  prove moved(group_of, [node], 1, target) == group_of.with_item_at(node, target)
+  Move { nodes: [node], target }
+}
+
+// Moves the nodes, and wakes their neighbors, which are all that this can give a reason to move.
+fn make_move(graph: Graph, edit group_of: List<Size>, edit waiting: Worklist, move: Move) {
+  proved require group_of.size == graph.links.size, waiting.node_count() == group_of.size
+  proved require every node in move.nodes { node < group_of.size }
+  claim never panics
+  claim group_of == moved(old group_of, move.nodes, move.nodes.size, move.target)
   claim waiting.node_count() == graph.links.size
 
-  for done, node in nodes {
-    invariant group_of == moved(old group_of, nodes, done, target)
+  for done, node in move.nodes {
+    invariant group_of == moved(old group_of, move.nodes, done, move.target)
 
-    group_of[node] = target
+    group_of[node] = move.target
     proof links_are_sound(graph.edges, graph.links.size, node)
     for link in graph.links[node] { waiting.wake(link.to) }
   }

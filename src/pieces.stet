@@ -5,7 +5,7 @@ part proofs/pieces
 
 import ./bonds { bond_of }
 import ./judgments { Edge }
-import ./moves { Graph, Link, better_group, is_barred_from, links_of, pull_toward, strength }
+import ./moves { Graph, Link, Move, better_group, is_barred_from, links_of, pull_toward, strength }
 import ./partitions { alone, is_contracted, is_numbered_below, keeps_apart }
 import ./rules { cost_of, total_weight, weight_of }
 
@@ -38,29 +38,29 @@ pub fn find_piece(graph: Graph, group_of: [Size], start: Size, reach: Size) -> P
   Piece { is_whole: done == found.size, nodes: found.keys() }
 }
 
-// Returns the best group that a piece may move to, if that beats the one it's in. One that
+// Returns a piece's best move, if that beats staying where it is. A piece that
 // `may_be_cut_off` from its group leaves for a new one even on a tie, which is a split.
-pub fn better_group_for_piece(
+pub fn move_for_piece(
   graph: Graph,
   group_of: [Size],
   nodes: [Size],
   current: Size,
   unused_group: Size,
   may_be_cut_off: Bool,
-) -> Size? {
+) -> Move? {
   spec edges = graph.edges
 
   proved require group_of.size == graph.links.size, are_members(nodes, group_of, current)
   proved require is_numbered_below(group_of, unused_group), keeps_apart(edges, group_of)
   claim never panics
-  claim if result is some(target) { is_progress(edges, group_of, nodes, target, unused_group) }
+  claim if result is some(move) { is_progress(edges, group_of, move, unused_group) }
 
   out = links_out(graph, nodes)
   proof piece_links_are_sound(edges, nodes, group_of, current)
   target = try better_group(out, group_of, current, unused_group, leaves_on_tie: may_be_cut_off)
   proof cost_of_piece_move(edges, nodes, group_of, current, target)
   proof unbarred_piece_keeps_apart(edges, nodes, group_of, current, target)
-  target
+  Move { nodes, target }
 }
 
 // Returns the links that lead from these nodes to any others.

@@ -39,18 +39,13 @@ pub spec fn moved(group_of: [Size], nodes: [Size], count: Int, target: Size) -> 
 }
 
 // The move is permitted. It lowers the cost, or else costs nothing and uses up a group's number.
-pub spec fn is_progress(
-  edges: [Edge],
-  group_of: [Size],
-  nodes: [Size],
-  target: Size,
-  unused_group: Size,
-) -> Bool {
-  after = moved(group_of, nodes, nodes.size, target)
+pub spec fn is_progress(edges: [Edge], group_of: [Size], move: Move, unused_group: Size) -> Bool {
+  after = moved(group_of, move.nodes, move.nodes.size, move.target)
   saving = cost_of(edges, group_of) - cost_of(edges, after)
-  keeps_apart(edges, after)
-    and target <= unused_group
-    and (saving > 0 or (saving == 0 and target == unused_group))
+  (every node in move.nodes { node < group_of.size })
+    and move.target <= unused_group
+    and keeps_apart(edges, after)
+    and (saving > 0 or (saving == 0 and move.target == unused_group))
 }
 
 // Where the edge ends, if it leads out of `nodes` from one of the first `count` of them.
