@@ -62,7 +62,7 @@ These hold for every call. The claims are on `cluster`, in the terms of src/rule
 - No result violates an absolute judgment.
 - If your edges are in range and not too heavy, you get groups whenever any groups could keep your absolutes. Otherwise you're refused for a contradiction, with a real chain of them that can't all hold.
 - Edges that are out of range or too heavy are always refused, ahead of any contradiction, and the reason that's given is true.
-- Every node is in exactly one group, and `groups` and `group_of` agree. Each group is connected by "same" edges.
+- Every node is in exactly one group, and `groups` and `group_of` agree. No group is empty, and they come in the order above. Each group is connected by "same" edges.
 - `overruled` has exactly the edges that the groups contradict, and `cost` is exactly their weight.
 - Moving any one node, to another group or a new one, either violates an absolute judgment or doesn't lower the cost. The same goes for joining any two groups.
 - Each loop is an overruled edge and an unbroken chain of upheld edges between its ends. Exactly one of its edges says "different" and none has weight 0, so no groups at all could uphold the whole loop.
@@ -74,7 +74,6 @@ The proofs say nothing of how long a call takes, and suppose that memory doesn't
 - Each chain is the shortest, and visits no node twice. A refusal shows the first `must_differ` that can't hold.
 - `max_loops` changes nothing but the loops.
 - It doesn't help to move a set of nodes that must be the same.
-- No group is empty, and they come in the order above.
 - `same`, `different`, `must_be_same` and `must_differ` make the edges that they name, and a failure prints as it should.
 - How near the cost comes to the cheapest.
 - Speed. test/large.stet fails if a large graph is slow, in any of several shapes and with its nodes numbered either way.

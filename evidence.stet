@@ -89,6 +89,7 @@ pub fn cluster(node_count: NodeCount, edges: [Edge], max_loops: Size = 100) -> C
   claim never panics
   claim if succeeds { result.group_of.size == node_count }
   claim if succeeds { rules.lists_members(result.groups, result.group_of) }
+  claim if succeeds { rules.are_in_order(result.groups) }
   claim if succeeds { rules.is_connected(edges, result.group_of) }
   claim if succeeds { rules.is_permitted(edges, result.group_of) }
   claim if succeeds { rules.no_move_helps(edges, result.group_of) }

@@ -8,7 +8,7 @@ import ./judgments { Edge }
 import ./neighbors { Neighbors }
 import ./partitions {
   NodeCount, connect, contracted, contraction_keeps_cost, contraction_keeps_permission, is_composed,
-  is_finest, is_numbered_below, keeps_apart, keeps_together, leaves,
+  is_finest, is_numbered_below, is_numbered_in_order, keeps_apart, keeps_together, leaves,
 }
 import ./rules {
   goes_against, has_ends_below, is_connected, is_contradiction, is_permitted, move_helps,
@@ -20,6 +20,7 @@ pub fn bundle_nodes(node_count: NodeCount, edges: [Edge]) -> List<Size> {
   proved require every edge in edges { has_ends_below(edge, node_count) }
   claim never panics
   claim result.size == node_count and is_numbered_below(result, node_count)
+  claim is_numbered_in_order(result)
   claim only_tied_nodes_share(edges, result)
   claim keeps_together(edges, is_tie, result) and is_finest(edges, is_tie, result)
   claim is_connected(edges, result)

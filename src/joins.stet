@@ -6,7 +6,8 @@ import graph { UnionFind }
 import ./bonds { Bond, bond_of }
 import ./judgments { Edge }
 import ./partitions {
-  NodeCount, alone, is_between, is_contracted, is_numbered_below, keeps_apart, number_sets,
+  NodeCount, alone, is_between, is_contracted, is_numbered_below, is_numbered_in_order, keeps_apart,
+  number_sets,
 }
 import ./rules {
   cost_of, is_connected, is_light, is_permitted, join_helps, joined, no_join_helps, total_weight,
@@ -28,6 +29,7 @@ pub fn join_groups(node_count: NodeCount, edges: [Edge]) -> List<Size> {
   proved require is_contracted(edges, node_count), is_light(edges)
   claim never panics
   claim result.size == node_count and is_numbered_below(result, node_count)
+  claim is_numbered_in_order(result)
   claim keeps_apart(edges, result) and no_join_helps(edges, result)
   claim cost_of(edges, result) <= cost_of(edges, alone(node_count)) and is_connected(edges, result)
   claim terminates

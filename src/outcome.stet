@@ -1,8 +1,10 @@
 // Describes a grouping: who is in each group, and which evidence it goes against.
 
 import ./judgments { Edge }
+import ./partitions { is_numbered_in_order }
 import ./rules {
-  cost_of, has_ends_below, is_light, lists_members, lists_overruled, total_weight, weight_of,
+  are_in_order, cost_of, has_ends_below, is_light, lists_members, lists_overruled, total_weight,
+  weight_of,
 }
 
 pub data Overruled { edges: List<Size>, cost: Int }
@@ -31,8 +33,9 @@ pub fn find_overruled(edges: [Edge], group_of: [Size]) -> Overruled {
 // Returns each group's nodes, in ascending order.
 pub fn list_members(group_of: [Size]) -> List<List<Size>> {
   proved require every group in group_of { group < group_of.size }
+  proved require is_numbered_in_order(group_of)
   claim never panics
-  claim lists_members(result, group_of)
+  claim lists_members(result, group_of) and are_in_order(result)
 
   var groups = List<List<Size>>()
   for node, group in group_of {

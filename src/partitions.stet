@@ -16,6 +16,7 @@ pub type NodeCount = Int where 0 <= it <= 1 << 32
 pub fn number_sets(sets: UnionFind, node_count: NodeCount) -> List<Size> {
   claim never panics
   claim result.size == node_count and is_numbered_below(result, node_count)
+  claim is_numbered_in_order(result)
   claim every node, number in result {
     every other, other_number in result {
       (number == other_number) == (sets.smallest_in_set(node) == sets.smallest_in_set(other))
@@ -46,6 +47,7 @@ pub fn connect(node_count: NodeCount, edges: [Edge], connects: fn(Edge) -> Bool)
 
   claim never panics
   claim result.size == node_count and is_numbered_below(result, node_count)
+  claim is_numbered_in_order(result)
   claim keeps_together(edges, connects, result) and is_finest(edges, connects, result)
   claim is_connected(edges, result)
   claim every node, group in result {
@@ -109,6 +111,9 @@ pub fn compose(part_of: [Size], group_of_part: [Size]) -> List<Size> {
   proved require is_numbered_below(part_of, group_of_part.size)
   claim never panics
   claim is_composed(result, part_of, group_of_part)
+  claim if is_numbered_in_order(part_of) and is_numbered_in_order(group_of_part) {
+    is_numbered_in_order(result)
+  }
 
   part_of.map(part => group_of_part[part])
 }
@@ -150,6 +155,15 @@ pub spec fn is_finest(edges: [Edge], connects: fn(Edge) -> Bool, group_of: [Size
 
 pub spec fn is_numbered_below(group_of: [Size], limit: Int) -> Bool {
   every group in group_of { group < limit }
+}
+
+// The groups are numbered from 0 with no gaps, in the order of their lowest nodes.
+pub spec fn is_numbered_in_order(group_of: [Size]) -> Bool {
+  every node, group in group_of {
+    every lower in 0..group {
+      any earlier in 0..node { group_of[earlier] == lower }
+    }
+  }
 }
 
 // Each edge joins two different nodes.

@@ -62,6 +62,12 @@ pub spec fn lists_members(groups: [List<Size>], group_of: [Size]) -> Bool {
     }
 }
 
+// No group is empty, and they come in the order of their first nodes.
+pub spec fn are_in_order(groups: [List<Size>]) -> Bool {
+  (every members in groups { members.size > 0 })
+    and every i in 1..groups.size { groups[i - 1][0] < groups[i][0] }
+}
+
 pub spec fn is_ascending(numbers: [Size]) -> Bool {
   every i in 1..numbers.size { numbers[i - 1] < numbers[i] }
 }

@@ -6,7 +6,7 @@ import ./moves { content_nodes_cant_improve, link_nodes, move_nodes }
 import ./partitions {
   NodeCount, compose, connect, contract, count_groups, expansion_adds_no_cost,
   expansion_is_connected, expansion_keeps_apart, expansion_leaves_no_join, is_contracted,
-  is_numbered_below, keeps_apart,
+  is_numbered_below, is_numbered_in_order, keeps_apart,
 }
 import ./rules { cost_of, is_connected, is_light, no_join_helps, no_move_helps }
 
@@ -18,6 +18,7 @@ pub fn search(node_count: NodeCount, edges: [Edge]) -> List<Size> {
   proved require is_contracted(edges, node_count), is_light(edges)
   claim never panics
   claim result.size == node_count and is_numbered_below(result, node_count)
+  claim is_numbered_in_order(result)
   claim keeps_apart(edges, result) and no_move_helps(edges, result) and no_join_helps(edges, result)
   claim is_connected(edges, result)
   claim terminates
@@ -51,6 +52,7 @@ fn split(node_count: NodeCount, edges: [Edge], group_of: List<Size>) -> List<Siz
     and is_numbered_below(result, node_count)
     and keeps_apart(edges, result)
   claim cost_of(edges, result) <= cost_of(edges, group_of) and is_connected(edges, result)
+  claim is_numbered_in_order(result)
 
   connect(node_count, edges, edge => {
     edge.says_same() and group_of.get(edge.a) == group_of.get(edge.b)
@@ -62,8 +64,9 @@ fn rejoin(edges: [Edge], piece_of: [Size]) -> List<Size> {
   proved require is_contracted(edges, piece_of.size), keeps_apart(edges, piece_of)
   proved require is_connected(edges, piece_of), is_light(edges)
   proved require piece_of.size <= 1 << 32, is_numbered_below(piece_of, piece_of.size)
+  proved require is_numbered_in_order(piece_of)
   claim never panics
-  claim is_numbered_below(result, piece_of.size)
+  claim is_numbered_below(result, piece_of.size) and is_numbered_in_order(result)
   claim result.size == piece_of.size and keeps_apart(edges, result) and no_join_helps(edges, result)
   claim cost_of(edges, result) <= cost_of(edges, piece_of) and is_connected(edges, result)
 
