@@ -64,7 +64,7 @@ These hold for every call. The claims are on `cluster`, in the terms of src/rule
 - Edges that are out of range or too heavy are always refused, ahead of any contradiction, and the reason that's given is true.
 - Every node is in exactly one group, and `groups` and `group_of` agree. No group is empty, and they come in the order above. Each group is connected by "same" edges.
 - `overruled` has exactly the edges that the groups contradict, and `cost` is exactly their weight.
-- Moving any one node, to another group or a new one, either violates an absolute judgment or doesn't lower the cost. The same goes for joining any two groups.
+- Moving any one node, to another group or a new one, either violates an absolute judgment or doesn't lower the cost. The same goes for moving a node with all that must be the same as it, and for joining any two groups.
 - Each loop is an overruled edge and an unbroken chain of upheld edges between its ends. Exactly one of its edges says "different" and none has weight 0, so no groups at all could uphold the whole loop.
 - There are as many loops as you asked for, or one for each overruled edge if that's fewer. They're those of the heaviest overruled edges, heaviest first, once each.
 
@@ -73,7 +73,6 @@ The proofs say nothing of how long a call takes, and suppose that memory doesn't
 **Only tested,** against a plain model and by examples:
 - Each chain is the shortest, and visits no node twice. A refusal shows the first `must_differ` that can't hold.
 - `max_loops` changes nothing but the loops.
-- It doesn't help to move a set of nodes that must be the same.
 - `same`, `different`, `must_be_same` and `must_differ` make the edges that they name, and a failure prints as it should.
 - How near the cost comes to the cheapest.
 - Speed. test/large.stet fails if a large graph is slow, in any of several shapes and with its nodes numbered either way.

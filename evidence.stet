@@ -7,6 +7,7 @@ pub module
 
 import ./src/absolutes {
   bundle_nodes, bundles_keep_absolutes, find_contradiction, settled_bundles_settle_nodes,
+  settled_bundles_settle_ties,
 }
 import ./src/chains
 import ./src/judgments
@@ -93,6 +94,7 @@ pub fn cluster(node_count: NodeCount, edges: [Edge], max_loops: Size = 100) -> C
   claim if succeeds { rules.is_connected(edges, result.group_of) }
   claim if succeeds { rules.is_permitted(edges, result.group_of) }
   claim if succeeds { rules.no_move_helps(edges, result.group_of) }
+  claim if succeeds { rules.no_tied_move_helps(edges, result.group_of) }
   claim if succeeds { rules.no_join_helps(edges, result.group_of) }
   claim if succeeds {
     rules.lists_overruled(result.overruled, edges, result.group_of)
@@ -130,6 +132,7 @@ pub fn cluster(node_count: NodeCount, edges: [Edge], max_loops: Size = 100) -> C
   group_of = compose(bundle_of, group_of_bundle)
   proof bundles_keep_absolutes(edges, bundle_of, group_of_bundle, group_of)
   proof settled_bundles_settle_nodes(edges, bundle_of, group_of_bundle, group_of)
+  proof settled_bundles_settle_ties(edges, bundle_of, group_of_bundle, group_of)
   proof expansion_is_connected(edges, bundle_of, group_of_bundle, group_of)
   proof expansion_leaves_no_join(edges, bundle_of, group_of_bundle, group_of)
 

@@ -11,8 +11,8 @@ import ./partitions {
   is_finest, is_numbered_below, is_numbered_in_order, keeps_apart, keeps_together, leaves,
 }
 import ./rules {
-  goes_against, has_ends_below, is_connected, is_contradiction, is_permitted, move_helps,
-  no_move_helps,
+  are_tied, cost_of, cuts_no_tie, goes_against, has_ends_below, is_connected, is_contradiction,
+  is_permitted, move_helps, moves_only_tied, no_move_helps, no_tied_move_helps,
 }
 
 // Returns each node's bundle.

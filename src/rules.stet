@@ -157,6 +157,37 @@ pub spec fn no_move_helps(edges: [Edge], group_of: [Size]) -> Bool {
   }
 }
 
+// The labels part the ends of no must_be_same edge.
+pub spec fn cuts_no_tie(edges: [Edge], labels: [Size]) -> Bool {
+  every edge in edges {
+    if edge.judgment is :must_be_same { is_together(edge, labels) }
+  }
+}
+
+// There's no parting these two without violating a must_be_same.
+pub spec fn are_tied(edges: [Edge], a: Int, b: Int) -> Bool {
+  every labels: List<Size> {
+    if cuts_no_tie(edges, labels) { labels.get(a) == labels.get(b) }
+  }
+}
+
+// No node has changed its group but this one and those that are tied to it.
+pub spec fn moves_only_tied(edges: [Edge], before: [Size], after: [Size], node: Int) -> Bool {
+  after.size == before.size
+    and every other, group in before { after[other] == group or are_tied(edges, node, other) }
+}
+
+// A tied node has no permitted move by itself, so `no_move_helps` says nothing of it.
+pub spec fn no_tied_move_helps(edges: [Edge], group_of: [Size]) -> Bool {
+  every node in 0..group_of.size {
+    every after: List<Size> {
+      if moves_only_tied(edges, group_of, after, node) and is_permitted(edges, after) {
+        cost_of(edges, after) >= cost_of(edges, group_of)
+      }
+    }
+  }
+}
+
 // The groups after the nodes of one have all gone to another.
 pub spec fn joined(group_of: [Size], kept: Size, absorbed: Size) -> [Size] {
   group_of.map(group => if group == absorbed { kept } else { group })

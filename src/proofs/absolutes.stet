@@ -51,3 +51,38 @@ pub proof fn settled_bundles_settle_nodes(
     }
   }
 }
+
+// The nodes that are tied to one are its bundle, and a permitted move takes them all to one group.
+pub proof fn settled_bundles_settle_ties(
+  edges: [Edge],
+  bundle_of: List<Size>,
+  group_of_bundle: [Size],
+  group_of: [Size],
+) {
+  require every edge in edges { has_ends_below(edge, bundle_of.size) }
+  require keeps_together(edges, is_tie, bundle_of), is_finest(edges, is_tie, bundle_of)
+  require is_composed(group_of, bundle_of, group_of_bundle)
+  require no_move_helps(contracted(edges, bundle_of), group_of_bundle)
+  claim no_tied_move_helps(edges, group_of)
+
+  prove every node in 0..group_of.size {
+    every after: List<Size> {
+      if moves_only_tied(edges, group_of, after, node) and is_permitted(edges, after) {
+        cost_of(edges, after) >= cost_of(edges, group_of)
+      }
+    }
+  } by {
+    moved_bundles = group_of_bundle.with_item_at(bundle_of[node], after[node])
+    prove cuts_no_tie(edges, bundle_of) and keeps_together(edges, is_tie, after)
+    prove is_composed(after, bundle_of, moved_bundles)
+    prove not move_helps(
+      contracted(edges, bundle_of),
+      group_of_bundle,
+      bundle_of[node],
+      after[node],
+    )
+    contraction_keeps_cost(edges, bundle_of, group_of_bundle, group_of)
+    contraction_keeps_cost(edges, bundle_of, moved_bundles, after)
+    contraction_keeps_permission(edges, bundle_of, moved_bundles, after)
+  }
+}
