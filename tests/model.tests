@@ -221,6 +221,19 @@ test "graphs with hubs keep the rules" (seed: u32) {
   expect_rules(8, edges)
 }
 
+// Moves and joins take turns along this row, so the search goes on to move whole pieces of groups.
+test "graphs that take many rounds keep the rules" {
+  var rng = random.new(each(0..20)), edges = noisy_edges(edit rng, 60)
+  edges.truncate(4)
+  for i in 0..52 by 2 {
+    edges.extend([evidence.same(i, i + 1, 7), evidence.different(i, i + 4, 4)])
+    edges.extend([evidence.same(i + 1, i + 2, 6), evidence.different(i + 1, i + 5, 9)])
+    edges.extend([evidence.same(i + 1, i + 6, 8), evidence.different(i + 1, i + 7, 9)])
+  }
+
+  expect_rules(60, edges)
+}
+
 test "every graph of four nodes with these judgments keeps the rules" {
   set_time_limit(120s)
   choices: List<Judgment> = [:same(2), :same(3), :different(4), :must_be_same, :must_differ]
