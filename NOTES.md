@@ -2,8 +2,8 @@
 
 ## Open questions about the spec
 - **What is a "permitted" move?** Here it's any move of one node, to another group or to a new one of its own, that breaks no absolute judgment.
-- **Does "on completion" mean that a search can be stopped early?** Here it can't. Every call runs until no move or join helps.
-- **Which loops are "worth a person's review"?** Here it's one for each of the heaviest overruled edges: the shortest chain of upheld edges that contradicts it.
+- **Does "on completion" mean that a search can be stopped early?** Here it can't. Every call runs until no move or join helps, which takes quadratic time on some graphs (README.md has one). The alternative is a limit on work, with a result that says it was cut short. That would keep the absolutes and the exact cost, but not rule 4. A caller with untrusted input would want it.
+- **Which loops are "worth a person's review"?** Here it's one for each of the heaviest overruled edges: the shortest chain of upheld edges that contradicts it. Finding the shortest is slow for every loop of a huge group. The alternative is chains that are quicker to find and longer to read.
 - **Can weights be fractions?** Here they're whole numbers, so that the cost is exact. A caller scales its scores.
 
 ## Rules that must always hold
@@ -16,10 +16,10 @@
 7. Every call ends, with groups or a refusal, and never panics.
 
 ## Other rules that a user would notice
-- An edge of weight 0 is no evidence. It's never overruled, and never in a loop.
+- An edge of weight 0 is no evidence. It's never overruled, and never in a loop. Adding one can still change how a tie is broken.
 - An edge may have the same node at both ends. A `different` one is then always overruled, and a `must_differ` one is refused. Its loop has an empty chain.
 - Groups whose evidence cancels out exactly aren't joined, and a node doesn't move for a tie.
-- The same input always gives the same result. Where choices tie, numbering the nodes or ordering the edges another way may give another.
+- The same input always gives the same result. Numbering the nodes or ordering the edges another way may give other groups at another cost, even if no weights tie.
 - Of several contradictions, the refusal shows the first `must_differ` edge, with its shortest chain. An unknown node or too much weight is reported before any contradiction.
 - Loops of equally heavy edges come in the order of those edges.
 - There can be at most 2^32 nodes.

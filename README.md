@@ -31,7 +31,7 @@ demo/main.stet is a longer example, which turns a matcher's scores into edges an
 
 Weights are whole numbers from 0 up, so scale fractional scores first. A negative weight panics, so check one from outside with `Weight.of(n)`. Edges have no direction, and several between the same nodes add up.
 
-`cluster(node_count, edges, max_loops: 100)` returns these fields. They name an edge by its position in `edges`.
+`cluster(node_count, edges, max_loops: 100)` returns these fields. They name an edge by its position in `edges`. It panics if `node_count` isn't from 0 to 2^32, or `max_loops` from 0 to 2^56.
 
 | Field | What it holds |
 |-|-|
@@ -54,10 +54,14 @@ Nodes that must be the same are treated as one. The search keeps merging the two
 
 The cheapest grouping is NP-hard to find, so this one may cost more. On 200 random graphs of seven nodes, it was the cheapest in 193.
 
-On one core, 100,000 records with 500,000 judgments took under a second. A million with five million took about 15 s, or 50 s when the judgments were pure noise, and under 1.5 GB. There's no bound on the number of rounds. Each loop may search all of its one or two groups, so asking for every loop of a huge group is slow.
+On one core, 100,000 records with 500,000 judgments took about a second. A million with five million took about 17 s, or 50 s when the judgments were pure noise, and under 1.5 GB. Even a node with no edges takes about 65 bytes, so don't use sparse ids as node numbers.
+
+Two things can take time that grows much faster than the input:
+- There's no bound on the number of moves or rounds. In a long row of nodes whose weights rise steadily, every group can creep along the whole row. One of 40,000 nodes took about 10 s.
+- Each loop may search all of its one or two groups, so asking for every loop of a huge group is slow. All 9,000 loops of a group of 20,000 nodes took about 15 s.
 
 ## What's proved
-These hold for every call. The claims are on `cluster`, in the terms of src/rules.stet, and in proved.stet.
+These hold for every call whose weights, `node_count` and `max_loops` are in the ranges above. The claims are on `cluster`, in the terms of src/rules.stet, and in proved.stet.
 - A call ends and doesn't panic.
 - No result violates an absolute judgment.
 - If your edges are in range and not too heavy, you get groups whenever any groups could keep your absolutes. Otherwise you're refused for a contradiction, with a real chain of them that can't all hold.
@@ -75,4 +79,4 @@ The proofs say nothing of how long a call takes, and suppose that memory doesn't
 - `max_loops` changes nothing but the loops.
 - `same`, `different`, `must_be_same` and `must_differ` make the edges that they name, and a failure prints as it should.
 - How near the cost comes to the cheapest.
-- Speed. test/large.stet fails if a large graph is slow, in any of several shapes and with its nodes numbered either way.
+- Speed. test/large.stet fails if a large graph is slow, in any of several shapes and with its nodes numbered either way. It also draws repeating rows, and small groups whose loops are all asked for.
