@@ -59,9 +59,7 @@ pub fn move_nodes(graph: Graph, edit group_of: List<Size>, reach: Size) -> Bool 
   // The groups that have lost a node, which may have been all that held them together.
   var thinned = Set<Size>()
   while waiting.next() is some(job) {
-    invariant group_of.size == links.size and keeps_apart(edges, group_of)
     invariant is_numbered_below(group_of, unused_group) and 0 <= unused_group <= 2 * links.size
-    invariant waiting.node_count() == links.size
     invariant has_moved or not waiting.has_pieces()
     invariant if has_moved {
       cost_of(edges, group_of) < cost_of(edges, old group_of)
@@ -116,7 +114,6 @@ fn move_for_node(graph: Graph, group_of: [Size], node: Size, unused_group: Size)
   target = try better_group(graph.links[node], group_of, group_of[node], unused_group)
   proof cost_of_move(edges, group_of, node, target)
   proof unbarred_move_keeps_apart(edges, group_of, node, target)
-  prove moved(group_of, [node], 1, target) == group_of.with_item_at(node, target)
   Move { nodes: [node], target }
 }
 
@@ -128,9 +125,7 @@ fn make_move(graph: Graph, edit group_of: List<Size>, edit waiting: Worklist, mo
   claim group_of == moved(old group_of, move.nodes, move.nodes.size, move.target)
   claim waiting.node_count() == graph.links.size
 
-  for done, node in move.nodes {
-    invariant group_of == moved(old group_of, move.nodes, done, move.target)
-
+  for node in move.nodes {
     group_of[node] = move.target
     proof links_are_sound(graph.edges, graph.links.size, node)
     for link in graph.links[node] { waiting.wake(link.to) }

@@ -29,8 +29,6 @@ pub fn find_piece(graph: Graph, group_of: [Size], start: Size, reach: Size) -> P
     left -= 1 + own.size
     done += 1
     for link in own {
-      invariant every node in found { group_of.get(node) == group_of[start] }
-
       if link.bond.attracts() and group_of[link.to] == group_of[start] { found.add(link.to) }
     }
   }

@@ -74,13 +74,14 @@ pub proof fn settled_bundles_settle_ties(
   } by {
     moved_bundles = group_of_bundle.with_item_at(bundle_of[node], after[node])
     prove cuts_no_tie(edges, bundle_of) and keeps_together(edges, is_tie, after)
-    prove is_composed(after, bundle_of, moved_bundles)
     prove not move_helps(
       contracted(edges, bundle_of),
       group_of_bundle,
       bundle_of[node],
       after[node],
     )
+
+    // The cost changes by as much for the nodes as for the bundles.
     contraction_keeps_cost(edges, bundle_of, group_of_bundle, group_of)
     contraction_keeps_cost(edges, bundle_of, moved_bundles, after)
     contraction_keeps_permission(edges, bundle_of, moved_bundles, after)
