@@ -58,7 +58,7 @@ On one core, 100,000 records with 500,000 judgments took about a second. A milli
 
 Two things can take time that grows much faster than the input:
 - There's no bound on the number of moves or rounds. In a long row of nodes whose weights rise steadily, every group can creep along the whole row. One of 40,000 nodes took about 10 s.
-- Each loop may search all of its one or two groups, so asking for every loop of a huge group is slow. All 9,000 loops of a group of 20,000 nodes took about 15 s.
+- Each loop may search all of its one or two groups, so asking for every loop of a huge group is slow. All 9,000 loops of a group of 20,000 nodes took about 10 s.
 
 ## What's proved
 These hold for every call whose weights, `node_count` and `max_loops` are in the ranges above. The claims are on `cluster`, in the terms of src/rules.stet, and in proved.stet.
