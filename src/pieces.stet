@@ -6,7 +6,7 @@ part proofs/pieces
 import ./bonds { bond_of }
 import ./judgments { Edge }
 import ./moves { Graph, Link, Move, better_group, is_barred_from, links_of, pull_toward, strength }
-import ./partitions { alone, is_contracted, is_numbered_below, keeps_apart }
+import ./partitions { is_contracted, is_numbered_below, keeps_apart }
 import ./rules { cost_of, total_weight, weight_of }
 
 pub data Piece { nodes: List<Size>, is_whole: Bool }

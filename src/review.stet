@@ -11,9 +11,9 @@ import ./judgments { Edge }
 import ./neighbors { Neighbors }
 import ./partitions { is_between }
 import ./rules {
-  connects, count_different, explains_overruling, goes_against, has_ends_below, is_ascending,
-  is_connected, is_permitted, is_walk, joined, lists_heaviest, no_join_helps, outranks, refines,
-  says_different, says_same,
+  count_different, explains_overruling, goes_against, has_ends_below, is_ascending, is_connected,
+  is_permitted, is_walk, joined, lists_heaviest, no_join_helps, outranks, refines, says_different,
+  says_same,
 }
 
 // Returns a loop for each of the heaviest overruled edges, heaviest first.
