@@ -1,12 +1,11 @@
 # Notes
 
 ## Open questions about the spec
-- **What is a "permitted" move?** Here it's any move of one node, to another group or to a new one of its own, that breaks no absolute judgment.
-- **Does "on completion" mean that a search can be stopped early?** Here it can't. Every call runs until no move or join helps, which takes quadratic time on some graphs (README.md has one). The alternative is a limit on work, with a result that says it was cut short. That would keep the absolutes and the exact cost, but not rule 4. A caller with untrusted input would want it.
-- **Which loops are "worth a person's review"?** Here it's one for each of the heaviest overruled edges: the shortest chain of upheld edges that contradicts it. Finding the shortest is slow for every loop of a huge group. The alternative is chains that are quicker to find and longer to read.
-- **Can weights be fractions?** Here they're whole numbers, so that the cost is exact. A caller scales its scores.
+None.
 
 ## Rules that must always hold
+Rules 1 to 7 hold for a plain call and for a rerun. The rest are about a rerun.
+
 1. My absolute judgments are never violated.
 2. If my absolute judgments contradict each other, I'm refused, and shown a real chain of them that can't all hold. If they don't, I'm never told that they do.
 3. The overruled edges are exactly those that the groups contradict, and the cost is exactly their weight.
@@ -14,8 +13,18 @@
 5. Every node is in exactly one group.
 6. Every loop that I'm asked to review is made of my own edges, and really is contradictory.
 7. Every call ends, with groups or a refusal, and never panics.
+8. My groups change only for a reason. An island leaves its start only to keep an absolute or to cost strictly less, and a rerun's result, fed back with the same edges, changes nothing.
+9. My old mistakes don't stick: no island costs more than it does in a plain call on the same nodes and edges.
+10. No two groups share an id, and each group's id is new or was held by one of its nodes.
+11. The reported changes are exactly the differences between the ids that I gave and those that I got.
+
+The *start* is the earlier groups, each split into the pieces that its own "same" and "must be same" edges connect, with each new node alone. An *island* is a largest set of nodes connected by edges of any kind. An edge of weight 0 connects nothing.
 
 ## Other rules that a user would notice
+- A permitted move is any move of one node, to another group or to a new one of its own, that breaks no absolute judgment.
+- There's no limit on work. Every call runs until no move or join helps, and README.md has to warn of the graphs on which that's slow.
+- Loops are for the heaviest overruled edges, and each has the shortest chain of upheld edges that contradicts its edge.
+- Weights are whole numbers, so that the cost is exact.
 - An edge of weight 0 is no evidence. It's never overruled, and never in a loop. Adding one can still change how a tie is broken.
 - An edge may have the same node at both ends. A `different` one is then always overruled, and a `must_differ` one is refused. Its loop has an empty chain.
 - Groups whose evidence cancels out exactly aren't joined, and a node doesn't move for a tie.
