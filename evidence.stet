@@ -10,6 +10,7 @@ import ./src/absolutes {
   settled_bundles_settle_ties,
 }
 import ./src/chains
+import ./src/ids { assign_ids, rank_overlaps }
 import ./src/judgments
 import ./src/outcome { find_overruled, list_members }
 import ./src/partitions {
@@ -143,6 +144,63 @@ pub fn cluster(node_count: NodeCount, edges: [Edge], max_loops: Size = 100) -> C
     group_of,
     overruled: overruled.edges,
     cost: overruled.cost,
+  }
+}
+
+pub data Reclustering {
+  // All that `cluster` returns.
+  clustering: Clustering,
+  // The id of each of `clustering.groups`.
+  ids: List<Int>,
+  // The next unused id, to pass to the next rerun.
+  next_id: Int,
+}
+
+// Each node's id, as the next rerun takes them.
+pub fn Reclustering.node_ids(self) -> List<Int?> {
+  @clustering.group_of.map(group => some(@ids[group]))
+}
+
+pub type IdProblem =
+  // There isn't exactly one entry, an id or none, for each node.
+  | wrong_entry_count
+  // The next unused id is negative, or leaves no room in an Int for a new id for each node.
+  | bad_next_id
+  // This node is the first whose earlier id is negative, or isn't below the next unused id.
+  | bad_earlier_id(Size)
+
+IdProblem is Shown {
+  fn text(self) -> Text {
+    match self {
+      :wrong_entry_count => "there has to be one earlier id, or none, for each node"
+      :bad_next_id => "the next unused id is negative, or leaves no room for an id for each node"
+      :bad_earlier_id(node) => "node {node}'s id is negative, or isn't below the next unused id"
+    }
+  }
+}
+
+// Groups the nodes again, and keeps the groups' ids where it can. `earlier` has each node's id, or
+// none for a new node. For a first run, pass none for every node, and 0 for `next_id`.
+pub fn recluster(
+  node_count: NodeCount,
+  edges: [Edge],
+  earlier: [Int?],
+  next_id: Int,
+  max_loops: Size = 100,
+) -> Reclustering fails IdProblem | Problem {
+  check_ids(node_count, earlier, next_id)
+  clustering = cluster(node_count, edges, max_loops)
+
+  overlaps = rank_overlaps(earlier, clustering.group_of)
+  assigned = assign_ids(overlaps, clustering.groups.size, next_id)
+  Reclustering { clustering, ids: assigned.ids, next_id: assigned.next_id }
+}
+
+fn check_ids(node_count: NodeCount, earlier: [Int?], next_id: Int) fails IdProblem {
+  if earlier.size != node_count { fail :wrong_entry_count }
+  if not 0 <= next_id <= Int.max_value() - node_count { fail :bad_next_id }
+  for node, entry in earlier {
+    if entry is some(id) and not 0 <= id < next_id { fail :bad_earlier_id(node) }
   }
 }
 

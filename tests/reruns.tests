@@ -1,0 +1,84 @@
+// Reruns that were worked out by hand.
+
+import evidence {
+  Edge, IdProblem, Loop, cluster, different, must_be_same, must_differ, recluster, same,
+}
+
+test "a first run numbers the plain call's groups from the next unused id" {
+  edges = [same(0, 1, 90), same(1, 2, 40), different(0, 2, 70), must_be_same(2, 3)]
+  found = recluster(5, edges, [none, none, none, none, none], 20)
+  expect found.clustering == cluster(5, edges)
+  expect found.ids == [20, 21, 22] and found.next_id == 23
+  expect found.node_ids() == [20, 20, 21, 21, 22]
+}
+
+test "a verdict splits a group" {
+  edges = [same(0, 1, 90), same(1, 2, 40), same(3, 4, 50), must_differ(0, 2)]
+  found = recluster(5, edges, [7, 7, 7, 3, 3], 10)
+  expect found.clustering.groups == [[0, 1], [2], [3, 4]] and found.clustering.cost == 40
+  expect found.ids == [7, 10, 3] and found.next_id == 11
+}
+
+test "groups merge, and new records arrive" {
+  found = recluster(5, [same(0, 1, 20), same(1, 2, 30), same(2, 3, 10)], [2, 5, 5, none, none], 9)
+  expect found.clustering.groups == [[0, 1, 2, 3], [4]] and found.clustering.cost == 0
+  expect found.ids == [5, 9] and found.next_id == 10
+}
+
+test "an old mistake that no single move mends doesn't stick" {
+  triangles = [(0, 1), (0, 2), (1, 2), (3, 4), (3, 5), (4, 5)].map(((a, b)) => same(a, b, 50))
+  found = recluster(6, triangles + [same(2, 3, 10), different(0, 5, 30)], [1, 1, 1, 1, 1, 1], 2)
+  expect found.clustering.groups == [[0, 1, 2], [3, 4, 5]] and found.clustering.cost == 10
+  expect found.ids == [1, 2] and found.next_id == 3
+}
+
+test "a group that has come apart leaves its id to its larger piece" {
+  huge = 1_000_000_000_000
+  found = recluster(3, [same(0, 1, 0), same(1, 2, 5)], [huge, huge, huge], huge + 5)
+  expect found.clustering.groups == [[0], [1, 2]] and found.clustering.cost == 0
+  expect found.ids == [huge + 5, huge] and found.next_id == huge + 6
+}
+
+test "an absolute joins two equal groups under the lower id" {
+  edges = [same(0, 1, 10), same(2, 3, 10), must_be_same(1, 2), different(0, 3, 4)]
+  found = recluster(4, edges, [9, 9, 4, 4], 10)
+  expect found.clustering.groups == [[0, 1, 2, 3]] and found.clustering.cost == 4
+  expect found.ids == [4] and found.next_id == 10
+}
+
+test "bad ids are refused in order, and ahead of a contradiction" {
+  edges = [must_be_same(0, 1), must_differ(0, 1)]
+  expect recluster(3, edges, [0, 0], -1) fails :wrong_entry_count
+  expect recluster(3, edges, [-1, 0, 0], Int.max_value() - 2) fails :bad_next_id
+  expect recluster(3, edges, [none, 5, -1], 5) fails :bad_earlier_id(1)
+  expect recluster(3, edges, [0, 0, 0], Int.max_value() - 3) fails :contradiction(Loop {
+    edge: 1,
+    chain: [0],
+    nodes: [0, 1],
+  })
+}
+
+test "bad edges are refused too, but after bad ids" {
+  edges = [same(0, 1, Int.max_value()), same(0, 1, 1)]
+  expect recluster(1, edges, [0, 0], 1) fails :wrong_entry_count
+  expect recluster(1, edges, [none], each(-1, Int.min_value(), Int.max_value())) fails :bad_next_id
+  expect recluster(1, edges, [each(-1, Int.min_value(), 1)], 1) fails :bad_earlier_id(0)
+  expect recluster(1, edges, [0], 1) fails :unknown_node(0)
+  expect recluster(2, edges, [0, 0], 1) fails :too_heavy
+}
+
+test "the next unused id may reach the largest Int" {
+  top = Int.max_value()
+  found = recluster(2, [], [none, none], top - 2)
+  expect found.ids == [top - 2, top - 1] and found.next_id == top
+  expect recluster(0, [], [], top).next_id == top
+  expect recluster(2, [], found.node_ids(), top) fails :bad_next_id
+}
+
+test "a refusal of ids says what's wrong" {
+  expect "{IdProblem.wrong_entry_count}" == "there has to be one earlier id, or none, for each node"
+  expect "{IdProblem.bad_next_id}"
+    == "the next unused id is negative, or leaves no room for an id for each node"
+  expect "{IdProblem.bad_earlier_id(4)}"
+    == "node 4's id is negative, or isn't below the next unused id"
+}
