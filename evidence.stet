@@ -10,7 +10,7 @@ import ./src/absolutes {
   settled_bundles_settle_ties,
 }
 import ./src/chains
-import ./src/ids { assign_ids, rank_overlaps }
+import ./src/ids { assign_ids, find_changes, find_retired, rank_overlaps }
 import ./src/judgments
 import ./src/outcome { find_overruled, list_members }
 import ./src/partitions {
@@ -147,6 +147,13 @@ pub fn cluster(node_count: NodeCount, edges: [Edge], max_loops: Size = 100) -> C
   }
 }
 
+// A node that had an id and now has another, as a record `{ node, from, to }`.
+pub type Change = ids.Change
+
+// An id that no group took, as a record `{ id, successor }`. The successor is the id of the group
+// that has most of its nodes, or on a tie of the one that's listed first.
+pub type Retirement = ids.Retirement
+
 pub data Reclustering {
   // All that `cluster` returns.
   clustering: Clustering,
@@ -154,6 +161,13 @@ pub data Reclustering {
   ids: List<Int>,
   // The next unused id, to pass to the next rerun.
   next_id: Int,
+  // Each node that had an id and now has another, in the order of the nodes.
+  changed: List<Change>,
+  // The ids that are new, in ascending order.
+  created: List<Int>,
+  // The ids that some node had and no group took, in ascending order. An id whose records were all
+  // deleted isn't here, since no node had it.
+  retired: List<Retirement>,
 }
 
 // Each node's id, as the next rerun takes them.
@@ -193,7 +207,14 @@ pub fn recluster(
 
   overlaps = rank_overlaps(earlier, clustering.group_of)
   assigned = assign_ids(overlaps, clustering.groups.size, next_id)
-  Reclustering { clustering, ids: assigned.ids, next_id: assigned.next_id }
+  Reclustering {
+    changed: find_changes(earlier, clustering.group_of, assigned.ids),
+    created: List.filled_by(assigned.next_id - next_id, i => next_id + i),
+    retired: find_retired(overlaps, assigned.ids),
+    clustering,
+    ids: assigned.ids,
+    next_id: assigned.next_id,
+  }
 }
 
 fn check_ids(node_count: NodeCount, earlier: [Int?], next_id: Int) fails IdProblem {

@@ -1,9 +1,12 @@
-// Hands the earlier ids on to the groups that have the most of their nodes.
+// Hands the earlier ids on to the groups that have the most of their nodes, and says what
+// changed.
 
 // How many of the nodes that had an id are now in a group.
 pub data Overlap { id: Int, group: Size, shared: Int }
 
 pub data Assigned { ids: List<Int>, next_id: Int }
+pub data Change { node: Size, from: Int, to: Int }
+pub data Retirement { id: Int, successor: Int }
 
 // Returns each earlier id and group that share nodes, with the best right to the id first.
 pub fn rank_overlaps(earlier: [Int?], group_of: [Size]) -> List<Overlap> {
@@ -34,4 +37,23 @@ pub fn assign_ids(overlaps: [Overlap], group_count: Size, next_id: Int) -> Assig
   }
 
   Assigned { ids, next_id: unused }
+}
+
+pub fn find_changes(earlier: [Int?], group_of: [Size], ids: [Int]) -> List<Change> {
+  var changes = List<Change>()
+  for node, entry in earlier {
+    to = ids[group_of[node]]
+    if entry is some(from) and from != to { changes.push(Change { node, from, to }) }
+  }
+
+  changes
+}
+
+// The sort is stable, so an id's first overlap is still its best one.
+pub fn find_retired(overlaps: [Overlap], ids: [Int]) -> List<Retirement> {
+  taken = Set.of(ids)
+  var left = overlaps.filter(overlap => not taken.has(overlap.id))
+  left.sort_by_int(overlap => overlap.id)
+  left.dedup_by(overlap => overlap.id)
+  left.map(overlap => Retirement { id: overlap.id, successor: ids[overlap.group] })
 }

@@ -1,7 +1,17 @@
 // Reruns that were worked out by hand.
 
 import evidence {
-  Edge, IdProblem, Loop, cluster, different, must_be_same, must_differ, recluster, same,
+  IdProblem, Loop, Reclustering, cluster, different, must_be_same, must_differ, recluster, same,
+}
+
+// Each change as (node, from, to).
+fn changes(found: Reclustering) -> List<(Size, Int, Int)> {
+  found.changed.map(change => (change.node, change.from, change.to))
+}
+
+// Each retirement as (id, successor).
+fn retirements(found: Reclustering) -> List<(Int, Int)> {
+  found.retired.map(retired => (retired.id, retired.successor))
 }
 
 test "a first run numbers the plain call's groups from the next unused id" {
@@ -10,6 +20,8 @@ test "a first run numbers the plain call's groups from the next unused id" {
   expect found.clustering == cluster(5, edges)
   expect found.ids == [20, 21, 22] and found.next_id == 23
   expect found.node_ids() == [20, 20, 21, 21, 22]
+  expect changes(found) == []
+  expect found.created == [20, 21, 22] and retirements(found) == []
 }
 
 test "a verdict splits a group" {
@@ -17,12 +29,18 @@ test "a verdict splits a group" {
   found = recluster(5, edges, [7, 7, 7, 3, 3], 10)
   expect found.clustering.groups == [[0, 1], [2], [3, 4]] and found.clustering.cost == 40
   expect found.ids == [7, 10, 3] and found.next_id == 11
+  expect changes(found) == [(2, 7, 10)]
+  expect found.created == [10] and retirements(found) == []
+  expect recluster(5, edges, [7, 7, 10, 3, 3], 11)
+    == Reclustering { ..found, changed: [], created: [] }
 }
 
 test "groups merge, and new records arrive" {
   found = recluster(5, [same(0, 1, 20), same(1, 2, 30), same(2, 3, 10)], [2, 5, 5, none, none], 9)
   expect found.clustering.groups == [[0, 1, 2, 3], [4]] and found.clustering.cost == 0
   expect found.ids == [5, 9] and found.next_id == 10
+  expect changes(found) == [(0, 2, 5)]
+  expect found.created == [9] and retirements(found) == [(2, 5)]
 }
 
 test "an old mistake that no single move mends doesn't stick" {
@@ -30,6 +48,8 @@ test "an old mistake that no single move mends doesn't stick" {
   found = recluster(6, triangles + [same(2, 3, 10), different(0, 5, 30)], [1, 1, 1, 1, 1, 1], 2)
   expect found.clustering.groups == [[0, 1, 2], [3, 4, 5]] and found.clustering.cost == 10
   expect found.ids == [1, 2] and found.next_id == 3
+  expect changes(found) == [(3, 1, 2), (4, 1, 2), (5, 1, 2)]
+  expect found.created == [2] and retirements(found) == []
 }
 
 test "a group that has come apart leaves its id to its larger piece" {
@@ -37,6 +57,8 @@ test "a group that has come apart leaves its id to its larger piece" {
   found = recluster(3, [same(0, 1, 0), same(1, 2, 5)], [huge, huge, huge], huge + 5)
   expect found.clustering.groups == [[0], [1, 2]] and found.clustering.cost == 0
   expect found.ids == [huge + 5, huge] and found.next_id == huge + 6
+  expect changes(found) == [(0, huge, huge + 5)]
+  expect found.created == [huge + 5] and retirements(found) == []
 }
 
 test "an absolute joins two equal groups under the lower id" {
@@ -44,6 +66,21 @@ test "an absolute joins two equal groups under the lower id" {
   found = recluster(4, edges, [9, 9, 4, 4], 10)
   expect found.clustering.groups == [[0, 1, 2, 3]] and found.clustering.cost == 4
   expect found.ids == [4] and found.next_id == 10
+  expect changes(found) == [(0, 9, 4), (1, 9, 4)]
+  expect found.created == [] and retirements(found) == [(9, 4)]
+}
+
+test "an id that loses its best group goes to its next best" {
+  edges = List.filled_by(4, node => same(node, node + 1, 1))
+  found = recluster(6, edges, [8, 8, 8, 2, 2, 2], 9)
+  expect found.ids == [8, 2] and changes(found) == [(3, 2, 8), (4, 2, 8)]
+  expect found.created == [] and retirements(found) == []
+}
+
+test "a retired id's successor has most of its nodes, or on a tie is listed first" {
+  edges = [0, 1, 2, 3, 5, 6, 7, 8, 9].map(node => same(node, node + 1, 1))
+  found = recluster(11, edges, [9, 9, 9, 1, 2, 8, 8, 8, 1, 2, 2], 10)
+  expect found.ids == [9, 8] and retirements(found) == [(1, 9), (2, 8)]
 }
 
 test "bad ids are refused in order, and ahead of a contradiction" {
