@@ -137,6 +137,16 @@ pub fn cluster(node_count: NodeCount, edges: [Edge], max_loops: Size = 100) -> C
   proof expansion_is_connected(edges, bundle_of, group_of_bundle, group_of)
   proof expansion_leaves_no_join(edges, bundle_of, group_of_bundle, group_of)
 
+  describe(edges, group_of, max_loops)
+}
+
+fn describe(edges: [Edge], take group_of: List<Size>, max_loops: Size) -> Clustering {
+  proved require rules.is_light(edges),
+    every edge in edges { rules.has_ends_below(edge, group_of.size) }
+  proved require partitions.is_numbered_below(group_of, group_of.size)
+  proved require partitions.is_numbered_in_order(group_of), rules.is_permitted(edges, group_of)
+  proved require rules.is_connected(edges, group_of), rules.no_join_helps(edges, group_of)
+
   overruled = find_overruled(edges, group_of)
   Clustering {
     groups: list_members(group_of),

@@ -12,8 +12,6 @@ import ./rules { cost_of, is_connected, is_light, no_join_helps, no_move_helps }
 
 // Returns each node's group. The edges have to be contracted already, so that each joins two
 // different nodes and none is a must_be_same.
-//
-// This ends because each move and join lowers the cost, and no split raises it.
 pub fn search(node_count: NodeCount, edges: [Edge]) -> List<Size> {
   proved require is_contracted(edges, node_count), is_light(edges)
   claim never panics
@@ -23,7 +21,23 @@ pub fn search(node_count: NodeCount, edges: [Edge]) -> List<Size> {
   claim is_connected(edges, result)
   claim terminates
 
-  var group_of = join_groups(node_count, edges)
+  settle(node_count, edges, join_groups(node_count, edges))
+}
+
+// Moves nodes and joins groups until neither helps. This ends because each move and join lowers the
+// cost, and no split raises it.
+fn settle(node_count: NodeCount, edges: [Edge], take group_of: List<Size>) -> List<Size> {
+  proved require is_contracted(edges, node_count), is_light(edges)
+  proved require group_of.size == node_count, is_numbered_below(group_of, node_count)
+  proved require is_numbered_in_order(group_of), keeps_apart(edges, group_of)
+  proved require no_join_helps(edges, group_of), is_connected(edges, group_of)
+  claim never panics
+  claim result.size == node_count and is_numbered_below(result, node_count)
+  claim is_numbered_in_order(result)
+  claim keeps_apart(edges, result) and no_move_helps(edges, result) and no_join_helps(edges, result)
+  claim is_connected(edges, result)
+  claim terminates
+
   graph = link_nodes(node_count, edges)
 
   // A round reads every edge, and a move that waits for a join would need a round of its own. So
