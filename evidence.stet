@@ -11,6 +11,7 @@ import ./src/absolutes {
 }
 import ./src/chains
 import ./src/ids { assign_ids, find_changes, find_retired, rank_overlaps }
+import ./src/islands { keep_unless_cheaper }
 import ./src/judgments
 import ./src/outcome { find_overruled, list_members }
 import ./src/partitions {
@@ -19,6 +20,7 @@ import ./src/partitions {
 import ./src/review { find_loops }
 import ./src/rules
 import ./src/search { search }
+import ./src/starts { find_start, resume }
 
 // A record `{ a, b, judgment }`. The functions below are short ways to make one.
 pub type Edge = judgments.Edge
@@ -203,8 +205,12 @@ IdProblem is Shown {
   }
 }
 
-// Groups the nodes again, and keeps the groups' ids where it can. `earlier` has each node's id, or
-// none for a new node. For a first run, pass none for every node, and 0 for `next_id`.
+// Groups the nodes again, from their earlier groups, and keeps the groups' ids where it can.
+// `earlier` has each node's id, or none for a new node. For a first run, pass none for every node,
+// and 0 for `next_id`.
+//
+// An island of connected nodes only changes its groups to keep an absolute judgment or to cost
+// strictly less, and never costs more than it does in `cluster`.
 pub fn recluster(
   node_count: NodeCount,
   edges: [Edge],
@@ -213,7 +219,9 @@ pub fn recluster(
   max_loops: Size = 100,
 ) -> Reclustering fails IdProblem | Problem {
   check_ids(node_count, earlier, next_id)
-  clustering = cluster(node_count, edges, max_loops)
+  plain = cluster(node_count, edges, max_loops: 0).group_of
+  resumed = resume(node_count, edges, find_start(node_count, edges, earlier))
+  clustering = describe(edges, keep_unless_cheaper(node_count, edges, resumed, plain), max_loops)
 
   overlaps = rank_overlaps(earlier, clustering.group_of)
   assigned = assign_ids(overlaps, clustering.groups.size, next_id)

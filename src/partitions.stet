@@ -38,18 +38,17 @@ pub fn number_sets(sets: UnionFind, node_count: NodeCount) -> List<Size> {
   numbers
 }
 
-// Groups the nodes that are connected by edges that pass `connects`, which have to say "same".
+// Groups the nodes that are connected by edges that pass `connects`.
 pub fn connect(node_count: NodeCount, edges: [Edge], connects: fn(Edge) -> Bool) -> List<Size> {
   proved require every edge in edges { has_ends_below(edge, node_count) }
-  proved require every edge in edges {
-    if connects(edge) { says_same(edge) }
-  }
-
   claim never panics
   claim result.size == node_count and is_numbered_below(result, node_count)
   claim is_numbered_in_order(result)
   claim keeps_together(edges, connects, result) and is_finest(edges, connects, result)
-  claim is_connected(edges, result)
+  claim if every edge in edges { says_same(edge) or not connects(edge) } {
+    is_connected(edges, result)
+  }
+
   claim every node, group in result {
     every other, other_group in result {
       if other != node and other_group == group {

@@ -24,6 +24,11 @@ pub fn search(node_count: NodeCount, edges: [Edge]) -> List<Size> {
   settle(node_count, edges, join_groups(node_count, edges))
 }
 
+// The same search, from these groups and not from single nodes.
+pub fn search_from(node_count: NodeCount, edges: [Edge], start: List<Size>) -> List<Size> {
+  settle(node_count, edges, rejoin(edges, split(node_count, edges, start)))
+}
+
 // Moves nodes and joins groups until neither helps. This ends because each move and join lowers the
 // cost, and no split raises it.
 fn settle(node_count: NodeCount, edges: [Edge], take group_of: List<Size>) -> List<Size> {

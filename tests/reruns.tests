@@ -43,6 +43,53 @@ test "groups merge, and new records arrive" {
   expect found.created == [9] and retirements(found) == [(2, 5)]
 }
 
+fn rerun_triangle(first_weight: Size, earlier: [Int?]) -> Reclustering {
+  edges = [same(0, 1, first_weight), same(1, 2, 50), different(0, 2, 80), same(3, 4, 5)]
+  found = recluster(5, edges, earlier, 7)
+  expect found.ids == [4, 6, 1] and found.clustering.cost == 50 and found.next_id == 7
+  expect found.created == [] and retirements(found) == [(2, 1)]
+  found
+}
+
+test "a tie stays as it was, though another island improves" {
+  right = rerun_triangle(50, [4, 6, 6, 1, 2])
+  expect right.clustering.groups == [[0], [1, 2], [3, 4]] and changes(right) == [(4, 2, 1)]
+
+  left = rerun_triangle(50, [4, 4, 6, 1, 2])
+  expect left.clustering.groups == [[0, 1], [2], [3, 4]] and changes(left) == [(4, 2, 1)]
+
+  tipped = rerun_triangle(51, [4, 6, 6, 1, 2])
+  expect tipped.clustering.groups == [[0, 1], [2], [3, 4]]
+  expect changes(tipped) == [(1, 6, 4), (4, 2, 1)]
+}
+
+test "a tie stays as it was, though its own island gets a record or a verdict" {
+  edges = [same(0, 1, 50), same(1, 2, 50), different(0, 2, 80), different(2, 3, 1), same(3, 4, 5)]
+  expect recluster(5, edges, [4, 6, 6, 1, none], 7).node_ids() == [4, 6, 6, 1, 1]
+  expect recluster(5, edges + [must_be_same(3, 4)], [4, 6, 6, 1, 2], 7).node_ids()
+    == [4, 6, 6, 1, 1]
+  expect recluster(5, edges + [must_differ(3, 4)], [4, 6, 6, 1, 1], 7).node_ids() == [4, 6, 6, 1, 7]
+}
+
+test "a group whose evidence now cancels out stays together" {
+  expect recluster(2, [same(0, 1, 5), different(0, 1, 5)], [3, 3], 4).ids == [3]
+}
+
+// Only the plain call's groups mend 0 to 3, and those would also part 4 from 5.
+test "an edge of weight 0 doesn't make two islands one" {
+  edges = [
+    same(0, 1, 50),
+    same(2, 3, 50),
+    same(1, 2, 10),
+    different(0, 3, 30),
+    same(4, 5, 5),
+    different(4, 5, 5),
+    each(same(3, 4, 0), different(3, 4, 0)),
+  ]
+
+  expect recluster(6, edges, [0, 0, 0, 0, 1, 1], 2).node_ids() == [0, 0, 2, 2, 1, 1]
+}
+
 test "an old mistake that no single move mends doesn't stick" {
   triangles = [(0, 1), (0, 2), (1, 2), (3, 4), (3, 5), (4, 5)].map(((a, b)) => same(a, b, 50))
   found = recluster(6, triangles + [same(2, 3, 10), different(0, 5, 30)], [1, 1, 1, 1, 1, 1], 2)
