@@ -4,9 +4,9 @@ import evidence { Clustering, Edge, Judgment, Loop, cluster }
 import random
 
 // What a judgment says, and what it costs to go against it. An absolute one has no price.
-data Meaning { is_same: Bool, price: Int? }
+pub data Meaning { is_same: Bool, price: Int? }
 
-fn meaning(edge: Edge) -> Meaning {
+pub fn meaning(edge: Edge) -> Meaning {
   match edge.judgment {
     :same(weight) => Meaning { is_same: true, price: weight }
     :different(weight) => Meaning { is_same: false, price: weight }
@@ -20,7 +20,7 @@ fn goes_against(labels: [Size], edge: Edge) -> Bool {
 }
 
 // Returns none if the labels violate an absolute judgment.
-fn price(labels: [Size], edges: [Edge]) -> Int? {
+pub fn price(labels: [Size], edges: [Edge]) -> Int? {
   var total = 0
   for edge in edges {
     if goes_against(labels, edge) { total += try meaning(edge).price }
@@ -30,7 +30,7 @@ fn price(labels: [Size], edges: [Edge]) -> Int? {
 }
 
 // Spreads the lowest label along the edges that pass `connects`, until nothing changes.
-fn components(node_count: Size, edges: [Edge], connects: fn(Edge) -> Bool) -> List<Size> {
+pub fn components(node_count: Size, edges: [Edge], connects: fn(Edge) -> Bool) -> List<Size> {
   var labels: List<Size> = List.filled_by(node_count, node => node)
   while edges.first_where(e => connects(e) and labels[e.a] != labels[e.b]) is some(edge) {
     lowest = min(labels[edge.a], labels[edge.b])
@@ -98,12 +98,6 @@ fn expect_loops(edges: [Edge], found: Clustering) {
     expect shown.chain.all(at => upheld.has(edges[at]))
     expect shortest_chain(edges[shown.edge], upheld) == shown.chain.size
   }
-
-  // Asking for fewer keeps the first of those, and changes nothing else.
-  for max_loops in [0, 1, found.loops.size / 2, max(found.loops.size - 1, 0)] {
-    expect cluster(found.group_of.size, edges, max_loops)
-      == Clustering { ..found, loops: found.loops.first_items(max_loops) }
-  }
 }
 
 // Moves the nodes that pass `is_moving` to each group in turn, and to a new one.
@@ -128,6 +122,18 @@ fn expect_rules(node_count: Size, edges: [Edge]) {
     return
   }
 
+  expect_promises(node_count, edges, found)
+
+  // Asking for fewer keeps the first of those, and changes nothing else.
+  for max_loops in [0, 1, found.loops.size / 2, max(found.loops.size - 1, 0)] {
+    expect cluster(found.group_of.size, edges, max_loops)
+      == Clustering { ..found, loops: found.loops.first_items(max_loops) }
+  }
+}
+
+// What a plain call and a rerun both promise of their groups and loops.
+pub fn expect_promises(node_count: Size, edges: [Edge], found: Clustering) {
+  bundles = components(node_count, edges, edge => edge.judgment is :must_be_same)
   labels = found.group_of
   nodes: List<Size> = List.filled_by(node_count, node => node)
   expect labels.size == node_count
@@ -155,23 +161,25 @@ fn expect_rules(node_count: Size, edges: [Edge]) {
   expect_loops(edges, found)
 }
 
-type Node = Int where 0 <= it < 6
-type Kind = same(u8) | different(u8) | must_be_same | must_differ
+pub type Node = Int where 0 <= it < 6
+pub type Kind = same(u8) | different(u8) | must_be_same | must_differ
 
-test "generated edges keep the rules" (drawn: List<(Node, Node, Kind)>) {
-  edges = drawn.map(((a, b, kind)) => match kind {
+pub fn drawn_edges(drawn: [(Node, Node, Kind)]) -> List<Edge> {
+  drawn.map(((a, b, kind)) => match kind {
     :same(weight) => evidence.same(a, b, weight)
     :different(weight) => evidence.different(a, b, weight)
     :must_be_same => evidence.must_be_same(a, b)
     :must_differ => evidence.must_differ(a, b)
   })
+}
 
-  expect_rules(6, edges)
+test "generated edges keep the rules" (drawn: List<(Node, Node, Kind)>) {
+  expect_rules(6, drawn_edges(drawn))
 }
 
 // Generated lists are mostly refused or settled by greedy merges. These have few absolutes and a
 // lot of conflict, so that moves, splits and later joins all happen.
-fn noisy_edges(edit rng: random.Rng, node_count: Size) -> List<Edge> {
+pub fn noisy_edges(edit rng: random.Rng, node_count: Size) -> List<Edge> {
   heaviest = [1, 3, 100][rng.below(3)]
   List.filled_by(rng.below(6 * node_count), _ => {
     (a, b) = (rng.below(node_count), rng.below(node_count))

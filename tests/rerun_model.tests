@@ -1,0 +1,143 @@
+// Checks reruns against their rules, by slow and plain code.
+
+import evidence { Change, Edge, Reclustering, Retirement, cluster, recluster }
+import random
+import ./model { Kind, Node, components, drawn_edges, expect_promises, meaning, noisy_edges, price }
+
+fn expect_reasons(edges: [Edge], earlier: [Int?], labels: [Size], plain: [Size]) {
+  weighty = edges.filter(edge => meaning(edge).price != 0)
+  islands = components(labels.size, weighty, _ => true)
+  start = components(labels.size, weighty, edge => {
+    meaning(edge).is_same and earlier[edge.a] is not none and earlier[edge.a] == earlier[edge.b]
+  })
+
+  for island in Set.of(islands) {
+    own = weighty.filter(edge => islands[edge.a] == island)
+    cost = price(labels, own) else panic("a rerun keeps the absolutes")
+    expect price(plain, own) is some(plain_cost) and cost <= plain_cost
+
+    if price(start, own) is some(start_cost) and cost >= start_cost {
+      nodes = List.filled_by(labels.size, node => node).filter(node => islands[node] == island)
+      expect nodes.all(a => nodes.all(b => (labels[a] == labels[b]) == (start[a] == start[b])))
+    }
+  }
+}
+
+fn count_shared(earlier: [Int?], id: Int, members: [Size]) -> Int {
+  members.count(node => earlier[node] == id)
+}
+
+// Looks through every id and group for the best pair that's left, again and again.
+fn inherit(earlier: [Int?], groups: [List<Size>]) -> List<Int?> {
+  var ids: List<Int?> = List.filled(groups.size, none)
+  loop {
+    var pairs = List<(Int, Int, Int)>()
+    for id in earlier.filter_map(entry => entry) {
+      for group, members in groups {
+        count = count_shared(earlier, id, members)
+        if count > 0 and ids[group] is none and not ids.has(id) { pairs.push((-count, id, group)) }
+      }
+    }
+
+    (_, id, group) = pairs.min() else return ids
+    ids[group] = id
+  }
+}
+
+fn expect_ids(earlier: [Int?], next_id: Int, found: Reclustering) {
+  groups = found.clustering.groups
+  var ids = List<Int>(), created = List<Int>()
+  for inherited in inherit(earlier, groups) {
+    ids.push(inherited else (next_id + created.size))
+    if inherited is none { created.push(next_id + created.size) }
+  }
+
+  expect found.ids == ids and found.created == created and found.next_id == next_id + created.size
+
+  var changed = List<Change>(), retired = List<Retirement>()
+  for group, members in groups {
+    for node in members {
+      from = earlier[node] else continue
+      if from != ids[group] { changed.push(Change { node, from, to: ids[group] }) }
+    }
+  }
+
+  for id in Set.of(earlier.filter_map(entry => entry)).keys().sorted() {
+    counts = groups.map(members => count_shared(earlier, id, members))
+    most = counts.find_where(count => counts.max() == count) else panic("its nodes have groups")
+    if not ids.has(id) { retired.push(Retirement { id, successor: ids[most] }) }
+  }
+
+  expect found.changed == changed.sorted_by(change => change.node) and found.retired == retired
+}
+
+// Returns none if the edges are refused.
+fn checked_rerun(edges: [Edge], earlier: [Int?], next_id: Int) -> Reclustering? {
+  node_count = earlier.size
+  plain = cluster(node_count, edges, edges.size) catch problem {
+    :contradiction(shown) = problem else panic("the edges are in range and light")
+    expect recluster(node_count, edges, earlier, next_id) fails :contradiction(again)
+      and again == shown
+    return none
+  }
+
+  found = recluster(node_count, edges, earlier, next_id, edges.size)
+  expect_promises(node_count, edges, found.clustering)
+  expect_reasons(edges, earlier, found.clustering.group_of, plain.group_of)
+  expect_ids(earlier, next_id, found)
+  if earlier.all(entry => entry is none) { expect found.clustering == plain }
+
+  var brief = copy found
+  brief.clustering.loops.truncate(1)
+  expect recluster(node_count, edges, earlier, next_id, max_loops: 1) == brief
+
+  expect recluster(node_count, edges, found.node_ids(), found.next_id, edges.size)
+    == Reclustering { ..found, changed: [], created: [], retired: [] }
+  found
+}
+
+test "generated reruns keep the rules" (drawn: List<(Node, Node, Kind)>, ids: [Node?; 6]) {
+  _ = checked_rerun(drawn_edges(drawn), ids.map(entry => entry.map(id => Int(id))), 6)
+}
+
+// A few huge ids, which have nothing to do with the edges.
+fn drawn_ids(edit rng: random.Rng, node_count: Size) -> List<Int?> {
+  id_count = 1 + rng.below(6)
+  List.filled_by(node_count, _ => if rng.chance(0.1) {
+    none
+  } else {
+    some(rng.below(id_count) << 50)
+  })
+}
+
+test "noisy graphs keep the rules, whatever their earlier groups" (seed: u32) {
+  var rng = random.new(seed)
+  for node_count in [4, 9, 14, 20] {
+    edges = noisy_edges(edit rng, node_count)
+    _ = checked_rerun(edges, drawn_ids(edit rng, node_count), 1 << 60)
+  }
+}
+
+// The islands' nodes are interleaved, and edges of weight 0 run between them.
+test "islands that share earlier groups keep the rules" (seed: u32) {
+  var rng = random.new(seed)
+  var edges = List.filled_by(6, _ => evidence.same(rng.below(24), rng.below(24), 0))
+  for island in 0..4 {
+    for edge in noisy_edges(edit rng, 6).filter(edge => edge.a != edge.b) {
+      edges.push(Edge { ..edge, a: 4 * edge.a + island, b: 4 * edge.b + island })
+    }
+  }
+
+  _ = checked_rerun(edges, drawn_ids(edit rng, 24), 1 << 60)
+}
+
+test "reruns keep the rules as records arrive, and judgments come and go" (seed: u32) {
+  var rng = random.new(seed), edges = List<Edge>(), earlier = List<Int?>(), next_id = 0
+  for _ in 0..8 {
+    earlier.grow_by(2, none)
+    edges.retain(_ => rng.chance(0.8))
+    edges.extend(noisy_edges(edit rng, earlier.size).first_items(8))
+    found = checked_rerun(edges, earlier, next_id) else continue
+    (earlier, next_id) = (found.node_ids(), found.next_id)
+  }
+}
