@@ -223,12 +223,12 @@ pub fn recluster(
   resumed = resume(node_count, edges, find_start(node_count, edges, earlier))
   clustering = describe(edges, keep_unless_cheaper(node_count, edges, resumed, plain), max_loops)
 
-  overlaps = rank_overlaps(earlier, clustering.group_of)
+  overlaps = rank_overlaps(earlier, clustering.groups)
   assigned = assign_ids(overlaps, clustering.groups.size, next_id)
   Reclustering {
     changed: find_changes(earlier, clustering.group_of, assigned.ids),
     created: List.filled_by(assigned.next_id - next_id, i => next_id + i),
-    retired: find_retired(overlaps, assigned.ids),
+    retired: find_retired(overlaps, assigned.ids, assigned.taken),
     clustering,
     ids: assigned.ids,
     next_id: assigned.next_id,

@@ -4,25 +4,39 @@
 // How many of the nodes that had an id are now in a group.
 pub data Overlap { id: Int, group: Size, shared: Int }
 
-pub data Assigned { ids: List<Int>, next_id: Int }
+// Each group's id, the next unused one, and the earlier ids that a group took.
+pub data Assigned { ids: List<Int>, next_id: Int, taken: Set<Int> }
+
 pub data Change { node: Size, from: Int, to: Int }
 pub data Retirement { id: Int, successor: Int }
 
 // Returns each earlier id and group that share nodes, with the best right to the id first.
-pub fn rank_overlaps(earlier: [Int?], group_of: [Size]) -> List<Overlap> {
-  var counts = Map<(Int, Size), Int>()
-  for node, entry in earlier {
-    if entry is some(id) { counts.increment((id, group_of[node])) }
+pub fn rank_overlaps(earlier: [Int?], groups: [List<Size>]) -> List<Overlap> {
+  var overlaps = List<Overlap>()
+  for group, members in groups {
+    var held = members.filter_map(node => earlier[node])
+    held.sort()
+    for id in held { count_in(edit overlaps, id, group) }
   }
 
-  var overlaps = counts.map(((id, group), shared) => Overlap { id, group, shared })
-  overlaps.sort_by(overlap => (-overlap.shared, overlap.id, overlap.group))
+  // These sorts are stable, so ties stay in the order of their ids, and then of their groups.
+  overlaps.sort_by_int(overlap => overlap.id)
+  overlaps.sort_by_int(overlap => -overlap.shared)
   overlaps
+}
+
+fn count_in(edit overlaps: List<Overlap>, id: Int, group: Size) {
+  if edit overlaps.last() is some(last) and last.id == id and last.group == group {
+    last.shared += 1
+  } else {
+    overlaps.push(Overlap { id, group, shared: 1 })
+  }
 }
 
 // Gives each group the id of its first overlap that's still free, or else a new one.
 pub fn assign_ids(overlaps: [Overlap], group_count: Size, next_id: Int) -> Assigned {
   var kept: List<Int?> = List.filled(group_count, none), taken = Set<Int>()
+  taken.reserve(min(group_count, overlaps.size))
   for overlap in overlaps {
     if kept[overlap.group] is none and not taken.has(overlap.id) {
       kept[overlap.group] = overlap.id
@@ -36,7 +50,7 @@ pub fn assign_ids(overlaps: [Overlap], group_count: Size, next_id: Int) -> Assig
     if entry is none { unused += 1 }
   }
 
-  Assigned { ids, next_id: unused }
+  Assigned { ids, next_id: unused, taken }
 }
 
 pub fn find_changes(earlier: [Int?], group_of: [Size], ids: [Int]) -> List<Change> {
@@ -50,8 +64,7 @@ pub fn find_changes(earlier: [Int?], group_of: [Size], ids: [Int]) -> List<Chang
 }
 
 // The sort is stable, so an id's first overlap is still its best one.
-pub fn find_retired(overlaps: [Overlap], ids: [Int]) -> List<Retirement> {
-  taken = Set.of(ids)
+pub fn find_retired(overlaps: [Overlap], ids: [Int], taken: Set<Int>) -> List<Retirement> {
   var left = overlaps.filter(overlap => not taken.has(overlap.id))
   left.sort_by_int(overlap => overlap.id)
   left.dedup_by(overlap => overlap.id)
