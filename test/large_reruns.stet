@@ -1,0 +1,90 @@
+// Reruns large graphs, checks the answers, and compares each time with a plain call's. Its argument
+// is the number of nodes.
+
+import evidence { Change, Edge, Reclustering, cluster, different, must_differ, recluster, same }
+import random
+
+data WrongAnswer { shape: Text }
+data TooSlow { shape: Text }
+
+// A rerun may take about three times as long as a plain call, and most of these take about two.
+const too_many_times = 4
+
+// Other work on the machine can slow a call, so one that's too slow is tried again.
+fn timed(shape: Str, edges: [Edge], earlier: [Int?], next_id: Int) -> Reclustering {
+  for _ in 0..5 {
+    start = Clock.monotonic()
+    plain = cluster(earlier.size, edges)
+    middle = Clock.monotonic()
+    found = recluster(earlier.size, edges, earlier, next_id)
+    (plain_time, elapsed) = (middle - start, Clock.monotonic() - middle)
+    Console.print(
+      "{shape}: {found.changed.size} changed, {elapsed.ms()} ms, plain {plain_time.ms()} ms"
+    )
+
+    if found.clustering.cost > plain.cost { fail WrongAnswer { shape } }
+    if elapsed < plain_time * too_many_times { return found }
+  }
+
+  fail TooSlow { shape }
+}
+
+fn one_verdict(group_count: Size) {
+  var edges = List<Edge>()
+  for k in 0..group_count {
+    edges.extend([same(3 * k, 3 * k + 1, 90), same(3 * k + 1, 3 * k + 2, 40)])
+  }
+
+  edges.push(must_differ(0, 2))
+  earlier = List.filled_by(3 * group_count, node => some(node / 3))
+  found = timed("one verdict", edges, earlier, group_count)
+  is_right = found.clustering.cost == 40
+    and found.next_id == group_count + 1
+    and found.changed == [Change { node: 2, from: 0, to: group_count }]
+    and found.created == [group_count]
+    and found.retired.is_empty()
+  if not is_right { fail WrongAnswer { shape: "one verdict" } }
+}
+
+// A first run, a rerun once the last hundredth of the edges has arrived, and one with nothing new.
+fn history(shape: Str, node_count: Size, edges: [Edge]) {
+  early = edges.first_items(edges.size / 100 * 99)
+  first = timed("{shape}, first", early, List.filled(node_count, none), 0)
+  second = timed("{shape}, more edges", edges, first.node_ids(), first.next_id)
+  third = timed("{shape}, fed back", edges, second.node_ids(), second.next_id)
+  if third != (Reclustering { ..second, changed: [], created: [], retired: [] }) {
+    fail WrongAnswer { shape }
+  }
+}
+
+// Each run of five nodes is one thing, and a tenth of the judgments are wrong.
+fn duplicates(node_count: Size, edge_count: Size) -> List<Edge> {
+  var rng = random.new(1)
+  List.filled_by(edge_count, _ => {
+    a = rng.below(node_count)
+    (b, weight) = ((a + 1 + rng.below(6)) % node_count, rng.between(1, 100))
+    if (a / 5 == b / 5) != rng.chance(0.1) { same(a, b, weight) } else { different(a, b, weight) }
+  })
+}
+
+// Each node had its own id. They come in no order, and differ only in their high bits.
+fn scattered_ids(shape: Str, node_count: Size, edges: [Edge]) {
+  var rng = random.new(2), earlier = List.filled_by(node_count, node => some(node << 32))
+  rng.shuffle(edit earlier)
+  _ = timed(shape, edges, earlier, node_count << 32)
+}
+
+fn main() {
+  node_count = match Env.args() {
+    [count] => count.to_int() else panic("the argument is a number of nodes")
+    else => 300_000
+  }
+
+  one_verdict(node_count / 3)
+  history("duplicates", node_count / 3, duplicates(node_count / 3, node_count / 3 * 5))
+  history("mostly alone", node_count, duplicates(node_count, node_count / 5))
+  scattered_ids("scattered ids", node_count, duplicates(node_count, node_count / 5))
+  scattered_ids("all merge", node_count, List.filled_by(node_count - 1, a => same(a, a + 1, 1)))
+  _ = timed("all were one", duplicates(node_count, node_count), List.filled(node_count, some(0)), 1)
+  _ = timed("all part", [], List.filled(node_count, some(0)), 1)
+}
