@@ -218,10 +218,51 @@ pub fn recluster(
   next_id: Int,
   max_loops: Size = 100,
 ) -> Reclustering fails IdProblem | Problem {
+  claim terminates
+  claim never panics
+
+  // All that `cluster` promises.
+  claim if succeeds {
+    Clustering { groups, group_of, overruled, cost, loops } = result.clustering
+    group_of.size == node_count
+      and rules.lists_members(groups, group_of)
+      and rules.are_in_order(groups)
+      and rules.is_settled(edges, group_of)
+      and rules.no_move_helps(edges, group_of)
+      and rules.lists_overruled(overruled, edges, group_of)
+      and cost == rules.cost_of(edges, group_of)
+      and cost == overruled.sum(at => rules.weight_of(edges[at]))
+      and loops.size == min(max_loops, overruled.size)
+      and (every found in loops { rules.explains_overruling(edges, group_of, found) })
+      and rules.lists_heaviest(loops, edges, overruled)
+  }
+
+  // Bad ids are always refused, in this order, and ahead of all that `cluster` refuses.
+  spec has_entries = earlier.size == node_count
+  spec has_room = 0 <= next_id and next_id + node_count <= Int.max_value()
+  claim (fails :wrong_entry_count) == not has_entries
+  claim (fails :bad_next_id) == (has_entries and not has_room)
+  claim (fails :bad_earlier_id(_))
+    == (has_entries and has_room and not rules.are_ids_below(earlier, next_id))
+  claim if fails :bad_earlier_id(node) { rules.is_first_bad_id(earlier, next_id, node) }
+
+  claim if succeeds or fails :contradiction(_) {
+    rules.is_light(edges) and every edge in edges { rules.has_ends_below(edge, node_count) }
+  }
+
+  claim if fails :contradiction(found) { rules.is_contradiction(edges, found) }
+  claim if fails :unknown_node(at) {
+    at < edges.size and not rules.has_ends_below(edges[at], node_count)
+  }
+
+  claim if fails :too_heavy { not rules.is_light(edges) }
+
   check_ids(node_count, earlier, next_id)
   plain = cluster(node_count, edges, max_loops: 0).group_of
   resumed = resume(node_count, edges, find_start(node_count, edges, earlier))
-  clustering = describe(edges, keep_unless_cheaper(node_count, edges, resumed, plain), max_loops)
+  group_of = keep_unless_cheaper(node_count, edges, resumed, plain)
+  proof absolutes.tied_moves_cover_single_ones(edges, group_of)
+  clustering = describe(edges, group_of, max_loops)
 
   overlaps = rank_overlaps(earlier, clustering.groups)
   assigned = assign_ids(overlaps, clustering.groups.size, next_id)

@@ -1,8 +1,19 @@
 // An island is a largest set of nodes that evidence connects. Nothing outside one changes what its
 // groups cost, so each island can take its groups from a different search.
 
+part proofs/islands
+
 import ./judgments { Edge }
-import ./partitions { NodeCount, connect, count_groups }
+import ./partitions {
+  NodeCount, connect, count_groups, alone, is_finest, keeps_together, is_numbered_below,
+  is_numbered_in_order,
+}
+import ./rules {
+  are_tied, cost_of, cuts_no_group_edge, cuts_no_tie, goes_against, has_ends_below,
+  has_same_groups_in, is_connected, is_cut_off, is_evidence, is_in, is_light, is_permitted,
+  is_settled, is_together, join_helps, joined, moves_only_tied, no_join_helps, no_tied_move_helps,
+  refines, says_same, total_weight,
+}
 
 // Each island keeps the groups of `kept`, unless those of `offered` cost strictly less there.
 pub fn keep_unless_cheaper(
@@ -11,16 +22,36 @@ pub fn keep_unless_cheaper(
   kept: [Size],
   offered: [Size],
 ) -> List<Size> {
+  proved require is_light(edges), every edge in edges { has_ends_below(edge, node_count) }
+  proved require kept.size == node_count,
+    is_numbered_below(kept, node_count),
+    is_settled(edges, kept)
+  proved require offered.size == node_count,
+    is_numbered_below(offered, node_count),
+    is_settled(edges, offered)
+  claim never panics
+  claim result.size == node_count and is_numbered_below(result, node_count)
+  claim is_numbered_in_order(result) and is_settled(edges, result)
+
   island_of = connect(node_count, edges, edge => edge.says_same() or edge.says_different())
   kept_costs = cost_by_island(edges, island_of, kept)
   offered_costs = cost_by_island(edges, island_of, offered)
   takes_offer = island_of.map(island => offered_costs[island] < kept_costs[island])
-  mix(node_count, edges, takes_offer, offered, kept)
+  group_of = mix(node_count, edges, takes_offer, offered, kept)
+  proof mixture_is_settled(edges, takes_offer, offered, kept, group_of)
+  group_of
 }
 
 fn cost_by_island(edges: [Edge], island_of: [Size], group_of: [Size]) -> List<Int> {
+  proved require is_light(edges), every edge in edges { has_ends_below(edge, group_of.size) }
+  proved require island_of.size == group_of.size, is_numbered_below(island_of, 1 << 32)
+  claim never panics
+  claim is_numbered_below(island_of, result.size)
+
   var costs = List.filled(count_groups(island_of), 0)
-  for edge in edges {
+  for at, edge in edges {
+    invariant every cost in costs { 0 <= cost <= total_weight(edges[..at]) }
+
     if edge.is_contradicted_by(group_of) { costs[island_of[edge.a]] += edge.weight() }
   }
 
@@ -36,8 +67,28 @@ fn mix(
   first: [Size],
   second: [Size],
 ) -> List<Size> {
-  connect(node_count, edges, edge => {
-    group_of = if marked[edge.a] { first } else { second }
-    edge.says_same() and group_of[edge.a] == group_of[edge.b]
+  proved require every edge in edges { has_ends_below(edge, node_count) }
+  proved require marked.size == node_count, is_cut_off(edges, marked)
+  proved require first.size == node_count,
+    is_numbered_below(first, node_count),
+    is_connected(edges, first)
+  proved require second.size == node_count,
+    is_numbered_below(second, node_count),
+    is_connected(edges, second)
+  claim never panics
+  claim result.size == node_count and is_numbered_below(result, node_count)
+  claim is_numbered_in_order(result) and is_connected(edges, result)
+  claim has_same_groups_in(marked, result, first)
+    and has_same_groups_in(outside(marked), result, second)
+
+  mixed = connect(node_count, edges, edge => {
+    group_of = if marked.get(edge.a) == true { first } else { second }
+    edge.says_same() and group_of.get(edge.a) == group_of.get(edge.b)
   })
+
+  spec labels = mixed_labels(marked, first, second)
+  prove refines(mixed, labels)
+  proof group_stays_whole(edges, marked, first, mixed)
+  proof group_stays_whole(edges, outside(marked), second, mixed)
+  mixed
 }

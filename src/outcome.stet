@@ -35,7 +35,7 @@ pub fn list_members(group_of: [Size]) -> List<List<Size>> {
   proved require every group in group_of { group < group_of.size }
   proved require is_numbered_in_order(group_of)
   claim never panics
-  claim lists_members(result, group_of) and are_in_order(result)
+  claim lists_members(result, group_of) and are_in_order(result) and result.size <= group_of.size
 
   var groups = List<List<Size>>()
   for node, group in group_of {

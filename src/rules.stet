@@ -227,3 +227,48 @@ pub spec fn is_connected(edges: [Edge], group_of: [Size]) -> Bool {
     if cuts_no_group_edge(edges, group_of, labels) { refines(group_of, labels) }
   }
 }
+
+// The groups keep the absolutes, and the search has nothing left to do to them.
+pub spec fn is_settled(edges: [Edge], group_of: [Size]) -> Bool {
+  is_permitted(edges, group_of)
+    and is_connected(edges, group_of)
+    and no_tied_move_helps(edges, group_of)
+    and no_join_helps(edges, group_of)
+}
+
+// The rest are the terms of a rerun. A region is some of the nodes, with a Bool for each node.
+
+pub spec fn is_in(region: [Bool], node: Int) -> Bool { region.get(node) == true }
+
+pub spec fn is_evidence(edge: Edge) -> Bool { says_same(edge) or says_different(edge) }
+
+// No evidence leads out of the region, so it's made of whole islands.
+pub spec fn is_cut_off(edges: [Edge], region: [Bool]) -> Bool {
+  every edge in edges {
+    if is_evidence(edge) { is_in(region, edge.a) == is_in(region, edge.b) }
+  }
+}
+
+// Each node of the region is with the same others in both.
+pub spec fn has_same_groups_in(region: [Bool], first: [Size], second: [Size]) -> Bool {
+  first.size == second.size and every node in 0..first.size {
+    every other in 0..first.size {
+      if is_in(region, node) {
+        (first[node] == first[other]) == (second[node] == second[other])
+      }
+    }
+  }
+}
+
+pub spec fn are_ids_below(earlier: [Int?], next_id: Int) -> Bool {
+  every entry in earlier {
+    if entry is some(id) { 0 <= id < next_id }
+  }
+}
+
+pub spec fn is_first_bad_id(earlier: [Int?], next_id: Int, node: Size) -> Bool {
+  node < earlier.size
+    and are_ids_below(earlier[..node], next_id)
+    and earlier[node] is some(id)
+    and not 0 <= id < next_id
+}

@@ -26,6 +26,9 @@ pub fn search(node_count: NodeCount, edges: [Edge]) -> List<Size> {
 
 // The same search, from these groups and not from single nodes.
 pub fn search_from(node_count: NodeCount, edges: [Edge], start: List<Size>) -> List<Size> {
+  proved require is_contracted(edges, node_count), is_light(edges)
+  proved require start.size == node_count, keeps_apart(edges, start)
+
   settle(node_count, edges, rejoin(edges, split(node_count, edges, start)))
 }
 

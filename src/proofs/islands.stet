@@ -1,0 +1,211 @@
+// Why groups that are settled on each island are settled as a whole.
+
+part of islands
+
+spec fn outside(region: [Bool]) -> [Bool] { region.map(is_inside => not is_inside) }
+
+// Numbers the marked nodes' groups from `first`, and the others' from `second`, with no clash.
+spec fn mixed_labels(marked: [Bool], first: [Size], second: [Size]) -> [Size] {
+  require marked.size <= 1 << 32, first.size == marked.size, second.size == marked.size
+  require is_numbered_below(second, marked.size)
+
+  alone(marked.size).map(node => {
+    if is_in(marked, node) { first[node] } else { Size(marked.size + second[node]) }
+  })
+}
+
+// Labels that cut none of the edges that hold a region's groups together cut none of those groups.
+proof fn group_stays_whole(edges: [Edge], region: [Bool], group_of: [Size], labels: [Size]) {
+  require group_of.size <= 1 << 32, every edge in edges { has_ends_below(edge, group_of.size) }
+  require is_cut_off(edges, region), is_connected(edges, group_of), labels.size == group_of.size
+  require every edge in edges {
+    if is_in(region, edge.a) and says_same(edge) and is_together(edge, group_of) {
+      is_together(edge, labels)
+    }
+  }
+
+  claim every node in 0..group_of.size {
+    every other in 0..group_of.size {
+      if is_in(region, node) and group_of[node] == group_of[other] { labels[node] == labels[other] }
+    }
+  }
+
+  groups_stay_inside(edges, region, group_of)
+  masked = alone(group_of.size).map(node => if is_in(region, node) { labels[node] } else { 0 })
+  prove cuts_no_group_edge(edges, group_of, masked)
+  prove refines(group_of, masked)
+}
+
+// No group has nodes both in the region and outside it.
+pub spec fn respects(group_of: [Size], region: [Bool]) -> Bool {
+  every node, group in group_of {
+    every other, other_group in group_of {
+      if group == other_group { is_in(region, node) == is_in(region, other) }
+    }
+  }
+}
+
+// Labels the nodes 1 in the region, and 0 outside it.
+pub spec fn sides(region: [Bool], node_count: Size) -> [Size] {
+  alone(node_count).map(node => Size(Int(is_in(region, node))))
+}
+
+pub proof fn groups_stay_inside(edges: [Edge], region: [Bool], group_of: [Size]) {
+  require group_of.size <= 1 << 32, every edge in edges { has_ends_below(edge, group_of.size) }
+  require is_cut_off(edges, region), is_connected(edges, group_of)
+  claim respects(group_of, region)
+
+  prove cuts_no_group_edge(edges, group_of, sides(region, group_of.size))
+  prove refines(group_of, sides(region, group_of.size))
+}
+
+// In this region, `mixed` has the groups of `source`, which are settled.
+spec fn copies(edges: [Edge], region: [Bool], mixed: [Size], source: [Size]) -> Bool {
+  mixed.size <= 1 << 32
+    and (every edge in edges { has_ends_below(edge, mixed.size) })
+    and is_cut_off(edges, region)
+    and has_same_groups_in(region, mixed, source)
+    and is_numbered_below(source, source.size)
+    and is_settled(edges, source)
+}
+
+proof fn mixture_is_settled(
+  edges: [Edge],
+  marked: [Bool],
+  first: [Size],
+  second: [Size],
+  mixed: [Size],
+) {
+  require marked.size == mixed.size, is_connected(edges, mixed)
+  require copies(edges, marked, mixed, first), copies(edges, outside(marked), mixed, second)
+  claim is_settled(edges, mixed)
+
+  prove is_permitted(edges, mixed)
+  prove every node in 0..mixed.size {
+    every after: List<Size> {
+      if moves_only_tied(edges, mixed, after, node) and is_permitted(edges, after) {
+        cost_of(edges, after) >= cost_of(edges, mixed)
+      }
+    }
+  } by {
+    if marked[node] {
+      copy_has_no_move(edges, marked, mixed, first, after, node)
+    } else {
+      copy_has_no_move(edges, outside(marked), mixed, second, after, node)
+    }
+  }
+
+  prove every a, kept in mixed {
+    every b, absorbed in mixed { not join_helps(edges, mixed, kept, absorbed) }
+  } by {
+    if marked[a] {
+      copy_has_no_join(edges, marked, mixed, first, a, b)
+    } else {
+      copy_has_no_join(edges, outside(marked), mixed, second, a, b)
+    }
+  }
+}
+
+// The same move could be made in the source, to a new group if its target is outside the region.
+proof fn copy_has_no_move(
+  edges: [Edge],
+  region: [Bool],
+  mixed: [Size],
+  source: [Size],
+  after: [Size],
+  node: Int,
+) {
+  require copies(edges, region, mixed, source), 0 <= node < mixed.size, is_in(region, node)
+  require moves_only_tied(edges, mixed, after, node), is_permitted(edges, after)
+  claim cost_of(edges, after) >= cost_of(edges, mixed)
+
+  nodes = alone(mixed.size)
+  host = nodes.find_where(other => is_in(region, other) and mixed[other] == after[node])
+  target: Size = if host is some(other) { source[other] } else { source.size }
+  moved = nodes.map(other => if are_tied(edges, node, other) { target } else { source[other] })
+  prove cuts_no_tie(edges, after) and cuts_no_tie(edges, sides(region, mixed.size))
+  prove every other in 0..mixed.size {
+    if are_tied(edges, node, other) {
+      is_in(region, other) and after[other] == after[node] and moved[other] == target
+    } else {
+      after[other] == mixed[other] and moved[other] == source[other]
+    }
+  }
+
+  prove every other in 0..mixed.size {
+    if is_in(region, other) { (mixed[other] == after[node]) == (source[other] == target) }
+  }
+
+  prove moves_only_tied(edges, source, moved, node)
+  same_change_costs_the_same(edges, region, mixed, after, source, moved)
+}
+
+proof fn copy_has_no_join(
+  edges: [Edge],
+  region: [Bool],
+  mixed: [Size],
+  source: [Size],
+  a: Int,
+  b: Int,
+) {
+  require copies(edges, region, mixed, source), is_connected(edges, mixed)
+  require 0 <= a < mixed.size, 0 <= b < mixed.size, is_in(region, a)
+  claim not join_helps(edges, mixed, mixed[a], mixed[b])
+
+  groups_stay_inside(edges, region, mixed)
+  after = joined(mixed, mixed[a], mixed[b])
+  if is_in(region, b) {
+    prove not join_helps(edges, source, source[a], source[b])
+    same_change_costs_the_same(
+      edges,
+      region,
+      mixed,
+      after,
+      source,
+      joined(source, source[a], source[b]),
+    )
+  } else {
+    prove every edge in edges { goes_against(after, edge) == goes_against(mixed, edge) }
+  }
+}
+
+// Two groupings change alike in the region, and not at all outside it.
+proof fn same_change_costs_the_same(
+  edges: [Edge],
+  region: [Bool],
+  first: [Size],
+  first_after: [Size],
+  second: [Size],
+  second_after: [Size],
+) {
+  require every edge in edges {
+    if is_evidence(edge) and is_in(region, edge.a) {
+      is_together(edge, first) == is_together(edge, second)
+        and is_together(edge, first_after) == is_together(edge, second_after)
+    }
+  }
+
+  require every edge in edges {
+    if is_evidence(edge) and not is_in(region, edge.a) {
+      is_together(edge, first) == is_together(edge, first_after)
+        and is_together(edge, second) == is_together(edge, second_after)
+    }
+  }
+
+  claim cost_of(edges, first_after) - cost_of(edges, first)
+    == cost_of(edges, second_after) - cost_of(edges, second)
+  claim if is_permitted(edges, first_after) and is_permitted(edges, second) {
+    is_permitted(edges, second_after)
+  }
+
+  if edges.size > 0 {
+    same_change_costs_the_same(
+      edges[..edges.size - 1],
+      region,
+      first,
+      first_after,
+      second,
+      second_after,
+    )
+  }
+}
