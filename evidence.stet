@@ -149,6 +149,9 @@ fn describe(edges: [Edge], take group_of: List<Size>, max_loops: Size) -> Cluste
   proved require partitions.is_numbered_in_order(group_of), rules.is_permitted(edges, group_of)
   proved require rules.is_connected(edges, group_of), rules.no_join_helps(edges, group_of)
 
+  claim never panics
+  claim result.group_of == group_of and result.groups.size <= group_of.size
+
   overruled = find_overruled(edges, group_of)
   Clustering {
     groups: list_members(group_of),
@@ -237,6 +240,27 @@ pub fn recluster(
       and rules.lists_heaviest(loops, edges, overruled)
   }
 
+  claim if succeeds { result.ids.size == result.clustering.groups.size }
+  claim if succeeds { rules.are_distinct(result.ids) }
+  claim if succeeds {
+    every group, id in result.ids {
+      0 <= id < result.next_id
+        and (id >= next_id or rules.was_held_by(earlier, result.clustering.groups[group], id))
+    }
+  }
+
+  claim if succeeds {
+    rules.lists_changes(result.changed, earlier, result.clustering.group_of, result.ids)
+  }
+
+  claim if succeeds {
+    rules.lists_created(result.created, result.ids, next_id, result.next_id)
+  }
+
+  claim if succeeds {
+    rules.lists_retired(result.retired, earlier, result.clustering.group_of, result.ids)
+  }
+
   // Bad ids are always refused, in this order, and ahead of all that `cluster` refuses.
   spec has_entries = earlier.size == node_count
   spec has_room = 0 <= next_id and next_id + node_count <= Int.max_value()
@@ -266,13 +290,15 @@ pub fn recluster(
 
   overlaps = rank_overlaps(earlier, clustering.groups)
   assigned = assign_ids(overlaps, clustering.groups.size, next_id)
+  retired = find_retired(overlaps, assigned.ids, assigned.taken)
+  proof ids.overlaps_cover_nodes(overlaps, earlier, clustering.groups, clustering.group_of)
   Reclustering {
     changed: find_changes(earlier, clustering.group_of, assigned.ids),
-    created: List.filled_by(assigned.next_id - next_id, i => next_id + i),
-    retired: find_retired(overlaps, assigned.ids, assigned.taken),
+    retired,
     clustering,
     ids: assigned.ids,
-    next_id: assigned.next_id,
+    next_id: next_id + assigned.created.size,
+    created: assigned.created,
   }
 }
 

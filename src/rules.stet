@@ -2,6 +2,7 @@
 // calling any of the search's code, so that one slip can't change both.
 
 import ./chains { Loop }
+import ./ids { Change, Retirement }
 import ./judgments { Edge }
 
 pub spec fn has_ends_below(edge: Edge, node_count: Int) -> Bool {
@@ -271,4 +272,70 @@ pub spec fn is_first_bad_id(earlier: [Int?], next_id: Int, node: Size) -> Bool {
     and are_ids_below(earlier[..node], next_id)
     and earlier[node] is some(id)
     and not 0 <= id < next_id
+}
+
+pub spec fn are_distinct(ids: [Int]) -> Bool {
+  every later in 0..ids.size {
+    every earlier in 0..later { ids[earlier] != ids[later] }
+  }
+}
+
+pub spec fn had_id(earlier: [Int?], node: Int, id: Int) -> Bool {
+  0 <= node < earlier.size and earlier[node] is some(held) and held == id
+}
+
+pub spec fn was_held_by(earlier: [Int?], members: [Size], id: Int) -> Bool {
+  any node in members { had_id(earlier, node, id) }
+}
+
+// `changed` has each node that had an id and now has another, once, in order, and no others.
+pub spec fn lists_changes(
+  changed: [Change],
+  earlier: [Int?],
+  group_of: [Size],
+  ids: [Int],
+) -> Bool {
+  (every i in 1..changed.size { changed[i - 1].node < changed[i].node })
+    and (every change in changed {
+      had_id(earlier, change.node, change.from)
+        and has_id(group_of, ids, change.node, change.to)
+        and change.from != change.to
+    })
+    and every node, entry in earlier {
+      if entry is some(id) and not has_id(group_of, ids, node, id) {
+        any change in changed { change.node == node }
+      }
+    }
+}
+
+pub spec fn has_id(group_of: [Size], ids: [Int], node: Int, id: Int) -> Bool {
+  group_of.get(node) is some(group) and ids.get(group) == id
+}
+
+// `created` counts up from one next unused id to the other, and has just the groups' new ids.
+pub spec fn lists_created(created: [Int], ids: [Int], next_before: Int, next_after: Int) -> Bool {
+  next_after == next_before + created.size
+    and (every i, id in created { id == next_before + i and ids.has(id) })
+    and every id in ids { id < next_before or created.has(id) }
+}
+
+// `retired` has each id that a node had and no group has, once, in order, and no others. Each
+// successor is now the id of a node that had the retired one.
+pub spec fn lists_retired(
+  retired: [Retirement],
+  earlier: [Int?],
+  group_of: [Size],
+  ids: [Int],
+) -> Bool {
+  (every i in 1..retired.size { retired[i - 1].id < retired[i].id })
+    and (every gone in retired {
+      not ids.has(gone.id) and any node in 0..earlier.size {
+        had_id(earlier, node, gone.id) and has_id(group_of, ids, node, gone.successor)
+      }
+    })
+    and every entry in earlier {
+      if entry is some(id) and not ids.has(id) {
+        any gone in retired { gone.id == id }
+      }
+    }
 }
