@@ -240,6 +240,14 @@ pub fn recluster(
       and rules.lists_heaviest(loops, edges, overruled)
   }
 
+  claim if succeeds {
+    rules.no_island_costs_more(
+      edges,
+      result.clustering.group_of,
+      cluster(node_count, edges, 0).group_of,
+    )
+  }
+
   claim if succeeds { result.ids.size == result.clustering.groups.size }
   claim if succeeds { rules.are_distinct(result.ids) }
   claim if succeeds {

@@ -9,10 +9,10 @@ import ./partitions {
   is_numbered_in_order,
 }
 import ./rules {
-  are_tied, cost_of, cuts_no_group_edge, cuts_no_tie, goes_against, has_ends_below,
-  has_same_groups_in, is_connected, is_cut_off, is_evidence, is_in, is_light, is_permitted,
-  is_settled, is_together, join_helps, joined, moves_only_tied, no_join_helps, no_tied_move_helps,
-  refines, says_same, total_weight,
+  are_tied, cost_in, cuts_no_evidence, has_one_label, is_island, price_of, cost_of,
+  cuts_no_group_edge, cuts_no_tie, goes_against, has_ends_below, has_same_groups_in, is_connected,
+  is_cut_off, is_evidence, is_in, is_light, is_permitted, is_settled, is_together, join_helps,
+  joined, moves_only_tied, no_join_helps, no_tied_move_helps, refines, says_same, total_weight,
 }
 
 // Each island keeps the groups of `kept`, unless those of `offered` cost strictly less there.
@@ -32,6 +32,9 @@ pub fn keep_unless_cheaper(
   claim never panics
   claim result.size == node_count and is_numbered_below(result, node_count)
   claim is_numbered_in_order(result) and is_settled(edges, result)
+  claim every island: List<Bool> {
+    if is_island(edges, island, node_count) { has_cheaper(edges, island, result, kept, offered) }
+  }
 
   island_of = connect(node_count, edges, edge => edge.says_same() or edge.says_different())
   kept_costs = cost_by_island(edges, island_of, kept)
@@ -39,6 +42,25 @@ pub fn keep_unless_cheaper(
   takes_offer = island_of.map(island => offered_costs[island] < kept_costs[island])
   group_of = mix(node_count, edges, takes_offer, offered, kept)
   proof mixture_is_settled(edges, takes_offer, offered, kept, group_of)
+  prove every island: List<Bool> {
+    if is_island(edges, island, node_count) { has_cheaper(edges, island, group_of, kept, offered) }
+  } by {
+    if island.find(true) is some(node) {
+      island_has_a_number(edges, island, island_of, node)
+      numbered_cost_is_cost_in(edges, island, island_of, island_of[node], kept)
+      numbered_cost_is_cost_in(edges, island, island_of, island_of[node], offered)
+      same_groups_cost_the_same(
+        edges,
+        island,
+        group_of,
+        if takes_offer[node] { offered } else { kept },
+      )
+    } else {
+      same_groups_cost_the_same(edges, island, group_of, kept)
+      same_groups_cost_the_same(edges, island, group_of, offered)
+    }
+  }
+
   group_of
 }
 
@@ -47,10 +69,14 @@ fn cost_by_island(edges: [Edge], island_of: [Size], group_of: [Size]) -> List<In
   proved require island_of.size == group_of.size, is_numbered_below(island_of, 1 << 32)
   claim never panics
   claim is_numbered_below(island_of, result.size)
+  claim every island, cost in result { cost == numbered_cost(edges, island_of, island, group_of) }
 
   var costs = List.filled(count_groups(island_of), 0)
   for at, edge in edges {
     invariant every cost in costs { 0 <= cost <= total_weight(edges[..at]) }
+    invariant every island, cost in costs {
+      cost == numbered_cost(edges[..at], island_of, island, group_of)
+    }
 
     if edge.is_contradicted_by(group_of) { costs[island_of[edge.a]] += edge.weight() }
   }
@@ -91,4 +117,17 @@ fn mix(
   proof group_stays_whole(edges, marked, first, mixed)
   proof group_stays_whole(edges, outside(marked), second, mixed)
   mixed
+}
+
+// On this island, `group_of` costs what `offered` does if that's cheaper, and is otherwise `kept`.
+pub spec fn has_cheaper(
+  edges: [Edge],
+  island: [Bool],
+  group_of: [Size],
+  kept: [Size],
+  offered: [Size],
+) -> Bool {
+  (kept_cost, offered_cost) = (cost_in(edges, island, kept), cost_in(edges, island, offered))
+  cost_in(edges, island, group_of) == min(kept_cost, offered_cost)
+    and (offered_cost < kept_cost or has_same_groups_in(island, group_of, kept))
 }

@@ -250,6 +250,43 @@ pub spec fn is_cut_off(edges: [Edge], region: [Bool]) -> Bool {
   }
 }
 
+pub spec fn cuts_no_evidence(edges: [Edge], labels: [Size]) -> Bool {
+  every edge in edges {
+    if is_evidence(edge) { is_together(edge, labels) }
+  }
+}
+
+// The region is cut off, and can't be split without cutting evidence.
+pub spec fn is_island(edges: [Edge], region: [Bool], node_count: Int) -> Bool {
+  region.size == node_count and is_cut_off(edges, region) and every labels: List<Size> {
+    if cuts_no_evidence(edges, labels) { has_one_label(region, labels) }
+  }
+}
+
+pub spec fn has_one_label(region: [Bool], labels: [Size]) -> Bool {
+  every node in 0..region.size {
+    every other in 0..region.size {
+      if region[node] and region[other] { labels.get(node) == labels.get(other) }
+    }
+  }
+}
+
+pub spec fn price_of(edge: Edge, group_of: [Size]) -> Int {
+  if goes_against(group_of, edge) { weight_of(edge) } else { 0 }
+}
+
+pub spec fn cost_in(edges: [Edge], region: [Bool], group_of: [Size]) -> Int {
+  edges.sum(edge => if is_in(region, edge.a) { price_of(edge, group_of) } else { 0 })
+}
+
+pub spec fn no_island_costs_more(edges: [Edge], group_of: [Size], than: [Size]) -> Bool {
+  every island: List<Bool> {
+    if is_island(edges, island, group_of.size) {
+      cost_in(edges, island, group_of) <= cost_in(edges, island, than)
+    }
+  }
+}
+
 // Each node of the region is with the same others in both.
 pub spec fn has_same_groups_in(region: [Bool], first: [Size], second: [Size]) -> Bool {
   first.size == second.size and every node in 0..first.size {

@@ -1,4 +1,5 @@
-// Why groups that are settled on each island are settled as a whole.
+// Why groups that are settled on each island are settled as a whole, and why each island gets the
+// cheaper of its two groupings.
 
 part of islands
 
@@ -208,4 +209,47 @@ proof fn same_change_costs_the_same(
       second_after,
     )
   }
+}
+
+spec fn numbered_cost(edges: [Edge], island_of: [Size], number: Int, group_of: [Size]) -> Int {
+  edges.sum(edge => if island_of.get(edge.a) is some(own) and own == number {
+    price_of(edge, group_of)
+  } else {
+    0
+  })
+}
+
+spec fn has_number(island: [Bool], island_of: [Size], number: Int) -> Bool {
+  island.size == island_of.size and every node, own in island_of { island[node] == (own == number) }
+}
+
+proof fn island_has_a_number(edges: [Edge], island: [Bool], island_of: List<Size>, node: Int) {
+  require island_of.size <= 1 << 32, every edge in edges { has_ends_below(edge, island_of.size) }
+  require is_island(edges, island, island_of.size), is_in(island, node)
+  require cuts_no_evidence(edges, island_of)
+  require every labels: List<Size> {
+    if cuts_no_evidence(edges, labels) { refines(island_of, labels) }
+  }
+
+  claim has_number(island, island_of, island_of[node])
+
+  prove cuts_no_evidence(edges, sides(island, island.size))
+  prove refines(island_of, sides(island, island.size)) and has_one_label(island, island_of)
+}
+
+proof fn numbered_cost_is_cost_in(
+  edges: [Edge],
+  island: [Bool],
+  island_of: [Size],
+  number: Int,
+  group_of: [Size],
+) {
+  require has_number(island, island_of, number)
+  claim numbered_cost(edges, island_of, number, group_of) == cost_in(edges, island, group_of)
+}
+
+proof fn same_groups_cost_the_same(edges: [Edge], region: [Bool], first: [Size], second: [Size]) {
+  require has_same_groups_in(region, first, second),
+    every edge in edges { has_ends_below(edge, first.size) }
+  claim cost_in(edges, region, first) == cost_in(edges, region, second)
 }
