@@ -9,6 +9,7 @@ import ./partitions {
   NodeCount, alone, is_between, is_contracted, is_numbered_below, is_numbered_in_order, keeps_apart,
   number_sets,
 }
+import ./progress { good_join_improves, improves, no_dearer_edge_improves }
 import ./rules {
   cost_of, is_connected, is_light, is_permitted, join_helps, joined, no_join_helps, total_weight,
 }
@@ -32,6 +33,7 @@ pub fn join_groups(node_count: NodeCount, edges: [Edge]) -> List<Size> {
   claim is_numbered_in_order(result)
   claim keeps_apart(edges, result) and no_join_helps(edges, result)
   claim cost_of(edges, result) <= cost_of(edges, alone(node_count)) and is_connected(edges, result)
+  claim improves(edges, alone(node_count), result)
   claim terminates
 
   var joiner = Joiner(node_count, edges), sets = UnionFind()
@@ -42,6 +44,7 @@ pub fn join_groups(node_count: NodeCount, edges: [Edge]) -> List<Size> {
     invariant is_all_offered(joiner.bonds, joiner.offers.items())
     invariant keeps_apart(edges, leader_of) and is_connected(edges, leader_of)
     invariant cost_of(edges, leader_of) <= cost_of(edges, alone(node_count))
+    invariant improves(edges, alone(node_count), leader_of)
     decreases (cost_of(edges, leader_of), joiner.offers.size)
 
     if joiner.bonds[offer.low].get(offer.high) != (Bond { pull: offer.pull }) { continue }
@@ -50,6 +53,7 @@ pub fn join_groups(node_count: NodeCount, edges: [Edge]) -> List<Size> {
     proof sums_are_symmetric(before, edges, leader_of)
     proof joined_sums_fit(before, edges, leader_of, kept, absorbed)
     proof attraction_makes_a_good_join(edges, leader_of, kept, absorbed)
+    proof good_join_improves(edges, leader_of, kept, absorbed)
     joiner.join(kept, absorbed)
     _ = sets.union(kept, absorbed)
     proof join_keeps_sums(before, joiner.bonds, edges, leader_of, kept, absorbed)
@@ -58,6 +62,7 @@ pub fn join_groups(node_count: NodeCount, edges: [Edge]) -> List<Size> {
 
   group_of = number_sets(sets, node_count)
   proof no_offer_means_no_join(joiner.bonds, edges, leader_of, group_of)
+  proof no_dearer_edge_improves(edges, leader_of, group_of)
   group_of
 }
 

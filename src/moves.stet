@@ -6,6 +6,7 @@ import ./bonds { Bond, bond_of }
 import ./judgments { Edge }
 import ./partitions { count_groups, is_contracted, is_numbered_below, keeps_apart }
 import ./pieces { find_piece, is_progress, move_for_piece, moved }
+import ./progress { improves, local_saving_improves }
 import ./rules { cost_of, is_light, is_permitted, move_helps, no_move_helps, total_weight }
 import ./worklist { Worklist }
 
@@ -46,6 +47,7 @@ pub fn move_nodes(graph: Graph, edit group_of: List<Size>, reach: Size) -> Bool 
   claim never panics
   claim group_of.size == old group_of.size and keeps_apart(edges, group_of)
   claim if result { cost_of(edges, group_of) < cost_of(edges, old group_of) }
+  claim improves(edges, old group_of, group_of)
   claim terminates
   claim if not result { group_of == old group_of }
   claim if not result {
@@ -60,6 +62,7 @@ pub fn move_nodes(graph: Graph, edit group_of: List<Size>, reach: Size) -> Bool 
   var thinned = Set<Size>()
   while waiting.next() is some(job) {
     invariant is_numbered_below(group_of, unused_group) and 0 <= unused_group <= 2 * links.size
+    invariant improves(edges, old group_of, group_of)
     invariant has_moved or not waiting.has_pieces()
     invariant if has_moved {
       cost_of(edges, group_of) < cost_of(edges, old group_of)
@@ -114,6 +117,7 @@ fn move_for_node(graph: Graph, group_of: [Size], node: Size, unused_group: Size)
   target = try better_group(graph.links[node], group_of, group_of[node], unused_group)
   proof cost_of_move(edges, group_of, node, target)
   proof unbarred_move_keeps_apart(edges, group_of, node, target)
+  proof local_saving_improves(edges, group_of, moved(group_of, [node], 1, target), node)
   Move { nodes: [node], target }
 }
 

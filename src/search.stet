@@ -4,10 +4,11 @@ import ./joins { join_groups }
 import ./judgments { Edge }
 import ./moves { content_nodes_cant_improve, link_nodes, move_nodes }
 import ./partitions {
-  NodeCount, compose, connect, contract, count_groups, expansion_adds_no_cost,
+  NodeCount, alone, compose, connect, contract, count_groups, expansion_adds_no_cost,
   expansion_is_connected, expansion_keeps_apart, expansion_leaves_no_join, is_contracted,
   is_numbered_below, is_numbered_in_order, keeps_apart,
 }
+import ./progress { expansion_improves, improves, no_dearer_edge_improves }
 import ./rules { cost_of, is_connected, is_light, no_join_helps, no_move_helps }
 
 // Returns each node's group. The edges have to be contracted already, so that each joins two
@@ -28,6 +29,7 @@ pub fn search(node_count: NodeCount, edges: [Edge]) -> List<Size> {
 pub fn search_from(node_count: NodeCount, edges: [Edge], start: List<Size>) -> List<Size> {
   proved require is_contracted(edges, node_count), is_light(edges)
   proved require start.size == node_count, keeps_apart(edges, start)
+  claim improves(edges, start, result)
 
   settle(node_count, edges, rejoin(edges, split(node_count, edges, start)))
 }
@@ -44,6 +46,7 @@ fn settle(node_count: NodeCount, edges: [Edge], take group_of: List<Size>) -> Li
   claim is_numbered_in_order(result)
   claim keeps_apart(edges, result) and no_move_helps(edges, result) and no_join_helps(edges, result)
   claim is_connected(edges, result)
+  claim improves(edges, old group_of, result)
   claim terminates
 
   graph = link_nodes(node_count, edges)
@@ -54,6 +57,7 @@ fn settle(node_count: NodeCount, edges: [Edge], take group_of: List<Size>) -> Li
   while move_nodes(graph, edit group_of, reach: round * round) {
     // Each round starts from groups that joins have just settled, so if no node moves, that's all.
     invariant no_join_helps(edges, group_of) and is_connected(edges, group_of)
+    invariant improves(edges, old group_of, group_of)
     decreases cost_of(edges, group_of)
 
     group_of = rejoin(edges, split(node_count, edges, group_of))
@@ -75,10 +79,14 @@ fn split(node_count: NodeCount, edges: [Edge], group_of: List<Size>) -> List<Siz
     and keeps_apart(edges, result)
   claim cost_of(edges, result) <= cost_of(edges, group_of) and is_connected(edges, result)
   claim is_numbered_in_order(result)
+  claim improves(edges, group_of, result)
 
-  connect(node_count, edges, edge => {
+  piece_of = connect(node_count, edges, edge => {
     edge.says_same() and group_of.get(edge.a) == group_of.get(edge.b)
   })
+
+  proof no_dearer_edge_improves(edges, group_of, piece_of)
+  piece_of
 }
 
 // Joins whole pieces until no permitted join lowers the cost.
@@ -91,6 +99,7 @@ fn rejoin(edges: [Edge], piece_of: [Size]) -> List<Size> {
   claim is_numbered_below(result, piece_of.size) and is_numbered_in_order(result)
   claim result.size == piece_of.size and keeps_apart(edges, result) and no_join_helps(edges, result)
   claim cost_of(edges, result) <= cost_of(edges, piece_of) and is_connected(edges, result)
+  claim improves(edges, piece_of, result)
 
   group_of_piece = join_groups(count_groups(piece_of), contract(edges, piece_of))
   group_of = compose(piece_of, group_of_piece)
@@ -98,5 +107,13 @@ fn rejoin(edges: [Edge], piece_of: [Size]) -> List<Size> {
   proof expansion_adds_no_cost(edges, piece_of, group_of_piece, group_of)
   proof expansion_is_connected(edges, piece_of, group_of_piece, group_of)
   proof expansion_leaves_no_join(edges, piece_of, group_of_piece, group_of)
+  proof expansion_improves(
+    edges,
+    piece_of,
+    alone(group_of_piece.size),
+    group_of_piece,
+    piece_of,
+    group_of,
+  )
   group_of
 }

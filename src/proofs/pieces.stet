@@ -9,6 +9,21 @@ pub spec fn are_members(nodes: [Size], group_of: [Size], group: Size) -> Bool {
   }
 }
 
+// The nodes are on one island, and no "same" edge leads from them to the rest of their group.
+pub spec fn is_piece(edges: [Edge], nodes: [Size], group_of: [Size], group: Size) -> Bool {
+  every node in nodes {
+    share_an_island(edges, nodes[0], node)
+      and follows_links(links_of(edges, node), group_of, group, nodes)
+  }
+}
+
+// `nodes` has each member of the group that one of these links is drawn to.
+spec fn follows_links(links: [Link], group_of: [Size], group: Size, nodes: [Size]) -> Bool {
+  every link in links {
+    if link.bond.attracts() and group_of.get(link.to) == group { nodes.has(link.to) }
+  }
+}
+
 // The node is one of the first `count`.
 spec fn is_among(nodes: [Size], count: Int, node: Int) -> Bool {
   any at, other in nodes { at < count and other == node }
@@ -45,6 +60,7 @@ pub spec fn is_progress(edges: [Edge], group_of: [Size], move: Move, unused_grou
   (every node in move.nodes { node < group_of.size })
     and move.target <= unused_group
     and keeps_apart(edges, after)
+    and improves(edges, group_of, after)
     and (saving > 0 or (saving == 0 and move.target == unused_group))
 }
 
@@ -185,4 +201,53 @@ proof fn unbarred_piece_keeps_apart(
   claim keeps_apart(edges, moved(group_of, nodes, nodes.size, target))
 
   bars_lead_out(edges, group_of.size, nodes, nodes.size)
+}
+
+proof fn attraction_stays_on_island(edges: [Edge], node: Int) {
+  claim every link in links_of(edges, node) {
+    if link.bond.attracts() { share_an_island(edges, node, link.to) }
+  }
+
+  if edges.size > 0 { attraction_stays_on_island(edges[..edges.size - 1], node) }
+}
+
+proof fn attractions_have_links(edges: [Edge], node_count: Int, node: Int) {
+  require node_count <= moves.max_nodes, is_contracted(edges, node_count)
+  claim every edge in edges {
+    if bond_of(edge).attracts() and (edge.a == node or edge.b == node) {
+      any link in links_of(edges, node) { link.bond.attracts() and link.to == edge.other_end(node) }
+    }
+  }
+
+  if edges.size > 0 {
+    attractions_have_links(edges[..edges.size - 1], node_count, node)
+  }
+}
+
+// A piece that leaves for a new group cuts no "same" edge, so it makes no edge dearer.
+proof fn piece_move_improves(
+  edges: [Edge],
+  nodes: [Size],
+  group_of: [Size],
+  current: Size,
+  target: Size,
+) {
+  spec after = moved(group_of, nodes, nodes.size, target)
+
+  require group_of.size <= moves.max_nodes, is_contracted(edges, group_of.size)
+  require are_members(nodes, group_of, current), is_piece(edges, nodes, group_of, current)
+  require cost_of(edges, after) < cost_of(edges, group_of) or is_numbered_below(group_of, target)
+
+  claim improves(edges, group_of, after)
+
+  if cost_of(edges, after) < cost_of(edges, group_of) {
+    local_saving_improves(edges, group_of, after, nodes.get(0) else 0)
+  } else {
+    prove every edge in edges { price_of(edge, after) <= price_of(edge, group_of) } by {
+      attractions_have_links(edges, group_of.size, edge.a)
+      attractions_have_links(edges, group_of.size, edge.b)
+    }
+
+    no_dearer_edge_improves(edges, group_of, after)
+  }
 }
