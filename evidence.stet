@@ -241,6 +241,13 @@ pub fn recluster(
   }
 
   claim if succeeds {
+    any start: List<Size> {
+      rules.is_start(edges, earlier, start)
+        and rules.changes_for_a_reason(edges, start, result.clustering.group_of)
+    }
+  }
+
+  claim if succeeds {
     rules.no_island_costs_more(
       edges,
       result.clustering.group_of,
@@ -291,8 +298,10 @@ pub fn recluster(
 
   check_ids(node_count, earlier, next_id)
   plain = cluster(node_count, edges, max_loops: 0).group_of
-  resumed = resume(node_count, edges, find_start(node_count, edges, earlier))
+  start = find_start(node_count, edges, earlier)
+  resumed = resume(node_count, edges, start)
   group_of = keep_unless_cheaper(node_count, edges, resumed, plain)
+  proof starts.cheaper_islands_have_a_reason(edges, start, resumed, plain, group_of)
   proof absolutes.tied_moves_cover_single_ones(edges, group_of)
   clustering = describe(edges, group_of, max_loops)
 

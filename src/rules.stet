@@ -298,6 +298,42 @@ pub spec fn has_same_groups_in(region: [Bool], first: [Size], second: [Size]) ->
   }
 }
 
+pub spec fn is_permitted_in(edges: [Edge], region: [Bool], group_of: [Size]) -> Bool {
+  every edge in edges {
+    if is_in(region, edge.a) and edge.judgment is :must_be_same | :must_differ {
+      not goes_against(group_of, edge)
+    }
+  }
+}
+
+// Each island is as it started, unless its start violated an absolute or cost strictly more.
+pub spec fn changes_for_a_reason(edges: [Edge], start: [Size], group_of: [Size]) -> Bool {
+  every island: List<Bool> {
+    if is_island(edges, island, group_of.size) and is_permitted_in(edges, island, start) {
+      has_same_groups_in(island, start, group_of)
+        or cost_in(edges, island, group_of) < cost_in(edges, island, start)
+    }
+  }
+}
+
+// The labels cut none of the "same" edges whose ends had one id.
+pub spec fn cuts_no_earlier_edge(edges: [Edge], earlier: [Int?], labels: [Size]) -> Bool {
+  every edge in edges {
+    if says_same(edge) and earlier.get(edge.a) is some(some(id)) and had_id(earlier, edge.b, id) {
+      is_together(edge, labels)
+    }
+  }
+}
+
+// The groups are just the pieces that those edges connect. Only their numbers are left open.
+pub spec fn is_start(edges: [Edge], earlier: [Int?], start: [Size]) -> Bool {
+  start.size == earlier.size
+    and cuts_no_earlier_edge(edges, earlier, start)
+    and every labels: List<Size> {
+      if cuts_no_earlier_edge(edges, earlier, labels) { refines(start, labels) }
+    }
+}
+
 pub spec fn are_ids_below(earlier: [Int?], next_id: Int) -> Bool {
   every entry in earlier {
     if entry is some(id) { 0 <= id < next_id }

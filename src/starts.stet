@@ -1,12 +1,21 @@
 // A rerun's search, which begins at the earlier groups.
 
+part proofs/starts
+
 import ./absolutes { bundle_nodes, bundles_keep_absolutes, settled_bundles_settle_ties }
+import ./islands { group_stays_whole, groups_stay_inside, has_cheaper }
 import ./judgments { Edge }
 import ./partitions {
-  NodeCount, compose, connect, contract, count_groups, is_contracted, is_numbered_below,
-  is_numbered_in_order, keeps_apart, expansion_is_connected, expansion_leaves_no_join,
+  NodeCount, alone, contracted, is_composed, compose, connect, contract, count_groups,
+  is_contracted, is_numbered_below, is_numbered_in_order, keeps_apart, expansion_is_connected,
+  expansion_leaves_no_join,
 }
-import ./rules { has_ends_below, is_connected, is_light, is_permitted, is_settled }
+import ./progress { expansion_improves, improves_in, pays_same_in }
+import ./rules {
+  changes_for_a_reason, cost_in, cuts_no_tie, has_same_groups_in, is_cut_off, is_in, is_island,
+  is_permitted_in, is_start, refines, has_ends_below, is_connected, is_light, is_permitted,
+  is_settled,
+}
 import ./search { search_from }
 
 // Splits each earlier group into its connected pieces, and leaves each new node alone.
@@ -15,7 +24,7 @@ pub fn find_start(node_count: NodeCount, edges: [Edge], earlier: [Int?]) -> List
     every edge in edges { has_ends_below(edge, node_count) }
   claim never panics
   claim result.size == node_count and is_numbered_below(result, node_count)
-  claim is_connected(edges, result)
+  claim is_connected(edges, result) and is_start(edges, earlier, result)
 
   connect(node_count, edges, edge => {
     edge.says_same()
@@ -30,21 +39,36 @@ pub fn resume(node_count: NodeCount, edges: [Edge], start: [Size]) -> List<Size>
   proved require is_light(edges), every edge in edges { has_ends_below(edge, node_count) }
   proved require any group_of: List<Size> { is_permitted(edges, group_of) }
   proved require start.size == node_count, is_numbered_below(start, node_count)
+  proved require is_connected(edges, start)
   claim never panics
   claim terminates
   claim result.size == node_count
     and is_numbered_below(result, node_count)
     and is_settled(edges, result)
+  claim changes_for_a_reason(edges, start, result)
 
   bundle_of = bundle_nodes(node_count, edges)
   between = contract(edges, bundle_of)
-  mended = dissolve_barred(between, place_bundles(bundle_of, start))
+  placed = place_bundles(bundle_of, start)
+  mended = dissolve_barred(between, placed)
   group_of_bundle = search_from(mended.size, between, mended)
   group_of = compose(bundle_of, group_of_bundle)
   proof bundles_keep_absolutes(edges, bundle_of, group_of_bundle, group_of)
   proof settled_bundles_settle_ties(edges, bundle_of, group_of_bundle, group_of)
   proof expansion_is_connected(edges, bundle_of, group_of_bundle, group_of)
   proof expansion_leaves_no_join(edges, bundle_of, group_of_bundle, group_of)
+
+  spec expanded = bundle_of.map(bundle => mended[bundle])
+  proof expansion_improves(edges, bundle_of, mended, group_of_bundle, expanded, group_of)
+  prove every region: List<Bool> {
+    if is_cut_off(edges, region) and is_permitted_in(edges, region, start) {
+      pays_same_in(edges, region, start, expanded)
+    }
+  } by {
+    mending_spares_region(edges, region, start, bundle_of, placed, mended, expanded)
+  }
+
+  proof improvement_is_a_reason(edges, start, expanded, group_of)
   group_of
 }
 
@@ -52,10 +76,7 @@ pub fn resume(node_count: NodeCount, edges: [Edge], start: [Size]) -> List<Size>
 fn place_bundles(bundle_of: [Size], group_of: [Size]) -> List<Size> {
   proved require group_of.size == bundle_of.size, is_numbered_in_order(bundle_of)
   claim never panics
-  claim result.size <= bundle_of.size and is_numbered_below(bundle_of, result.size)
-  claim every bundle, group in result {
-    any node in 0..bundle_of.size { bundle_of[node] == bundle and group_of[node] == group }
-  }
+  claim result.size <= bundle_of.size and is_placed(result, bundle_of, group_of)
 
   var group_of_bundle = List<Size>()
   for node, bundle in bundle_of {
@@ -73,11 +94,14 @@ fn place_bundles(bundle_of: [Size], group_of: [Size]) -> List<Size> {
 fn dissolve_barred(edges: [Edge], group_of: [Size]) -> List<Size> {
   proved require is_contracted(edges, group_of.size), is_numbered_below(group_of, 1 << 32)
   claim never panics
-  claim result.size == group_of.size and keeps_apart(edges, result)
+  claim keeps_apart(edges, result) and spares_unbarred(edges, group_of, result)
 
   group_count = count_groups(group_of)
   var is_barred = List.filled(group_count, false)
-  for edge in edges {
+  for at, edge in edges {
+    invariant is_barred.size == group_count
+    invariant every group, barred in is_barred { barred == has_bar(edges[..at], group_of, group) }
+
     if edge.judgment is :must_differ and group_of[edge.a] == group_of[edge.b] {
       is_barred[group_of[edge.a]] = true
     }
@@ -86,4 +110,32 @@ fn dissolve_barred(edges: [Edge], group_of: [Size]) -> List<Size> {
   List.filled_by(group_of.size, node => {
     if is_barred[group_of[node]] { group_count + node } else { group_of[node] }
   })
+}
+
+// The claims above are written in these terms.
+
+// Each bundle is in the group of one of its nodes.
+spec fn is_placed(placed: [Size], bundle_of: [Size], group_of: [Size]) -> Bool {
+  bundle_of.size == group_of.size
+    and is_numbered_below(bundle_of, placed.size)
+    and every bundle, group in placed {
+      any node in 0..bundle_of.size { bundle_of[node] == bundle and group_of[node] == group }
+    }
+}
+
+spec fn has_bar(edges: [Edge], group_of: [Size], group: Size) -> Bool {
+  any edge in edges {
+    edge.judgment is :must_differ
+      and group_of.get(edge.a) == group
+      and group_of.get(edge.b) == group
+  }
+}
+
+// A group with no must_differ inside it has the same nodes as before.
+spec fn spares_unbarred(edges: [Edge], before: [Size], after: [Size]) -> Bool {
+  after.size == before.size and every node, group in before {
+    has_bar(edges, before, group) or every other, other_group in before {
+      (after[node] == after[other]) == (group == other_group)
+    }
+  }
 }

@@ -16,7 +16,7 @@ spec fn mixed_labels(marked: [Bool], first: [Size], second: [Size]) -> [Size] {
 }
 
 // Labels that cut none of the edges that hold a region's groups together cut none of those groups.
-proof fn group_stays_whole(edges: [Edge], region: [Bool], group_of: [Size], labels: [Size]) {
+pub proof fn group_stays_whole(edges: [Edge], region: [Bool], group_of: [Size], labels: [Size]) {
   require group_of.size <= 1 << 32, every edge in edges { has_ends_below(edge, group_of.size) }
   require is_cut_off(edges, region), is_connected(edges, group_of), labels.size == group_of.size
   require every edge in edges {
