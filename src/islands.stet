@@ -36,7 +36,7 @@ pub fn keep_unless_cheaper(
     if is_island(edges, island, node_count) { has_cheaper(edges, island, result, kept, offered) }
   }
 
-  island_of = connect(node_count, edges, edge => edge.says_same() or edge.says_different())
+  island_of = find_islands(node_count, edges)
   kept_costs = cost_by_island(edges, island_of, kept)
   offered_costs = cost_by_island(edges, island_of, offered)
   takes_offer = island_of.map(island => offered_costs[island] < kept_costs[island])
@@ -62,6 +62,18 @@ pub fn keep_unless_cheaper(
   }
 
   group_of
+}
+
+// Returns each node's island.
+fn find_islands(node_count: NodeCount, edges: [Edge]) -> List<Size> {
+  proved require every edge in edges { has_ends_below(edge, node_count) }
+
+  // So a claim about every island leaves out no node.
+  claim every number in result {
+    is_island(edges, result.map(own => own == number), node_count)
+  }
+
+  connect(node_count, edges, edge => edge.says_same() or edge.says_different())
 }
 
 fn cost_by_island(edges: [Edge], island_of: [Size], group_of: [Size]) -> List<Int> {
