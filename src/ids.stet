@@ -24,14 +24,10 @@ pub fn rank_overlaps(earlier: [Int?], groups: [List<Size>]) -> List<Overlap> {
 
   var overlaps = List<Overlap>()
   for group, members in groups {
-    invariant every overlap in overlaps { is_real(overlap, earlier, groups) }
     invariant every done in 0..group { has_overlaps(overlaps, earlier, done, groups[done]) }
 
     var held = members.filter_map(node => earlier[node])
     held.sort()
-    prove every node in members {
-      if earlier[node] is some(id) { held.has(id) }
-    }
 
     proof runs_cover(held)
     for run in held.chunks_by(id => id) {
@@ -64,7 +60,6 @@ pub fn assign_ids(overlaps: [Overlap], group_count: Size, next_id: Int) -> Assig
   var kept: List<Int?> = List.filled(group_count, none), taken = Set<Int>()
   taken.reserve(min(group_count, overlaps.size))
   for overlap in overlaps {
-    invariant kept.size == group_count
     invariant every id in taken {
       any entry in kept { entry == id }
     }
@@ -85,8 +80,7 @@ pub fn assign_ids(overlaps: [Overlap], group_count: Size, next_id: Int) -> Assig
   }
 
   var ids = List<Int>(), created = List<Int>()
-  for group, entry in kept {
-    invariant ids.size == group and created.size <= group and are_distinct(ids)
+  for entry in kept {
     invariant every done, id in ids {
       if kept[done] is some(held) { id == held } else { created.has(id) }
     }

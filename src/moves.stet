@@ -62,6 +62,8 @@ pub fn move_nodes(graph: Graph, edit group_of: List<Size>, reach: Size) -> Bool 
   var thinned = Set<Size>()
   while waiting.next() is some(job) {
     invariant is_numbered_below(group_of, unused_group) and 0 <= unused_group <= 2 * links.size
+
+    // Each move improves its island, and improvements add up.
     invariant improves(edges, old group_of, group_of)
     invariant has_moved or not waiting.has_pieces()
     invariant if has_moved {

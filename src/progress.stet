@@ -40,8 +40,6 @@ pub spec fn share_an_island(edges: [Edge], a: Int, b: Int) -> Bool {
 pub proof fn no_dearer_edge_improves(edges: [Edge], before: [Size], after: [Size]) {
   require every edge in edges { price_of(edge, after) <= price_of(edge, before) }
   claim improves(edges, before, after)
-
-  prove every region: List<Bool> { improves_in(edges, region, before, after) }
 }
 
 pub proof fn improvements_add_up(edges: [Edge], first: [Size], second: [Size], third: [Size]) {
@@ -49,12 +47,6 @@ pub proof fn improvements_add_up(edges: [Edge], first: [Size], second: [Size], t
 
   about improves(edges, first, second), improves(edges, second, third)
   claim improves(edges, first, third)
-
-  prove every region: List<Bool> {
-    if is_cut_off(edges, region) { improves_in(edges, region, first, third) }
-  } by {
-    prove improves_in(edges, region, first, second) and improves_in(edges, region, second, third)
-  }
 }
 
 pub proof fn local_saving_improves(edges: [Edge], before: [Size], after: [Size], center: Int) {
@@ -68,11 +60,6 @@ pub proof fn local_saving_improves(edges: [Edge], before: [Size], after: [Size],
   prove every region: List<Bool> {
     if is_cut_off(edges, region) { improves_in(edges, region, before, after) }
   } by {
-    prove every edge in edges {
-      is_in(region, edge.a) == is_in(region, center)
-        or price_of(edge, after) == price_of(edge, before)
-    }
-
     if is_in(region, center) { saving_is_all_inside(edges, region, before, after) }
   }
 }
@@ -131,7 +118,6 @@ pub proof fn expansion_improves(
     contraction_keeps_savings(
       edges, part_of, parts_before, parts_after, before, after, region, parts,
     )
-    prove improves_in(contracted(edges, part_of), parts, parts_before, parts_after)
   }
 }
 

@@ -57,6 +57,8 @@ fn settle(node_count: NodeCount, edges: [Edge], take group_of: List<Size>) -> Li
   while move_nodes(graph, edit group_of, reach: round * round) {
     // Each round starts from groups that joins have just settled, so if no node moves, that's all.
     invariant no_join_helps(edges, group_of) and is_connected(edges, group_of)
+
+    // Moves, splits and joins each improve the islands that they touch.
     invariant improves(edges, old group_of, group_of)
     decreases cost_of(edges, group_of)
 
@@ -104,6 +106,8 @@ fn rejoin(edges: [Edge], piece_of: [Size]) -> List<Size> {
   group_of_piece = join_groups(count_groups(piece_of), contract(edges, piece_of))
   group_of = compose(piece_of, group_of_piece)
   proof expansion_keeps_apart(edges, piece_of, group_of_piece, group_of)
+
+  // The joins cost no more than leaving each piece alone.
   proof expansion_adds_no_cost(edges, piece_of, group_of_piece, group_of)
   proof expansion_is_connected(edges, piece_of, group_of_piece, group_of)
   proof expansion_leaves_no_join(edges, piece_of, group_of_piece, group_of)

@@ -80,9 +80,6 @@ fn place_bundles(bundle_of: [Size], group_of: [Size]) -> List<Size> {
 
   var group_of_bundle = List<Size>()
   for node, bundle in bundle_of {
-    invariant group_of_bundle.size <= node
-    invariant every done in 0..node { bundle_of[done] < group_of_bundle.size }
-
     if bundle == group_of_bundle.size { group_of_bundle.push(group_of[node]) }
   }
 
@@ -99,7 +96,6 @@ fn dissolve_barred(edges: [Edge], group_of: [Size]) -> List<Size> {
   group_count = count_groups(group_of)
   var is_barred = List.filled(group_count, false)
   for at, edge in edges {
-    invariant is_barred.size == group_count
     invariant every group, barred in is_barred { barred == has_bar(edges[..at], group_of, group) }
 
     if edge.judgment is :must_differ and group_of[edge.a] == group_of[edge.b] {

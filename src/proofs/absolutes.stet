@@ -91,10 +91,4 @@ pub proof fn settled_bundles_settle_ties(
 pub proof fn tied_moves_cover_single_ones(edges: [Edge], group_of: [Size]) {
   require group_of.size <= 1 << 32, no_tied_move_helps(edges, group_of)
   claim no_move_helps(edges, group_of)
-
-  prove every node in 0..group_of.size {
-    every target: Size { not move_helps(edges, group_of, node, target) }
-  } by {
-    prove moves_only_tied(edges, group_of, group_of.with_item_at(node, target), node)
-  }
 }

@@ -57,7 +57,6 @@ pub proof fn groups_stay_inside(edges: [Edge], region: [Bool], group_of: [Size])
   claim respects(group_of, region)
 
   prove cuts_no_group_edge(edges, group_of, sides(region, group_of.size))
-  prove refines(group_of, sides(region, group_of.size))
 }
 
 // In this region, `mixed` has the groups of `source`, which are settled.
@@ -81,7 +80,6 @@ proof fn mixture_is_settled(
   require copies(edges, marked, mixed, first), copies(edges, outside(marked), mixed, second)
   claim is_settled(edges, mixed)
 
-  prove is_permitted(edges, mixed)
   prove every node in 0..mixed.size {
     every after: List<Size> {
       if moves_only_tied(edges, mixed, after, node) and is_permitted(edges, after) {
@@ -133,10 +131,6 @@ proof fn copy_has_no_move(
     }
   }
 
-  prove every other in 0..mixed.size {
-    if is_in(region, other) { (mixed[other] == after[node]) == (source[other] == target) }
-  }
-
   prove moves_only_tied(edges, source, moved, node)
   same_change_costs_the_same(edges, region, mixed, after, source, moved)
 }
@@ -156,7 +150,6 @@ proof fn copy_has_no_join(
   groups_stay_inside(edges, region, mixed)
   after = joined(mixed, mixed[a], mixed[b])
   if is_in(region, b) {
-    prove not join_helps(edges, source, source[a], source[b])
     same_change_costs_the_same(
       edges,
       region,
@@ -166,6 +159,7 @@ proof fn copy_has_no_join(
       joined(source, source[a], source[b]),
     )
   } else {
+    // No evidence runs between the two groups, so joining them changes nothing.
     prove every edge in edges { goes_against(after, edge) == goes_against(mixed, edge) }
   }
 }
@@ -234,7 +228,6 @@ proof fn island_has_a_number(edges: [Edge], island: [Bool], island_of: List<Size
   claim has_number(island, island_of, island_of[node])
 
   prove cuts_no_evidence(edges, sides(island, island.size))
-  prove refines(island_of, sides(island, island.size)) and has_one_label(island, island_of)
 }
 
 proof fn numbered_cost_is_cost_in(

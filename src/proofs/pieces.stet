@@ -247,7 +247,5 @@ proof fn piece_move_improves(
       attractions_have_links(edges, group_of.size, edge.a)
       attractions_have_links(edges, group_of.size, edge.b)
     }
-
-    no_dearer_edge_improves(edges, group_of, after)
   }
 }

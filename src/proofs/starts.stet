@@ -34,7 +34,6 @@ proof fn mending_spares_region(
   // Each of the region's bundles is in one group already.
   masked = alone(start.size).map(node => if is_in(region, node) { start[node] } else { 0 })
   prove cuts_no_tie(edges, masked)
-  prove refines(bundle_of, masked)
   prove every node, bundle in bundle_of {
     if is_in(region, node) { placed[bundle] == start[node] }
   }
@@ -42,10 +41,6 @@ proof fn mending_spares_region(
   prove every node, group in start {
     if is_in(region, node) { not has_bar(between, placed, group) }
   } by {
-    prove every other, bundle in bundle_of {
-      if placed[bundle] == group { is_in(region, other) }
-    }
-
     contraction_adds_no_bar(edges, bundle_of, start, placed, group)
   }
 }
@@ -88,8 +83,6 @@ proof fn improvement_is_a_reason(edges: [Edge], start: [Size], mended: [Size], g
         or cost_in(edges, region, group_of) < cost_in(edges, region, start)
     }
   } by {
-    prove improves_in(edges, region, mended, group_of)
-      and pays_same_in(edges, region, start, mended)
     if pays_same_in(edges, region, start, group_of) {
       same_prices_mean_same_groups(edges, region, start, group_of)
     }
