@@ -1,7 +1,7 @@
 # Notes
 
 ## Open questions about the spec
-None.
+- **Should a result always be accepted when it's fed back?** A rerun can return a next unused id that's within the node count of 2^63 - 1. Rule 8 says that feeding it back changes nothing, but the ticket's second refusal covers it too. Here it's refused.
 
 ## Rules that must always hold
 Rules 1 to 7 hold for a plain call and for a rerun. The rest are about a rerun.
@@ -32,3 +32,5 @@ The *start* is the earlier groups, each split into the pieces that its own "same
 - Of several contradictions, the refusal shows the first `must_differ` edge, with its shortest chain. An unknown node or too much weight is reported before any contradiction.
 - Loops of equally heavy edges come in the order of those edges.
 - There can be at most 2^32 nodes.
+- A rerun in which every node is new has the plain call's groups.
+- An island that has to leave its start is mended and improved from there. It only gets the plain call's groups if those cost strictly less than that.

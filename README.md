@@ -49,19 +49,73 @@ A loop has exactly one edge that says "different", so its edges can't all be rig
 | `:unknown_node(at)` | The edge at that position has an end outside `0..node_count`. |
 | `:too_heavy` | The weights add up to more than an Int holds. |
 
+## Running it again
+A group's position in `groups` can change whenever a record or a verdict arrives. If you store each record's group, use `recluster`. It starts from your earlier groups, gives each group an id that lasts, and says what changed.
+
+```stet
+import local/evidence { Edge, must_differ, recluster, same }
+
+fn main() {
+  // In a first run no node has an id, and the next unused id is 0.
+  var edges: List<Edge> = [same(0, 1, 90), same(1, 2, 40), same(3, 4, 50)]
+  first = recluster(6, edges, List.filled(6, none), 0)
+  Console.print("{first.clustering.groups}")  // [[0, 1, 2], [3, 4], [5]]
+  Console.print("ids {first.ids}, next {first.next_id}")  // ids [0, 1, 2], next 3
+
+  // Store each node's id, and next_id. Then a verdict arrives, and a new record, 6.
+  edges.extend([must_differ(0, 2), same(4, 6, 30), same(5, 6, 30)])
+  second = recluster(7, edges, first.node_ids() + [none], first.next_id)
+  Console.print("{second.clustering.groups}")  // [[0, 1], [2], [3, 4, 5, 6]]
+  Console.print("ids {second.ids}, created {second.created}")  // ids [0, 3, 1], created [3]
+
+  moves = second.changed.map(change => "node {change.node}: {change.from} to {change.to}")
+  Console.print(moves.join(", "))  // node 2: 0 to 3, node 5: 2 to 1
+  for gone in second.retired {
+    Console.print("id {gone.id} is now {gone.successor}")  // id 2 is now 1
+  }
+}
+```
+
+`recluster(node_count, edges, earlier, next_id, max_loops: 100)` takes each node's earlier id, or none for a new node, and the next unused id. Ids are whole numbers from 0, and may be huge and sparse. Pass all of your edges, old and new. Earlier ids aren't evidence, and never count in the cost or the loops.
+
+| Field | What it holds |
+|-|-|
+| `clustering` | All that `cluster` returns, with the same promises. |
+| `ids` | Each group's id. The method `node_ids()` gives each node's, as the next rerun takes them. |
+| `next_id` | The next unused id, to pass to the next rerun. |
+| `changed` | Each `node` that had an id and now has another, with both ids as `from` and `to`, in node order. |
+| `created` | The new ids, in ascending order. |
+| `retired` | Each `id` that some node had and no group took, in ascending order. Its `successor` is the id of the group that has most of its nodes, or on a tie of the one listed first. |
+
+**An id isn't reported if all of its records were deleted.** No node has it then, so the rerun never sees it. Retire it yourself when you delete its last record.
+
+**Groups.** The *start* is the earlier groups, each split into the pieces that its own `same` and `must_be_same` edges connect, with each new node alone. An *island* is a largest set of nodes connected by edges of any kind. An edge of weight 0 connects nothing. Where an island's start keeps the absolutes, its groups stay as they started, unless the new ones cost strictly less on that island. No island costs more than it does in `cluster`. That's decided for a whole island, so when one does change, ties elsewhere on it may fall another way.
+
+**Ids.** Every pair of an earlier id and a group that share nodes is taken in turn: most shared nodes first, then the lower id, then the group that's listed first. The group takes the id if neither is taken yet. The remaining groups, in order, get new ids, counting up from `next_id`.
+
+These failures are an `IdProblem`. They're checked in this order, and then those of `cluster` are.
+
+| Failure | When |
+|-|-|
+| `:wrong_entry_count` | `earlier` doesn't have exactly one entry for each node. |
+| `:bad_next_id` | `next_id` is negative, or adding `node_count` to it passes 2^63 - 1. |
+| `:bad_earlier_id(node)` | That node is the first whose id is negative, or isn't below `next_id`. |
+
 ## How it searches
 Nodes that must be the same are treated as one. The search keeps merging the two groups that are drawn together most strongly. Then it moves nodes, splits any group that has come apart and joins groups again, until none of that helps. Nodes with few edges are tried first, so a record with an edge to every other isn't read again after each move. If the rounds go on, small groups next to a move are split and joined on the spot.
 
+A rerun searches twice: once like that, and once from the start. For that second search, nodes that must be the same go to the group of the lowest of them, and a group with a `must_differ` inside it is broken up to be merged again. Each island gets the groups that came from its start, unless the plain search's are strictly cheaper.
+
 The cheapest grouping is NP-hard to find, so this one may cost more. On 200 random graphs of seven nodes, it was the cheapest in 193.
 
-On one core, 100,000 records with 500,000 judgments took about a second. A million with five million took about 17 s, or 50 s when the judgments were pure noise, and under 1.5 GB. Even a node with no edges takes about 65 bytes, so don't use sparse ids as node numbers.
+On one core, 100,000 records with 500,000 judgments took about a second. A million with five million took about 17 s, or 50 s when the judgments were pure noise, and under 1.5 GB. Even a node with no edges takes about 65 bytes, so don't use sparse ids as node numbers. A rerun usually takes about twice as long as a plain call, and up to about three times if there are few edges.
 
 Two things can take time that grows much faster than the input:
-- There's no bound on the number of moves or rounds. In a long row of nodes whose weights rise steadily, every group can creep along the whole row. One of 40,000 nodes took about 10 s.
+- There's no bound on the number of moves or rounds. In a long row of nodes whose weights rise steadily, every group can creep along the whole row. One of 40,000 nodes took about 10 s. Earlier groups that don't fit such a row can set that off in a rerun, even where a plain call is quick.
 - Each loop may search all of its one or two groups, so asking for every loop of a huge group is slow. All 9,000 loops of a group of 20,000 nodes took about 10 s.
 
 ## What's proved
-These hold for every call whose weights, `node_count` and `max_loops` are in the ranges above. The claims are on `cluster`, in the terms of src/rules.stet, and in proved.stet.
+These hold for every call whose weights, `node_count` and `max_loops` are in the ranges above. The claims are on `cluster` and `recluster`, in the terms of src/rules.stet, and in proved.stet.
 - A call ends and doesn't panic.
 - No result violates an absolute judgment.
 - If your edges are in range and not too heavy, you get groups whenever any groups could keep your absolutes. Otherwise you're refused for a contradiction, with a real chain of them that can't all hold.
@@ -72,11 +126,20 @@ These hold for every call whose weights, `node_count` and `max_loops` are in the
 - Each loop is an overruled edge and an unbroken chain of upheld edges between its ends. Exactly one of its edges says "different" and none has weight 0, so no groups at all could uphold the whole loop.
 - There are as many loops as you asked for, or one for each overruled edge if that's fewer. They're those of the heaviest overruled edges, heaviest first, once each.
 
+All of that holds for a rerun whose ids aren't refused, and so do these:
+- A rerun's ids are refused exactly when the table above says, in that order and ahead of any other refusal.
+- Each island's groups are as they started, unless its start violates an absolute judgment or costs strictly more.
+- No island costs more than it does in a plain call.
+- No two groups share an id. Each group's id is new or was held by one of its nodes, and is below the `next_id` that's returned.
+- `changed`, `created` and `retired` have exactly the nodes and ids that they should, in order. New ids count up from your `next_id` with no gaps. A successor is now the id of one of the retired id's nodes.
+
 The proofs say nothing of how long a call takes, and suppose that memory doesn't run out. They rely on the claims of Stet's std and `graph`, among them an unproved one that a sort only asks for the keys of its own items. A project that imports the package proves many of them again in its own `stet prove`, and slow/importer.sh checks that it can.
 
 **Only tested,** against a plain model and by examples:
 - Each chain is the shortest, and visits no node twice. A refusal shows the first `must_differ` that can't hold.
+- A rerun's result, fed back with the same edges, changes nothing. A first run has the plain call's groups.
+- That earlier ids are kept at all, and which group takes which id, old or new. A successor is the group with the most of its id's nodes.
 - `max_loops` changes nothing but the loops.
 - `same`, `different`, `must_be_same` and `must_differ` make the edges that they name, and a failure prints as it should.
 - How near the cost comes to the cheapest.
-- Speed. test/large.stet fails if a large graph is slow, in any of several shapes and with its nodes numbered either way. It also draws repeating rows, and small groups whose loops are all asked for.
+- Speed. test/large.stet fails if a large graph is slow, in any of several shapes and with its nodes numbered either way. It also draws repeating rows, and small groups whose loops are all asked for. test/large_reruns.stet fails if a large rerun takes four times as long as a plain call.

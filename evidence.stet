@@ -208,7 +208,7 @@ IdProblem is Shown {
   }
 }
 
-// Groups the nodes again, from their earlier groups, and keeps the groups' ids where it can.
+// Groups the nodes again, from their earlier groups, and hands those groups' ids on.
 // `earlier` has each node's id, or none for a new node. For a first run, pass none for every node,
 // and 0 for `next_id`.
 //
