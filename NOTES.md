@@ -1,7 +1,7 @@
 # Notes
 
 ## Open questions about the spec
-- **Should a result always be accepted when it's fed back?** A rerun can return a next unused id that's within the node count of 2^63 - 1. Rule 8 says that feeding it back changes nothing, but the ticket's second refusal covers it too. Here it's refused.
+- **Who gets an id that the masters of two groups both had?** The ticket gives it to both groups, which rule 10 forbids. Here the master that's first in the list keeps it. The other is passed over like a new node, so its group's next master decides, or else the group gets its id as one with no master does.
 
 ## Rules that must always hold
 Rules 1 to 7 hold for a plain call and for a rerun. The rest are about a rerun.
@@ -17,6 +17,7 @@ Rules 1 to 7 hold for a plain call and for a rerun. The rest are about a rerun.
 9. My old mistakes don't stick: no island costs more than it does in a plain call on the same nodes and edges.
 10. No two groups share an id, and each group's id is new or was held by one of its nodes.
 11. The reported changes are exactly the differences between the ids that I gave and those that I got.
+12. Naming masters never changes my groups, cost, overruled edges or loops.
 
 The *start* is the earlier groups, each split into the pieces that its own "same" and "must be same" edges connect, with each new node alone. An *island* is a largest set of nodes connected by edges of any kind. An edge of weight 0 connects nothing.
 
@@ -34,3 +35,6 @@ The *start* is the earlier groups, each split into the pieces that its own "same
 - There can be at most 2^32 nodes.
 - A rerun in which every node is new has the plain call's groups.
 - An island that has to leave its start is mended and improved from there. It only gets the plain call's groups if those cost strictly less than that.
+- A group takes the earlier id of its first master in the list, however few of its nodes had it. A master that's a new node, or whose id another group has taken, is passed over. The other groups then share out the ids that are left.
+- A master that isn't a node is refused, after the three refusals about ids and before the plain call's.
+- A next unused id that leaves no room for an id for each node is refused, even if a rerun returned it.
