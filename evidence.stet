@@ -10,7 +10,7 @@ import ./src/absolutes {
   settled_bundles_settle_ties,
 }
 import ./src/chains
-import ./src/ids { assign_ids, find_changes, find_retired, rank_overlaps }
+import ./src/ids { assign_ids, find_changes, find_retired, master_overlaps, rank_overlaps }
 import ./src/islands { keep_unless_cheaper }
 import ./src/judgments
 import ./src/outcome { find_overruled, list_members }
@@ -197,6 +197,8 @@ pub type IdProblem =
   | bad_next_id
   // This node is the first whose earlier id is negative, or isn't below the next unused id.
   | bad_earlier_id(Size)
+  // This number is the first in the list of masters that isn't in `0..node_count`.
+  | unknown_master(Int)
 
 IdProblem is Shown {
   fn text(self) -> Text {
@@ -204,6 +206,7 @@ IdProblem is Shown {
       :wrong_entry_count => "there has to be one earlier id, or none, for each node"
       :bad_next_id => "the next unused id is negative, or leaves no room for an id for each node"
       :bad_earlier_id(node) => "node {node}'s id is negative, or isn't below the next unused id"
+      :unknown_master(master) => "master {master} isn't one of the nodes"
     }
   }
 }
@@ -214,12 +217,16 @@ IdProblem is Shown {
 //
 // An island of connected nodes only changes its groups to keep an absolute judgment or to cost
 // strictly less, and never costs more than it does in `cluster`.
+//
+// `masters` lists nodes whose ids should follow them, most important first. Each one's group takes
+// its earlier id, unless a master before it has decided that group's id or taken that id.
 pub fn recluster(
   node_count: NodeCount,
   edges: [Edge],
   earlier: [Int?],
   next_id: Int,
   max_loops: Size = 100,
+  masters: [Int] = [],
 ) -> Reclustering fails IdProblem | Problem {
   claim terminates
   claim never panics
@@ -297,6 +304,10 @@ pub fn recluster(
   claim if fails :too_heavy { not rules.is_light(edges) }
 
   check_ids(node_count, earlier, next_id)
+  if masters.first_where(node => not 0 <= node < node_count) is some(master) {
+    fail :unknown_master(master)
+  }
+
   plain = cluster(node_count, edges, max_loops: 0).group_of
   start = find_start(node_count, edges, earlier)
   resumed = resume(node_count, edges, start)
@@ -306,7 +317,8 @@ pub fn recluster(
   clustering = describe(edges, group_of, max_loops)
 
   overlaps = rank_overlaps(earlier, clustering.groups)
-  assigned = assign_ids(overlaps, clustering.groups.size, next_id)
+  by_masters = master_overlaps(masters, earlier, clustering.group_of)
+  assigned = assign_ids(by_masters + overlaps, clustering.groups.size, next_id)
   retired = find_retired(overlaps, assigned.ids, assigned.taken)
   proof ids.overlaps_cover_nodes(overlaps, earlier, clustering.groups, clustering.group_of)
   Reclustering {

@@ -1,5 +1,5 @@
-// Hands the earlier ids on to the groups that have the most of their nodes, and says what
-// changed.
+// Hands the earlier ids on to the groups that have their masters, or else the most of their nodes,
+// and says what changed.
 
 import ./rules { are_distinct, had_id, lists_changes, lists_created, lists_members, was_held_by }
 
@@ -39,6 +39,14 @@ pub fn rank_overlaps(earlier: [Int?], groups: [List<Size>]) -> List<Overlap> {
   overlaps.sort_by_int(overlap => overlap.id)
   overlaps.sort_by_int(overlap => -overlap.shared)
   overlaps
+}
+
+// Returns an overlap of one node for each master that had an id, in the order of the masters.
+pub fn master_overlaps(masters: [Int], earlier: [Int?], group_of: [Size]) -> List<Overlap> {
+  proved require earlier.size == group_of.size, every node in masters { 0 <= node < earlier.size }
+  claim never panics
+
+  masters.filter_map(node => Overlap { id: try earlier[node], group: group_of[node], shared: 1 })
 }
 
 // Gives each group the id of its first overlap that's still free, or else a new one.

@@ -165,4 +165,92 @@ test "a refusal of ids says what's wrong" {
     == "the next unused id is negative, or leaves no room for an id for each node"
   expect "{IdProblem.bad_earlier_id(4)}"
     == "node 4's id is negative, or isn't below the next unused id"
+  expect "{IdProblem.unknown_master(-1)}" == "master -1 isn't one of the nodes"
+}
+
+test "an id follows its master when a verdict parts it from its duplicates" {
+  edges = [same(0, 1, 90), same(1, 2, 40), must_differ(0, 2)]
+  found = recluster(3, edges, [7, 7, 7], 10, masters: [2])
+  expect found.clustering.groups == [[0, 1], [2]] and found.clustering.cost == 40
+  expect found.ids == [10, 7] and found.next_id == 11
+  expect changes(found) == [(0, 7, 10), (1, 7, 10)]
+  expect found.created == [10] and retirements(found) == []
+  expect recluster(3, edges, [7, 7, 7], 10, masters: []).ids == [7, 10]
+}
+
+fn rerun_merge(masters: [Int]) -> Reclustering {
+  found = recluster(3, [same(0, 1, 20), same(1, 2, 30)], [2, 5, 5], 9, masters: masters)
+  expect found.clustering.groups == [[0, 1, 2]] and found.clustering.cost == 0
+  expect found.next_id == 9 and found.created == []
+  found
+}
+
+test "a larger group that joins a master takes its id" {
+  found = rerun_merge([0])
+  expect found.ids == [2] and changes(found) == [(1, 5, 2), (2, 5, 2)]
+  expect retirements(found) == [(5, 2)]
+}
+
+test "the first of a group's masters decides, and listing one again changes nothing" {
+  found = rerun_merge([2, 0])
+  expect found.ids == [5] and changes(found) == [(0, 2, 5)] and retirements(found) == [(2, 5)]
+  expect rerun_merge([0, 2, 0]) == rerun_merge([0])
+}
+
+fn rerun_move(masters: [Int]) -> Reclustering {
+  edges = [same(0, 1, 10), same(2, 3, 10), same(3, 4, 10)]
+  found = recluster(5, edges, [1, 1, 1, 6, 6], 8, masters: masters)
+  expect found.clustering.groups == [[0, 1], [2, 3, 4]] and found.clustering.cost == 0
+  found
+}
+
+test "a master that moves to another group takes its id along" {
+  found = rerun_move([2])
+  expect found.ids == [8, 1] and found.next_id == 9
+  expect changes(found) == [(0, 1, 8), (1, 1, 8), (3, 6, 1), (4, 6, 1)]
+  expect found.created == [8] and retirements(found) == [(6, 1)]
+}
+
+test "an outranked master's id is left for others" {
+  found = rerun_move([3, 2])
+  expect found.ids == [1, 6] and found.next_id == 8
+  expect changes(found) == [(2, 1, 6)]
+  expect found.created == [] and retirements(found) == []
+}
+
+test "a master that's a new node is passed over" {
+  found = recluster(4, [same(0, 1, 20), same(1, 2, 30)], [none, 3, 4, none], 5, masters: [0, 3, 2])
+  expect found.clustering.groups == [[0, 1, 2], [3]] and found.clustering.cost == 0
+  expect found.ids == [4, 5] and found.next_id == 6
+  expect changes(found) == [(1, 3, 4)]
+  expect found.created == [5] and retirements(found) == [(3, 4)]
+}
+
+test "of two parted masters that had one id, the first keeps it and the other is passed over" {
+  expect rerun_move([2, 0]).ids == [8, 1]
+  expect rerun_move([0, 2]).ids == [1, 6]
+
+  edges = [same(1, 2, 10), same(2, 3, 10), same(3, 4, 10)]
+  expect recluster(5, edges, [1, 1, 6, 6, 7], 8, masters: [0, 1, 4]).ids == [1, 7]
+}
+
+test "masters don't decide a retired id's successor" {
+  edges = [same(0, 1, 10), same(2, 3, 10), same(3, 4, 10)]
+  found = recluster(5, edges, [1, 5, 5, 5, 2], 8, masters: [0, 4, 1])
+  expect found.ids == [1, 2] and retirements(found) == [(5, 2)]
+}
+
+test "the first master that isn't a node is refused, after bad ids and ahead of bad edges" {
+  edges = [must_be_same(0, 1), must_differ(0, 1)]
+  expect recluster(3, edges, [0, 0, 0], 1, masters: [1, 3, -1]) fails :unknown_master(3)
+  expect recluster(3, edges, [0, 0, 0], 1, masters: [-1, 3]) fails :unknown_master(-1)
+  expect recluster(3, edges, [0, 0], 1, masters: [3]) fails :wrong_entry_count
+  expect recluster(3, edges, [0, 0, 0], -1, masters: [3]) fails :bad_next_id
+  expect recluster(3, edges, [0, 5, 0], 1, masters: [3]) fails :bad_earlier_id(1)
+  expect recluster(0, edges, [], 0, masters: [0]) fails :unknown_master(0)
+  expect recluster(3, edges, [0, 0, 0], 1, masters: [2]) fails :contradiction(Loop {
+    edge: 1,
+    chain: [0],
+    nodes: [0, 1],
+  })
 }
