@@ -27,9 +27,24 @@ fn count_shared(earlier: [Int?], id: Int, members: [Size]) -> Int {
   members.count(node => earlier[node] == id)
 }
 
-// Looks through every id and group for the best pair that's left, again and again.
-fn inherit(earlier: [Int?], groups: [List<Size>]) -> List<Int?> {
+// The id that each group gets from a master, if any. Each pass drops all that the first master
+// beats, which are the others of its group and the others that had its id.
+fn follow_masters(earlier: [Int?], groups: [List<Size>], masters: [Int]) -> List<Int?> {
   var ids: List<Int?> = List.filled(groups.size, none)
+  var left = masters.filter(node => earlier[node] is not none)
+  while not left.is_empty() {
+    first = left[0]
+    group = groups.find_where(members => members.has(first)) else panic("each node has a group")
+    ids[group] = earlier[first]
+    left.retain(node => not groups[group].has(node) and earlier[node] != earlier[first])
+  }
+
+  ids
+}
+
+// Looks through every id and group for the best pair that's left, again and again.
+fn inherit(earlier: [Int?], groups: [List<Size>], masters: [Int]) -> List<Int?> {
+  var ids = follow_masters(earlier, groups, masters)
   loop {
     var pairs = List<(Int, Int, Int)>()
     for id in earlier.filter_map(entry => entry) {
@@ -44,10 +59,10 @@ fn inherit(earlier: [Int?], groups: [List<Size>]) -> List<Int?> {
   }
 }
 
-fn expect_ids(earlier: [Int?], next_id: Int, found: Reclustering) {
+fn expect_ids(earlier: [Int?], next_id: Int, masters: [Int], found: Reclustering) {
   groups = found.clustering.groups
   var ids = List<Int>(), created = List<Int>()
-  for inherited in inherit(earlier, groups) {
+  for inherited in inherit(earlier, groups, masters) {
     ids.push(inherited else (next_id + created.size))
     if inherited is none { created.push(next_id + created.size) }
   }
@@ -71,8 +86,9 @@ fn expect_ids(earlier: [Int?], next_id: Int, found: Reclustering) {
   expect found.changed == changed.sorted_by(change => change.node) and found.retired == retired
 }
 
-// Returns none if the edges are refused.
-fn checked_rerun(edges: [Edge], earlier: [Int?], next_id: Int) -> Reclustering? {
+// Checks a rerun with no masters, and then one with them. Returns the second, or none if the edges
+// are refused.
+fn checked_rerun(edges: [Edge], earlier: [Int?], next_id: Int, masters: [Int]) -> Reclustering? {
   node_count = earlier.size
   plain = cluster(node_count, edges, edges.size) catch problem {
     :contradiction(shown) = problem else panic("the edges are in range and light")
@@ -84,7 +100,7 @@ fn checked_rerun(edges: [Edge], earlier: [Int?], next_id: Int) -> Reclustering? 
   found = recluster(node_count, edges, earlier, next_id, edges.size)
   expect_promises(node_count, edges, found.clustering)
   expect_reasons(edges, earlier, found.clustering.group_of, plain.group_of)
-  expect_ids(earlier, next_id, found)
+  expect_ids(earlier, next_id, [], found)
   if earlier.all(entry => entry is none) { expect found.clustering == plain }
 
   var brief = copy found
@@ -93,11 +109,24 @@ fn checked_rerun(edges: [Edge], earlier: [Int?], next_id: Int) -> Reclustering? 
 
   expect recluster(node_count, edges, found.node_ids(), found.next_id, edges.size)
     == Reclustering { ..found, changed: [], created: [], retired: [] }
-  found
+
+  followed = recluster(node_count, edges, earlier, next_id, edges.size, masters)
+  expect followed.clustering == found.clustering
+  expect_ids(earlier, next_id, masters, followed)
+  expect recluster(node_count, edges, earlier, next_id, edges.size, masters + masters.reversed())
+    == followed
+  expect recluster(node_count, edges, followed.node_ids(), followed.next_id, edges.size, masters)
+    == Reclustering { ..followed, changed: [], created: [], retired: [] }
+  followed
 }
 
-test "generated reruns keep the rules" (drawn: List<(Node, Node, Kind)>, ids: [Node?; 6]) {
-  _ = checked_rerun(drawn_edges(drawn), ids.map(entry => entry.map(id => Int(id))), 6)
+test "generated reruns keep the rules" (
+  drawn: List<(Node, Node, Kind)>,
+  ids: [Node?; 6],
+  masters: List<Node>,
+) {
+  earlier = ids.map(entry => entry.map(id => Int(id)))
+  _ = checked_rerun(drawn_edges(drawn), earlier, 6, masters.map(node => Int(node)))
 }
 
 // A few huge ids, which have nothing to do with the edges.
@@ -110,11 +139,16 @@ fn drawn_ids(edit rng: random.Rng, node_count: Size) -> List<Int?> {
   })
 }
 
+fn drawn_masters(edit rng: random.Rng, node_count: Size) -> List<Int> {
+  List.filled_by(rng.below(node_count), _ => rng.below(node_count))
+}
+
 test "noisy graphs keep the rules, whatever their earlier groups" (seed: u32) {
   var rng = random.new(seed)
   for node_count in [4, 9, 14, 20] {
     edges = noisy_edges(edit rng, node_count)
-    _ = checked_rerun(edges, drawn_ids(edit rng, node_count), 1 << 60)
+    earlier = drawn_ids(edit rng, node_count)
+    _ = checked_rerun(edges, earlier, 1 << 60, drawn_masters(edit rng, node_count))
   }
 }
 
@@ -128,7 +162,8 @@ test "islands that share earlier groups keep the rules" (seed: u32) {
     }
   }
 
-  _ = checked_rerun(edges, drawn_ids(edit rng, 24), 1 << 60)
+  earlier = drawn_ids(edit rng, 24)
+  _ = checked_rerun(edges, earlier, 1 << 60, drawn_masters(edit rng, 24))
 }
 
 test "reruns keep the rules as records arrive, and judgments come and go" (seed: u32) {
@@ -137,7 +172,8 @@ test "reruns keep the rules as records arrive, and judgments come and go" (seed:
     earlier.grow_by(2, none)
     edges.retain(_ => rng.chance(0.8))
     edges.extend(noisy_edges(edit rng, earlier.size).first_items(8))
-    found = checked_rerun(edges, earlier, next_id) else continue
+    masters = drawn_masters(edit rng, earlier.size)
+    found = checked_rerun(edges, earlier, next_id, masters) else continue
     (earlier, next_id) = (found.node_ids(), found.next_id)
   }
 }
