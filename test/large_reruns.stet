@@ -1,5 +1,5 @@
-// Reruns large graphs, checks the answers, and compares each time with a plain call's. Its argument
-// is the number of nodes.
+// Reruns large graphs, checks the answers, and compares each time with a plain call's, or for one
+// with masters, with a rerun's that has none. Its argument is the number of nodes.
 
 import evidence { Change, Edge, Reclustering, cluster, different, must_differ, recluster, same }
 import random
@@ -27,6 +27,61 @@ fn timed(shape: Str, edges: [Edge], earlier: [Int?], next_id: Int) -> Reclusteri
   }
 
   fail TooSlow { shape }
+}
+
+// Masters shouldn't double the time, even when every node is one and there are no edges to search.
+fn timed_with_masters(
+  shape: Str,
+  edges: [Edge],
+  earlier: [Int?],
+  next_id: Int,
+  masters: [Int],
+) -> Reclustering {
+  for _ in 0..5 {
+    start = Clock.monotonic()
+    without = recluster(earlier.size, edges, earlier, next_id)
+    middle = Clock.monotonic()
+    found = recluster(earlier.size, edges, earlier, next_id, masters: masters)
+    (time_without, elapsed) = (middle - start, Clock.monotonic() - middle)
+    Console.print("{shape}: {elapsed.ms()} ms, without masters {time_without.ms()} ms")
+
+    if found.clustering != without.clustering { fail WrongAnswer { shape } }
+    if elapsed < time_without * 2 { return found }
+  }
+
+  fail TooSlow { shape }
+}
+
+fn many_masters(count: Size) {
+  edges = List.filled_by(count, k => same(3 * k, 3 * k + 1, 90))
+  earlier = List.filled_by(3 * count, node => some(node / 3))
+  masters: List<Int> = List.filled_by(count, k => 3 * k + 2)
+  found = timed_with_masters("many masters", edges, earlier, count, masters)
+
+  var groups = List<List<Size>>(), ids = List<Int>(), changed = List<Change>()
+  for k in 0..count {
+    groups.push([3 * k, 3 * k + 1])
+    groups.push([3 * k + 2])
+    ids.extend([count + k, k])
+    for node in [3 * k, 3 * k + 1] { changed.push(Change { node, from: k, to: count + k }) }
+  }
+
+  is_right = found.clustering.cost == 0
+    and found.clustering.groups == groups
+    and found.ids == ids
+    and found.next_id == 2 * count
+    and found.changed == changed
+    and found.created == List.filled_by(count, k => count + k)
+    and found.retired.is_empty()
+  if not is_right { fail WrongAnswer { shape: "many masters" } }
+}
+
+// Every node is a master, and they're listed in no order.
+fn all_masters(shape: Str, edges: [Edge], earlier: [Int?]) {
+  var rng = random.new(3), masters: List<Int> = List.filled_by(earlier.size, node => node)
+  rng.shuffle(edit masters)
+  found = timed_with_masters(shape, edges, earlier, earlier.size << 32, masters)
+  if found.node_ids()[masters[0]] != earlier[masters[0]] { fail WrongAnswer { shape } }
 }
 
 fn one_verdict(group_count: Size) {
@@ -87,4 +142,10 @@ fn main() {
   scattered_ids("all merge", node_count, List.filled_by(node_count - 1, a => same(a, a + 1, 1)))
   _ = timed("all were one", duplicates(node_count, node_count), List.filled(node_count, some(0)), 1)
   _ = timed("all part", [], List.filled(node_count, some(0)), 1)
+
+  many_masters(node_count / 3)
+  own_ids = List.filled_by(node_count, node => some(node << 32))
+  all_masters("masters alone", [], own_ids)
+  all_masters("masters merge", List.filled_by(node_count - 1, a => same(a, a + 1, 1)), own_ids)
+  all_masters("masters part", [], List.filled(node_count, some(0)))
 }
