@@ -283,7 +283,7 @@ pub fn recluster(
     rules.lists_retired(result.retired, earlier, result.clustering.group_of, result.ids)
   }
 
-  // Bad ids are always refused, in this order, and ahead of all that `cluster` refuses.
+  // Bad ids and masters are always refused, in this order, and ahead of all that `cluster` refuses.
   spec has_entries = earlier.size == node_count
   spec has_room = 0 <= next_id and next_id + node_count <= Int.max_value()
   claim (fails :wrong_entry_count) == not has_entries
@@ -291,6 +291,10 @@ pub fn recluster(
   claim (fails :bad_earlier_id(_))
     == (has_entries and has_room and not rules.are_ids_below(earlier, next_id))
   claim if fails :bad_earlier_id(node) { rules.is_first_bad_id(earlier, next_id, node) }
+
+  spec has_good_ids = has_entries and has_room and rules.are_ids_below(earlier, next_id)
+  claim (fails :unknown_master(_)) == (has_good_ids and not rules.are_nodes(masters, node_count))
+  claim if fails :unknown_master(master) { rules.is_first_unknown(masters, node_count, master) }
 
   claim if succeeds or fails :contradiction(_) {
     rules.is_light(edges) and every edge in edges { rules.has_ends_below(edge, node_count) }

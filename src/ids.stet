@@ -45,6 +45,11 @@ pub fn rank_overlaps(earlier: [Int?], groups: [List<Size>]) -> List<Overlap> {
 pub fn master_overlaps(masters: [Int], earlier: [Int?], group_of: [Size]) -> List<Overlap> {
   proved require earlier.size == group_of.size, every node in masters { 0 <= node < earlier.size }
   claim never panics
+  claim every overlap in result {
+    any node in masters {
+      had_id(earlier, node, overlap.id) and group_of[node] == overlap.group
+    }
+  }
 
   masters.filter_map(node => Overlap { id: try earlier[node], group: group_of[node], shared: 1 })
 }

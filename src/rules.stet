@@ -347,6 +347,15 @@ pub spec fn is_first_bad_id(earlier: [Int?], next_id: Int, node: Size) -> Bool {
     and not 0 <= id < next_id
 }
 
+pub spec fn are_nodes(numbers: [Int], node_count: Int) -> Bool {
+  every number in numbers { 0 <= number < node_count }
+}
+
+pub spec fn is_first_unknown(numbers: [Int], node_count: Int, unknown: Int) -> Bool {
+  not 0 <= unknown < node_count
+    and any at, number in numbers { number == unknown and are_nodes(numbers[..at], node_count) }
+}
+
 pub spec fn are_distinct(ids: [Int]) -> Bool {
   every later in 0..ids.size {
     every earlier in 0..later { ids[earlier] != ids[later] }
