@@ -272,6 +272,10 @@ pub fn recluster(
   }
 
   claim if succeeds {
+    rules.follows_masters(masters, earlier, result.clustering.group_of, result.ids)
+  }
+
+  claim if succeeds {
     rules.lists_changes(result.changed, earlier, result.clustering.group_of, result.ids)
   }
 
@@ -324,6 +328,7 @@ pub fn recluster(
   by_masters = master_overlaps(masters, earlier, clustering.group_of)
   assigned = assign_ids(by_masters + overlaps, clustering.groups.size, next_id)
   retired = find_retired(overlaps, assigned.ids, assigned.taken)
+  proof ids.ids_follow_masters(masters, earlier, clustering.group_of, overlaps, assigned.ids)
   proof ids.overlaps_cover_nodes(overlaps, earlier, clustering.groups, clustering.group_of)
   Reclustering {
     changed: find_changes(earlier, clustering.group_of, assigned.ids),

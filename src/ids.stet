@@ -1,7 +1,10 @@
 // Hands the earlier ids on to the groups that have their masters, or else the most of their nodes,
 // and says what changed.
 
-import ./rules { are_distinct, had_id, lists_changes, lists_created, lists_members, was_held_by }
+import ./rules {
+  are_distinct, are_nodes, follows_masters, had_id, lists_changes, lists_created, lists_members,
+  was_held_by,
+}
 
 // How many of the nodes that had an id are now in a group.
 pub data Overlap { id: Int, group: Size, shared: Size }
@@ -43,15 +46,27 @@ pub fn rank_overlaps(earlier: [Int?], groups: [List<Size>]) -> List<Overlap> {
 
 // Returns an overlap of one node for each master that had an id, in the order of the masters.
 pub fn master_overlaps(masters: [Int], earlier: [Int?], group_of: [Size]) -> List<Overlap> {
-  proved require earlier.size == group_of.size, every node in masters { 0 <= node < earlier.size }
+  proved require earlier.size == group_of.size, are_nodes(masters, earlier.size)
   claim never panics
-  claim every overlap in result {
-    any node in masters {
-      had_id(earlier, node, overlap.id) and group_of[node] == overlap.group
-    }
+  claim are_all_of(result, masters, earlier, group_of)
+  claim every at, node in masters {
+    if earlier[node] is not none { has_place(result, masters, earlier, group_of, at) }
   }
 
-  masters.filter_map(node => Overlap { id: try earlier[node], group: group_of[node], shared: 1 })
+  var overlaps = List<Overlap>()
+  for at, node in masters {
+    invariant are_all_of(overlaps, masters[..at], earlier, group_of)
+    invariant every done in 0..at {
+      if earlier[masters[done]] is not none {
+        has_place(overlaps, masters, earlier, group_of, done)
+      }
+    }
+
+    id = earlier[node] else continue
+    overlaps.push(Overlap { id, group: group_of[node], shared: 1 })
+  }
+
+  overlaps
 }
 
 // Gives each group the id of its first overlap that's still free, or else a new one.
@@ -65,6 +80,7 @@ pub fn assign_ids(overlaps: [Overlap], group_count: Size, next_id: Int) -> Assig
     next_id <= id < next_id + result.created.size or has_overlap(overlaps, id, group)
   }
 
+  claim is_first_come(overlaps, result.ids)
   claim lists_created(result.created, result.ids, next_id, next_id + result.created.size)
   claim every id: Int {
     if id < next_id { result.taken.has(id) == result.ids.has(id) }
@@ -72,9 +88,20 @@ pub fn assign_ids(overlaps: [Overlap], group_count: Size, next_id: Int) -> Assig
 
   var kept: List<Int?> = List.filled(group_count, none), taken = Set<Int>()
   taken.reserve(min(group_count, overlaps.size))
-  for overlap in overlaps {
+  for at, overlap in overlaps {
     invariant every id in taken {
       any entry in kept { entry == id }
+    }
+
+    invariant every group, entry in kept {
+      if entry is some(id) { has_overlap(overlaps[..at], id, group) }
+    }
+
+    invariant every done in 0..at {
+      any first in 0..=done {
+        clashes(overlaps[first], overlaps[done])
+          and kept[overlaps[first].group] == overlaps[first].id
+      }
     }
 
     invariant every group, entry in kept {
@@ -163,6 +190,58 @@ pub spec fn has_overlaps(
   every node in members {
     if earlier.get(node) is some(some(id)) { has_overlap(overlaps, id, group) }
   }
+}
+
+pub spec fn is_of(overlap: Overlap, node: Int, earlier: [Int?], group_of: [Size]) -> Bool {
+  had_id(earlier, node, overlap.id) and group_of.get(node) == overlap.group
+}
+
+pub spec fn are_all_of(
+  overlaps: [Overlap],
+  nodes: [Int],
+  earlier: [Int?],
+  group_of: [Size],
+) -> Bool {
+  every overlap in overlaps {
+    any node in nodes { is_of(overlap, node, earlier, group_of) }
+  }
+}
+
+// The master at this position has an overlap, and only masters up to it have one before that.
+pub spec fn has_place(
+  overlaps: [Overlap],
+  masters: [Int],
+  earlier: [Int?],
+  group_of: [Size],
+  at: Int,
+) -> Bool {
+  0 <= at < masters.size and any place, overlap in overlaps {
+    is_of(overlap, masters[at], earlier, group_of)
+      and are_all_of(overlaps[..place + 1], masters[..at + 1], earlier, group_of)
+  }
+}
+
+pub spec fn clashes(a: Overlap, b: Overlap) -> Bool { a.id == b.id or a.group == b.group }
+
+// Each overlap's group has its id, unless that's so of one before it with the same id or group.
+pub spec fn is_first_come(overlaps: [Overlap], ids: [Int]) -> Bool {
+  every at, overlap in overlaps {
+    any first in 0..=at {
+      clashes(overlaps[first], overlap) and ids.get(overlaps[first].group) == overlaps[first].id
+    }
+  }
+}
+
+pub proof fn ids_follow_masters(
+  masters: [Int],
+  earlier: [Int?],
+  group_of: [Size],
+  others: [Overlap],
+  ids: [Int],
+) {
+  require earlier.size == group_of.size, are_nodes(masters, earlier.size)
+  require is_first_come(master_overlaps(masters, earlier, group_of) + others, ids)
+  claim follows_masters(masters, earlier, group_of, ids)
 }
 
 proof fn runs_cover(ids: [Int]) {

@@ -370,6 +370,26 @@ pub spec fn was_held_by(earlier: [Int?], members: [Size], id: Int) -> Bool {
   any node in members { had_id(earlier, node, id) }
 }
 
+pub spec fn keeps_id(earlier: [Int?], group_of: [Size], ids: [Int], node: Int) -> Bool {
+  earlier.get(node) is some(some(id)) and has_id(group_of, ids, node, id)
+}
+
+// The two nodes had one id, or are now in one group. So a node is its own rival.
+pub spec fn are_rivals(earlier: [Int?], group_of: [Size], a: Int, b: Int) -> Bool {
+  earlier.get(a) == earlier.get(b) or group_of.get(a) == group_of.get(b)
+}
+
+// Each master that had an id keeps it, unless a rival that's listed before it keeps its own.
+pub spec fn follows_masters(masters: [Int], earlier: [Int?], group_of: [Size], ids: [Int]) -> Bool {
+  every at, master in masters {
+    if earlier.get(master) is some(some(_)) {
+      any rival in masters[..at + 1] {
+        are_rivals(earlier, group_of, rival, master) and keeps_id(earlier, group_of, ids, rival)
+      }
+    }
+  }
+}
+
 // `changed` has each node that had an id and now has another, once, in order, and no others.
 pub spec fn lists_changes(
   changed: [Change],
