@@ -1,10 +1,10 @@
-// What a caller would fear, ruled out by way of the claims on `cluster`. This file is only here for
-// its proofs.
+// What a caller would fear, ruled out by way of the claims on `cluster` and `recluster`. This file
+// is only here for its proofs.
 
-import ./evidence { Clustering, Edge, Loop, NodeCount, Problem, cluster }
+import ./evidence { Clustering, Edge, Loop, NodeCount, Problem, cluster, recluster }
 import ./src/rules {
-  count_different, goes_against, has_ends_below, is_contradiction, is_contradictory, is_light,
-  is_permitted, is_walk, says_different, says_same,
+  are_nodes, count_different, goes_against, has_ends_below, is_contradiction, is_contradictory,
+  is_light, is_permitted, is_walk, says_different, says_same,
 }
 
 // A call whose edges are in range and not too heavy gets groups if any groups could keep its
@@ -29,6 +29,31 @@ pub fn cluster_valid_edges(node_count: NodeCount, edges: [Edge], max_loops: Size
 
     fail problem
   }
+}
+
+// Naming masters never changes the groups, the cost, the overruled edges or the loops.
+pub fn masters_change_only_ids(
+  node_count: NodeCount,
+  edges: [Edge],
+  earlier: [Int?],
+  next_id: Int,
+  max_loops: Size,
+  masters: [Int],
+) -> Bool {
+  proved require are_nodes(masters, node_count)
+  claim result
+
+  without = some(recluster(node_count, edges, earlier, next_id, max_loops).clustering) catch _ {
+    none
+  }
+
+  named = some(
+    recluster(node_count, edges, earlier, next_id, max_loops, masters).clustering
+  ) catch _ {
+    none
+  }
+
+  named == without
 }
 
 // A refusal for a contradiction is never a mistake: no groups at all could keep those absolutes.
