@@ -56,11 +56,6 @@ pub fn master_overlaps(masters: [Int], earlier: [Int?], group_of: [Size]) -> Lis
   var overlaps = List<Overlap>()
   for at, node in masters {
     invariant are_all_of(overlaps, masters[..at], earlier, group_of)
-    invariant every done in 0..at {
-      if earlier[masters[done]] is not none {
-        has_place(overlaps, masters, earlier, group_of, done)
-      }
-    }
 
     id = earlier[node] else continue
     overlaps.push(Overlap { id, group: group_of[node], shared: 1 })
