@@ -76,7 +76,7 @@ fn main() {
 }
 ```
 
-`recluster(node_count, edges, earlier, next_id, max_loops: 100)` takes each node's earlier id, or none for a new node, and the next unused id. Ids are whole numbers from 0, and may be huge and sparse. Pass all of your edges, old and new. Earlier ids aren't evidence, and never count in the cost or the loops.
+`recluster(node_count, edges, earlier, next_id, max_loops: 100, masters: [])` takes each node's earlier id, or none for a new node, and the next unused id. Ids are whole numbers from 0, and may be huge and sparse. Pass all of your edges, old and new. Earlier ids aren't evidence, and never count in the cost or the loops.
 
 | Field | What it holds |
 |-|-|
@@ -91,7 +91,7 @@ fn main() {
 
 **Groups.** The *start* is the earlier groups, each split into the pieces that its own `same` and `must_be_same` edges connect, with each new node alone. An *island* is a largest set of nodes connected by edges of any kind. An edge of weight 0 connects nothing. Where an island's start keeps the absolutes, its groups stay as they started, unless the new ones cost strictly less on that island. No island costs more than it does in `cluster`. That's decided for a whole island, so when one does change, ties elsewhere on it may fall another way.
 
-**Ids.** Every pair of an earlier id and a group that share nodes is taken in turn: most shared nodes first, then the lower id, then the group that's listed first. The group takes the id if neither is taken yet. The remaining groups, in order, get new ids, counting up from `next_id`.
+**Ids.** Any masters go first, as described below. Then every pair of an earlier id and a group that share nodes is taken in turn: most shared nodes first, then the lower id, then the group that's listed first. The group takes the id if neither is taken yet. The remaining groups, in order, get new ids, counting up from `next_id`.
 
 These failures are an `IdProblem`. They're checked in this order, and then those of `cluster` are.
 
@@ -100,6 +100,31 @@ These failures are an `IdProblem`. They're checked in this order, and then those
 | `:wrong_entry_count` | `earlier` doesn't have exactly one entry for each node. |
 | `:bad_next_id` | `next_id` is negative, or adding `node_count` to it passes 2^63 - 1. |
 | `:bad_earlier_id(node)` | That node is the first whose id is negative, or isn't below `next_id`. |
+| `:unknown_master(number)` | That number is the first in `masters` that's outside `0..node_count`. |
+
+### Master records
+An id usually goes with most of its nodes. If other systems know some records by their group's id, such as the accounts that you bill, list those nodes in `masters`, most important first. Their ids then follow them.
+
+```stet
+import local/evidence { must_differ, recluster, same }
+
+fn main() {
+  // All three records had id 7. A verdict now parts the account, 2, from two stray duplicates.
+  edges = [same(0, 1, 90), same(1, 2, 40), must_differ(0, 2)]
+  by_majority = recluster(3, edges, [7, 7, 7], 10)
+  Console.print("{by_majority.clustering.groups} ids {by_majority.ids}")  // [[0, 1], [2]] ids [7, 10]
+
+  by_master = recluster(3, edges, [7, 7, 7], 10, masters: [2])
+  Console.print("{by_master.clustering.groups} ids {by_master.ids}")  // [[0, 1], [2]] ids [10, 7]
+}
+```
+
+- A group that has a master takes that master's earlier id, however few of its nodes had it.
+- If a group has several masters, the first in the list decides. The others' ids are left for other groups.
+- A master that's a new node is passed over. Listing a node again changes nothing.
+- **Two groups never share an id.** If masters that had one id are now apart, the first that decides its group's id keeps it. The others are passed over, like new nodes.
+
+Masters never change `clustering`. Changes, created ids, retired ids and successors are reported in the same way with or without them. A call with no masters never fails with `:unknown_master`, but a `match` that lists every case of `IdProblem` needs an arm for it.
 
 ## How it searches
 Nodes that must be the same are treated as one. The search keeps merging the two groups that are drawn together most strongly. Then it moves nodes, splits any group that has come apart and joins groups again, until none of that helps. Nodes with few edges are tried first, so a record with an edge to every other isn't read again after each move. If the rounds go on, small groups next to a move are split and joined on the spot.
@@ -108,7 +133,7 @@ A rerun searches twice: once like that, and once from the start. For that second
 
 The cheapest grouping is NP-hard to find, so this one may cost more. On 200 random graphs of seven nodes, it was the cheapest in 193.
 
-On one core, 100,000 records with 500,000 judgments took about a second. A million with five million took about 17 s, or 50 s when the judgments were pure noise, and under 1.5 GB. Even a node with no edges takes about 65 bytes, so don't use sparse ids as node numbers. A rerun usually takes about twice as long as a plain call, and up to about three times if there are few edges.
+On one core, 100,000 records with 500,000 judgments took about a second. A million with five million took about 17 s, or 50 s when the judgments were pure noise, and under 1.5 GB. Even a node with no edges takes about 65 bytes, so don't use sparse ids as node numbers. A rerun usually takes about twice as long as a plain call, and up to about three times if there are few edges. Masters add little to that: at most about a third, when every node is one and there are no edges.
 
 Two things can take time that grows much faster than the input:
 - There's no bound on the number of moves or rounds. In a long row of nodes whose weights rise steadily, every group can creep along the whole row. One of 40,000 nodes took about 10 s. Earlier groups that don't fit such a row can set that off in a rerun, even where a plain call is quick.
@@ -126,11 +151,13 @@ These hold for every call whose weights, `node_count` and `max_loops` are in the
 - Each loop is an overruled edge and an unbroken chain of upheld edges between its ends. Exactly one of its edges says "different" and none has weight 0, so no groups at all could uphold the whole loop.
 - There are as many loops as you asked for, or one for each overruled edge if that's fewer. They're those of the heaviest overruled edges, heaviest first, once each.
 
-All of that holds for a rerun whose ids aren't refused, and so do these:
-- A rerun's ids are refused exactly when the table above says, in that order and ahead of any other refusal.
+All of that holds for a rerun whose ids and masters aren't refused, and so do these:
+- A rerun's ids and masters are refused exactly when the table above says, in that order and ahead of any other refusal.
 - Each island's groups are as they started, unless its start violates an absolute judgment or costs strictly more.
 - No island costs more than it does in a plain call.
 - No two groups share an id. Each group's id is new or was held by one of its nodes, and is below the `next_id` that's returned.
+- A master that had an id keeps it, unless a master before it in the list keeps its own, and either is in its group or had the same id.
+- Naming masters never changes the groups, the cost, the overruled edges or the loops.
 - `changed`, `created` and `retired` have exactly the nodes and ids that they should, in order. New ids count up from your `next_id` with no gaps. A successor is now the id of one of the retired id's nodes.
 
 The proofs say nothing of how long a call takes, and suppose that memory doesn't run out. They rely on the claims of Stet's std and `graph`, among them an unproved one that a sort only asks for the keys of its own items. A project that imports the package proves many of them again in its own `stet prove`, and slow/importer.sh checks that it can.
@@ -138,8 +165,8 @@ The proofs say nothing of how long a call takes, and suppose that memory doesn't
 **Only tested,** against a plain model and by examples:
 - Each chain is the shortest, and visits no node twice. A refusal shows the first `must_differ` that can't hold.
 - A rerun's result, fed back with the same edges, changes nothing. A first run has the plain call's groups.
-- That earlier ids are kept at all, and which group takes which id, old or new. A successor is the group with the most of its id's nodes.
+- Where no master decides, that earlier ids are kept at all, and which group takes which id, old or new. Listing a master again changes nothing. A successor is the group with the most of its id's nodes.
 - `max_loops` changes nothing but the loops.
 - `same`, `different`, `must_be_same` and `must_differ` make the edges that they name, and a failure prints as it should.
 - How near the cost comes to the cheapest.
-- Speed. test/large.stet fails if a large graph is slow, in any of several shapes and with its nodes numbered either way. It also draws repeating rows, and small groups whose loops are all asked for. test/large_reruns.stet fails if a large rerun takes four times as long as a plain call.
+- Speed. test/large.stet fails if a large graph is slow, in any of several shapes and with its nodes numbered either way. It also draws repeating rows, and small groups whose loops are all asked for. test/large_reruns.stet fails if a large rerun takes four times as long as a plain call, or twice as long with masters as without.
