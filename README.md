@@ -133,7 +133,7 @@ A rerun searches twice: once like that, and once from the start. For that second
 
 The cheapest grouping is NP-hard to find, so this one may cost more. On 200 random graphs of seven nodes, it was the cheapest in 193.
 
-On one core, 100,000 records with 500,000 judgments took about a second. A million with five million took about 17 s, or 50 s when the judgments were pure noise, and under 1.5 GB. Even a node with no edges takes about 65 bytes, so don't use sparse ids as node numbers. A rerun usually takes about twice as long as a plain call, and up to about three times if there are few edges. Masters add little to that: at most about a third, when every node is one and there are no edges.
+On one core, 100,000 records with 500,000 judgments took about a second. A million with five million took about 17 s, or 50 s when the judgments were pure noise, and under 1.5 GB. Even a node with no edges takes about 65 bytes, so don't use sparse ids as node numbers. A rerun usually takes about twice as long as a plain call, and up to about three times if there are few edges. Masters add little to that. The most that was measured is 40%, with every node a master and no edges.
 
 Two things can take time that grows much faster than the input:
 - There's no bound on the number of moves or rounds. In a long row of nodes whose weights rise steadily, every group can creep along the whole row. One of 40,000 nodes took about 10 s. Earlier groups that don't fit such a row can set that off in a rerun, even where a plain call is quick.
