@@ -89,7 +89,7 @@ fn main() {
 
 **An id isn't reported if all of its records were deleted.** No node has it then, so the rerun never sees it. Retire it yourself when you delete its last record.
 
-**Groups.** The *start* is the earlier groups, each split into the pieces that its own `same` and `must_be_same` edges connect, with each new node alone. An *island* is a largest set of nodes connected by edges of any kind. An edge of weight 0 connects nothing. Where an island's start keeps the absolutes, its groups stay as they started, unless the new ones cost strictly less on that island. No island costs more than it does in `cluster`. That's decided for a whole island, so when one does change, ties elsewhere on it may fall another way.
+**Groups.** The *start* is the earlier groups, each split into the pieces that its own `same` and `must_be_same` edges connect, with each new node alone. An *island* is a largest set of nodes connected by edges of any kind. An edge of weight 0 connects nothing. Where an island's start keeps the absolutes, its groups stay as they started, unless the new ones cost strictly less on that island. No island costs more than it does in `cluster`. That's decided for a whole island, so when one does change, ties elsewhere on it may fall another way, and a part of it may even get worse groups than it had.
 
 **Ids.** Any masters go first, as described below. Then every pair of an earlier id and a group that share nodes is taken in turn: most shared nodes first, then the lower id, then the group that's listed first. The group takes the id if neither is taken yet. The remaining groups, in order, get new ids, counting up from `next_id`.
 
@@ -145,18 +145,18 @@ These hold for every call whose weights, `node_count` and `max_loops` are in the
 - No result violates an absolute judgment.
 - If your edges are in range and not too heavy, you get groups whenever any groups could keep your absolutes. Otherwise you're refused for a contradiction, with a real chain of them that can't all hold.
 - Edges that are out of range or too heavy are always refused, ahead of any contradiction, and the reason that's given is true.
-- Every node is in exactly one group, and `groups` and `group_of` agree. No group is empty, and they come in the order above. Each group is connected by "same" edges.
-- `overruled` has exactly the edges that the groups contradict, and `cost` is exactly their weight.
+- Every node is in exactly one group, and `groups` and `group_of` agree. No group is empty, and they come in the order above. Each group is connected by `same` and `must_be_same` edges.
+- `overruled` has exactly the edges that the groups contradict, and `cost` is exactly their weight. An edge of weight 0 is never overruled.
 - Moving any one node, to another group or a new one, either violates an absolute judgment or doesn't lower the cost. The same goes for moving a node with all that must be the same as it, and for joining any two groups.
 - Each loop is an overruled edge and an unbroken chain of upheld edges between its ends. Exactly one of its edges says "different" and none has weight 0, so no groups at all could uphold the whole loop.
 - There are as many loops as you asked for, or one for each overruled edge if that's fewer. They're those of the heaviest overruled edges, heaviest first, once each.
 
 All of that holds for a rerun whose ids and masters aren't refused, and so do these:
 - A rerun's ids and masters are refused exactly when the table above says, in that order and ahead of any other refusal.
-- Each island's groups are as they started, unless its start violates an absolute judgment or costs strictly more.
-- No island costs more than it does in a plain call.
+- An island's groups only change from its start if the start violates an absolute judgment, or the new groups cost strictly less.
+- No island costs more than it does in a plain call. This rule and the one before it are about whole islands. Once an island changes, any group on it may change, even for the worse.
 - No two groups share an id. Each group's id is new or was held by one of its nodes, and is below the `next_id` that's returned.
-- A master that had an id keeps it, unless a master before it in the list keeps its own, and either is in its group or had the same id.
+- A master that had an id keeps it, with two exceptions. A master before it in the list may keep that same id, or may be in its group and keep another.
 - Naming masters never changes the groups, the cost, the overruled edges or the loops.
 - `changed`, `created` and `retired` have exactly the nodes and ids that they should, in order. New ids count up from your `next_id` with no gaps. A successor is now the id of one of the retired id's nodes.
 
@@ -165,8 +165,10 @@ The proofs say nothing of how long a call takes, and suppose that memory doesn't
 **Only tested,** against a plain model and by examples:
 - Each chain is the shortest, and visits no node twice. A refusal shows the first `must_differ` that can't hold.
 - A rerun's result, fed back with the same edges, changes nothing. A first run has the plain call's groups.
-- Where no master decides, that earlier ids are kept at all, and which group takes which id, old or new. Listing a master again changes nothing. A successor is the group with the most of its id's nodes.
+- A group with no master to decide gets its id as **Ids** says above. The proofs alone would let it get a new id, even if nothing had changed.
+- Listing a master again changes nothing. A successor is the group with the most of its id's nodes.
+- `node_ids()` gives each node its group's id.
 - `max_loops` changes nothing but the loops.
 - `same`, `different`, `must_be_same` and `must_differ` make the edges that they name, and a failure prints as it should.
-- How near the cost comes to the cheapest.
+- How near the cost comes to the cheapest, on small graphs. It can be many times the cheapest. If one strong false match links two sets of duplicates, a `must_differ` between them may push out just one record, and leave the rest merged.
 - Speed. test/large.stet fails if a large graph is slow, in any of several shapes and with its nodes numbered either way. It also draws repeating rows, and small groups whose loops are all asked for. test/large_reruns.stet fails if a large rerun takes four times as long as a plain call, or twice as long with masters as without.
