@@ -1,7 +1,7 @@
 # Notes
 
 ## Open questions about the spec
-- **Who gets an id that the masters of two groups both had?** The ticket gives it to both groups, which rule 10 forbids. Here the master that's first in the list keeps it. The other is passed over like a new node, so its group's next master decides, or else the group gets its id as one with no master does.
+None.
 
 ## Rules that must always hold
 Rules 1 to 7 hold for a plain call and for a rerun. The rest are about a rerun.
@@ -36,5 +36,6 @@ The *start* is the earlier groups, each split into the pieces that its own "same
 - A rerun in which every node is new has the plain call's groups.
 - An island that has to leave its start is mended and improved from there. It only gets the plain call's groups if those cost strictly less than that.
 - A group takes the earlier id of its first master in the list, however few of its nodes had it. A master that's a new node, or whose id another group has taken, is passed over. The other groups then share out the ids that are left.
-- A master that isn't a node is refused, after the three refusals about ids and before the plain call's.
+- Where masters of two groups had one id, the first that decides its group's id keeps it.
+- A master that isn't a node is refused, after the three refusals about ids and before the plain call's. A caller who lists every refusal has to list that one too, even with no masters.
 - A next unused id that leaves no room for an id for each node is refused, even if a rerun returned it.
