@@ -240,6 +240,21 @@ test "masters don't decide a retired id's successor" {
   expect found.ids == [1, 2] and retirements(found) == [(5, 2)]
 }
 
+fn successor_with(masters: [Int]) -> Int {
+  edges = [same(0, 1, 9), same(2, 3, 9), same(3, 4, 9)]
+  found = recluster(5, edges, [1, 2, 2, 2, 3], 4, masters: masters)
+  expect found.clustering.groups == [[0, 1], [2, 3, 4]] and found.clustering.cost == 0
+  expect found.ids == [1, 3] and found.next_id == 4 and found.created == []
+  expect changes(found) == [(1, 2, 1), (2, 2, 3), (3, 2, 3)]
+  [(2, successor)] = retirements(found) else panic("just id 2 is retired")
+  successor
+}
+
+test "a retired id leads to the first master that had it, and not to its stray duplicates" {
+  expect successor_with([0, 1, 4]) == 1 and successor_with([0, 4, 1, 2]) == 1
+  expect successor_with([0, 4, 2, 1]) == 3 and successor_with([0, 4]) == 3
+}
+
 test "the first master that isn't a node is refused, after bad ids and ahead of bad edges" {
   edges = [must_be_same(0, 1), must_differ(0, 1)]
   expect recluster(3, edges, [0, 0, 0], 1, masters: [1, 3, -1]) fails :unknown_master(3)
