@@ -18,6 +18,7 @@ Rules 1 to 7 hold for a plain call and for a rerun. The rest are about a rerun.
 10. No two groups share an id, and each group's id is new or was held by one of its nodes.
 11. The reported changes are exactly the differences between the ids that I gave and those that I got.
 12. Naming masters never changes my groups, cost, overruled edges or loops.
+13. A retired id that a master had leads to where the first such master is now.
 
 The *start* is the earlier groups, each split into the pieces that its own "same" and "must be same" edges connect, with each new node alone. An *island* is a largest set of nodes connected by edges of any kind. An edge of weight 0 connects nothing.
 

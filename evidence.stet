@@ -287,6 +287,10 @@ pub fn recluster(
     rules.lists_retired(result.retired, earlier, result.clustering.group_of, result.ids)
   }
 
+  claim if succeeds {
+    rules.leads_to_masters(result.retired, masters, earlier, result.clustering.group_of, result.ids)
+  }
+
   // Bad ids and masters are always refused, in this order, and ahead of all that `cluster` refuses.
   spec has_entries = earlier.size == node_count
   spec has_room = 0 <= next_id and next_id + node_count <= Int.max_value()

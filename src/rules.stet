@@ -441,3 +441,27 @@ pub spec fn lists_retired(
       }
     }
 }
+
+// Of the masters, the one at this position is the first that had the id.
+pub spec fn is_first_holder(masters: [Int], earlier: [Int?], at: Int, id: Int) -> Bool {
+  0 <= at < masters.size
+    and had_id(earlier, masters[at], id)
+    and every before in 0..at { not had_id(earlier, masters[before], id) }
+}
+
+// A retired id that a master had leads to where the first such master is now.
+pub spec fn leads_to_masters(
+  retired: [Retirement],
+  masters: [Int],
+  earlier: [Int?],
+  group_of: [Size],
+  ids: [Int],
+) -> Bool {
+  every gone in retired {
+    every at, master in masters {
+      if is_first_holder(masters, earlier, at, gone.id) {
+        has_id(group_of, ids, master, gone.successor)
+      }
+    }
+  }
+}

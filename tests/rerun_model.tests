@@ -59,6 +59,16 @@ fn inherit(earlier: [Int?], groups: [List<Size>], masters: [Int]) -> List<Int?> 
   }
 }
 
+// The group that an id would lead to if it were retired.
+fn find_heir(earlier: [Int?], id: Int, groups: [List<Size>], masters: [Int]) -> Int? {
+  if masters.first_where(node => earlier[node] == id) is some(master) {
+    return groups.find_where(members => members.has(master))
+  }
+
+  counts = groups.map(members => count_shared(earlier, id, members))
+  counts.find_where(count => counts.max() == count)
+}
+
 fn expect_ids(earlier: [Int?], next_id: Int, masters: [Int], found: Reclustering) {
   groups = found.clustering.groups
   var ids = List<Int>(), created = List<Int>()
@@ -78,9 +88,8 @@ fn expect_ids(earlier: [Int?], next_id: Int, masters: [Int], found: Reclustering
   }
 
   for id in Set.of(earlier.filter_map(entry => entry)).keys().sorted() {
-    counts = groups.map(members => count_shared(earlier, id, members))
-    most = counts.find_where(count => counts.max() == count) else panic("its nodes have groups")
-    if not ids.has(id) { retired.push(Retirement { id, successor: ids[most] }) }
+    heir = find_heir(earlier, id, groups, masters) else panic("its nodes have groups")
+    if not ids.has(id) { retired.push(Retirement { id, successor: ids[heir] }) }
   }
 
   expect found.changed == changed.sorted_by(change => change.node) and found.retired == retired
