@@ -85,7 +85,7 @@ fn main() {
 | `next_id` | The next unused id, to pass to the next rerun. |
 | `changed` | Each `node` that had an id and now has another, with both ids as `from` and `to`, in node order. |
 | `created` | The new ids, in ascending order. |
-| `retired` | Each `id` that some node had and no group took, in ascending order. Its `successor` is the id of the group that has most of its nodes, or on a tie of the one listed first. |
+| `retired` | Each `id` that some node had and no group took, in ascending order. If a master had it, its `successor` is the id that the first such master has now. Otherwise it's the id of the group that has most of its nodes, or on a tie of the one listed first. |
 
 **An id isn't reported if all of its records were deleted.** No node has it then, so the rerun never sees it. Retire it yourself when you delete its last record.
 
@@ -123,8 +123,9 @@ fn main() {
 - If a group has several masters, the first in the list decides. The others' ids are left for other groups.
 - A master that's a new node is passed over. Listing a node again changes nothing.
 - **Two groups never share an id.** If masters that had one id are now apart, the first that decides its group's id keeps it. The others are passed over, like new nodes.
+- If a master's id is retired, its successor is the id that the master has now, wherever its other nodes went. If several masters had it, the first in the list decides.
 
-Masters never change `clustering`. Changes, created ids, retired ids and successors are reported in the same way with or without them. A call with no masters never fails with `:unknown_master`, but a `match` that lists every case of `IdProblem` needs an arm for it.
+Masters never change `clustering`. Changes, created ids and retired ids are reported in the same way with or without them. A call with no masters never fails with `:unknown_master`, but a `match` that lists every case of `IdProblem` needs an arm for it.
 
 ## How it searches
 Nodes that must be the same are treated as one. The search keeps merging the two groups that are drawn together most strongly. Then it moves nodes, splits any group that has come apart and joins groups again, until none of that helps. Nodes with few edges are tried first, so a record with an edge to every other isn't read again after each move. If the rounds go on, small groups next to a move are split and joined on the spot.
@@ -158,7 +159,7 @@ All of that holds for a rerun whose ids and masters aren't refused, and so do th
 - No two groups share an id. Each group's id is new or was held by one of its nodes, and is below the `next_id` that's returned.
 - A master that had an id keeps it, with two exceptions. A master before it in the list may keep that same id, or may be in its group and keep another.
 - Naming masters never changes the groups, the cost, the overruled edges or the loops.
-- `changed`, `created` and `retired` have exactly the nodes and ids that they should, in order. New ids count up from your `next_id` with no gaps. A successor is now the id of one of the retired id's nodes.
+- `changed`, `created` and `retired` have exactly the nodes and ids that they should, in order. New ids count up from your `next_id` with no gaps. A successor is now the id of one of the retired id's nodes. If any master had that id, it's the id of the first that did.
 
 The proofs say nothing of how long a call takes, and suppose that memory doesn't run out. They rely on the claims of Stet's std and `graph`, among them an unproved one that a sort only asks for the keys of its own items. A project that imports the package proves many of them again in its own `stet prove`, and slow/importer.sh checks that it can.
 
@@ -166,7 +167,7 @@ The proofs say nothing of how long a call takes, and suppose that memory doesn't
 - Each chain is the shortest, and visits no node twice. A refusal shows the first `must_differ` that can't hold.
 - A rerun's result, fed back with the same edges, changes nothing. A first run has the plain call's groups.
 - A group with no master to decide gets its id as **Ids** says above. The proofs alone would let it get a new id, even if nothing had changed.
-- Listing a master again changes nothing. A successor is the group with the most of its id's nodes.
+- Listing a master again changes nothing. A retired id that no master had leads to the group with the most of its nodes.
 - `node_ids()` gives each node its group's id.
 - `max_loops` changes nothing but the loops.
 - `same`, `different`, `must_be_same` and `must_differ` make the edges that they name, and a failure prints as it should.

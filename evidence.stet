@@ -165,8 +165,9 @@ fn describe(edges: [Edge], take group_of: List<Size>, max_loops: Size) -> Cluste
 // A node that had an id and now has another, as a record `{ node, from, to }`.
 pub type Change = ids.Change
 
-// An id that no group took, as a record `{ id, successor }`. The successor is the id of the group
-// that has most of its nodes, or on a tie of the one that's listed first.
+// An id that no group took, as a record `{ id, successor }`. If a master had it, the successor is
+// the id that the first such master has now. Otherwise it's the id of the group that has most of
+// its nodes, or on a tie of the one that's listed first.
 pub type Retirement = ids.Retirement
 
 pub data Reclustering {
@@ -328,12 +329,20 @@ pub fn recluster(
   proof absolutes.tied_moves_cover_single_ones(edges, group_of)
   clustering = describe(edges, group_of, max_loops)
 
-  overlaps = rank_overlaps(earlier, clustering.groups)
-  by_masters = master_overlaps(masters, earlier, clustering.group_of)
-  assigned = assign_ids(by_masters + overlaps, clustering.groups.size, next_id)
+  by_count = rank_overlaps(earlier, clustering.groups)
+  spec others = by_count
+  overlaps = master_overlaps(masters, earlier, clustering.group_of) + by_count
+  assigned = assign_ids(overlaps, clustering.groups.size, next_id)
   retired = find_retired(overlaps, assigned.ids, assigned.taken)
-  proof ids.ids_follow_masters(masters, earlier, clustering.group_of, overlaps, assigned.ids)
-  proof ids.overlaps_cover_nodes(overlaps, earlier, clustering.groups, clustering.group_of)
+  proof ids.ids_follow_masters(masters, earlier, clustering.group_of, others, assigned.ids)
+  proof ids.successors_follow_masters(
+    masters, earlier, clustering.group_of, others, assigned.ids, retired,
+  )
+  proof ids.overlaps_cover_nodes(others, earlier, clustering.groups, clustering.group_of)
+  prove every overlap in overlaps {
+    any node in 0..node_count { ids.is_of(overlap, node, earlier, clustering.group_of) }
+  }
+
   Reclustering {
     changed: find_changes(earlier, clustering.group_of, assigned.ids),
     retired,

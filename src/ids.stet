@@ -2,8 +2,8 @@
 // and says what changed.
 
 import ./rules {
-  are_distinct, are_nodes, follows_masters, had_id, lists_changes, lists_created, lists_members,
-  was_held_by,
+  are_distinct, are_nodes, follows_masters, had_id, leads_to_masters, lists_changes, lists_created,
+  lists_members, was_held_by,
 }
 
 // How many of the nodes that had an id are now in a group.
@@ -144,15 +144,13 @@ pub fn find_changes(earlier: [Int?], group_of: [Size], ids: [Int]) -> List<Chang
   changes
 }
 
-// The sort is stable, so an id's first overlap is still its best one.
+// Each id that's left leads to the group of its first overlap, since the sort is stable.
 pub fn find_retired(overlaps: [Overlap], ids: [Int], taken: Set<Int>) -> List<Retirement> {
   proved require every overlap in overlaps { overlap.group < ids.size }
   claim never panics
   claim every i in 1..result.size { result[i - 1].id < result[i].id }
   claim every gone in result {
-    not taken.has(gone.id) and any overlap in overlaps {
-      overlap.id == gone.id and ids[overlap.group] == gone.successor
-    }
+    not taken.has(gone.id) and leads_to_first(gone, overlaps, ids)
   }
 
   claim every overlap in overlaps {
@@ -225,6 +223,31 @@ pub spec fn is_first_come(overlaps: [Overlap], ids: [Int]) -> Bool {
       clashes(overlaps[first], overlap) and ids.get(overlaps[first].group) == overlaps[first].id
     }
   }
+}
+
+// The successor is the id of the group of the retired id's first overlap.
+pub spec fn leads_to_first(gone: Retirement, overlaps: [Overlap], ids: [Int]) -> Bool {
+  any at, overlap in overlaps {
+    overlap.id == gone.id
+      and ids.get(overlap.group) == gone.successor
+      and every before in 0..at { overlaps[before].id != gone.id }
+  }
+}
+
+pub proof fn successors_follow_masters(
+  masters: [Int],
+  earlier: [Int?],
+  group_of: [Size],
+  others: [Overlap],
+  ids: [Int],
+  retired: [Retirement],
+) {
+  require earlier.size == group_of.size, are_nodes(masters, earlier.size)
+  require every gone in retired {
+    leads_to_first(gone, master_overlaps(masters, earlier, group_of) + others, ids)
+  }
+
+  claim leads_to_masters(retired, masters, earlier, group_of, ids)
 }
 
 pub proof fn ids_follow_masters(

@@ -234,10 +234,10 @@ test "of two parted masters that had one id, the first keeps it and the other is
   expect recluster(5, edges, [1, 1, 6, 6, 7], 8, masters: [0, 1, 4]).ids == [1, 7]
 }
 
-test "masters don't decide a retired id's successor" {
+test "a master decides its retired id's successor, even if it didn't decide its group's id" {
   edges = [same(0, 1, 10), same(2, 3, 10), same(3, 4, 10)]
   found = recluster(5, edges, [1, 5, 5, 5, 2], 8, masters: [0, 4, 1])
-  expect found.ids == [1, 2] and retirements(found) == [(5, 2)]
+  expect found.ids == [1, 2] and retirements(found) == [(5, 1)]
 }
 
 fn successor_with(masters: [Int]) -> Int {
