@@ -13,7 +13,7 @@ Rules 1 to 7 hold for a plain call and for a rerun. The rest are about a rerun.
 5. Every node is in exactly one group.
 6. Every loop that I'm asked to review is made of my own edges, and really is contradictory.
 7. Every call ends, with groups or a refusal, and never panics.
-8. My groups change only for a reason. An island leaves its start only to keep an absolute or to cost strictly less, and a rerun's result, fed back with the same edges, changes nothing.
+8. My groups change only for a reason. An island leaves its start only to keep an absolute or to cost strictly less, and a rerun's result, fed back with the same edges in the same order, changes nothing.
 9. My old mistakes don't stick: no island costs more than it does in a plain call on the same nodes and edges.
 10. No two groups share an id, and each group's id is new or was held by one of its nodes.
 11. The reported changes are exactly the differences between the ids that I gave and those that I got.

@@ -89,6 +89,8 @@ fn main() {
 
 **An id isn't reported if all of its records were deleted.** No node has it then, so the rerun never sees it. Retire it yourself when you delete its last record.
 
+**Sort edges that you read from a database.** A result that's fed back with the same edges in the same order changes nothing. In another order the search may find cheaper groups, and then ids change though the evidence didn't. So sort them by something that's fixed and unique, such as their primary key.
+
 **Groups.** The *start* is the earlier groups, each split into the pieces that its own `same` and `must_be_same` edges connect, with each new node alone. An *island* is a largest set of nodes connected by edges of any kind. An edge of weight 0 connects nothing. Where an island's start keeps the absolutes, its groups stay as they started, unless the new ones cost strictly less on that island. No island costs more than it does in `cluster`. That's decided for a whole island, so when one does change, ties elsewhere on it may fall another way, and a part of it may even get worse groups than it had.
 
 **Ids.** Any masters go first, as described below. Then every pair of an earlier id and a group that share nodes is taken in turn: most shared nodes first, then the lower id, then the group that's listed first. The group takes the id if neither is taken yet. The remaining groups, in order, get new ids, counting up from `next_id`.
@@ -165,7 +167,7 @@ The proofs say nothing of how long a call takes, and suppose that memory doesn't
 
 **Only tested,** against a plain model and by examples:
 - Each chain is the shortest, and visits no node twice. A refusal shows the first `must_differ` that can't hold.
-- A rerun's result, fed back with the same edges, changes nothing. A first run has the plain call's groups.
+- A rerun's result, fed back with the same edges in the same order, changes nothing. A first run has the plain call's groups.
 - A group with no master to decide gets its id as **Ids** says above. The proofs alone would let it get a new id, even if nothing had changed.
 - Listing a master again changes nothing. A retired id that no master had leads to the group with the most of its nodes.
 - `node_ids()` gives each node its group's id.

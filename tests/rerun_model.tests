@@ -119,6 +119,10 @@ fn checked_rerun(edges: [Edge], earlier: [Int?], next_id: Int, masters: [Int]) -
   expect recluster(node_count, edges, found.node_ids(), found.next_id, edges.size)
     == Reclustering { ..found, changed: [], created: [], retired: [] }
 
+  reordered = recluster(node_count, edges.reversed(), found.node_ids(), found.next_id)
+  expect reordered.node_ids() == found.node_ids()
+    or reordered.clustering.cost < found.clustering.cost
+
   followed = recluster(node_count, edges, earlier, next_id, edges.size, masters)
   expect followed.clustering == found.clustering
   expect_ids(earlier, next_id, masters, followed)

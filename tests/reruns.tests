@@ -1,7 +1,13 @@
 // Reruns that were worked out by hand.
 
 import evidence {
-  IdProblem, Loop, Reclustering, cluster, different, must_be_same, must_differ, recluster, same,
+  Edge, IdProblem, Loop, Reclustering, cluster, different, must_be_same, must_differ, recluster,
+  same,
+}
+
+// A negative score says "different".
+fn scored(scores: [(Int, Int, Int)]) -> List<Edge> {
+  scores.map(((a, b, score)) => if score < 0 { different(a, b, -score) } else { same(a, b, score) })
 }
 
 // Each change as (node, from, to).
@@ -268,4 +274,26 @@ test "the first master that isn't a node is refused, after bad ids and ahead of 
     chain: [0],
     nodes: [0, 1],
   })
+}
+
+test "a result that's fed back with its edges reversed only changes to cost less" {
+  edges = scored([
+    (0, 1, 4),
+    (0, 3, 4),
+    (0, 4, -3),
+    (0, 6, 5),
+    (1, 2, -4),
+    (1, 7, 3),
+    (2, 4, 5),
+    (2, 6, 5),
+    (3, 6, -5),
+    (3, 7, -5),
+  ])
+
+  first = recluster(8, edges, List.filled(8, none), 0)
+  unchanged = Reclustering { ..first, created: [] }
+  expect recluster(8, edges, first.node_ids(), first.next_id) == unchanged
+
+  reversed = recluster(8, edges.reversed(), first.node_ids(), first.next_id)
+  expect reversed.node_ids() == first.node_ids() or reversed.clustering.cost < first.clustering.cost
 }
