@@ -297,3 +297,29 @@ test "a result that's fed back with its edges reversed only changes to cost less
   reversed = recluster(8, edges.reversed(), first.node_ids(), first.next_id)
   expect reversed.node_ids() == first.node_ids() or reversed.clustering.cost < first.clustering.cost
 }
+
+test "a gain elsewhere on their island doesn't spoil right groups" {
+  right = scored([(0, 1, -3), (0, 3, 7), (1, 2, -8), (1, 3, 8), (2, 3, 7)])
+  wrong = scored([(4, 5, 90), (6, 7, 90), (5, 6, 10), (4, 7, -50)])
+  found = recluster(8, right + wrong + [different(2, 4, 1)], [0, 1, 0, 0, 2, 2, 2, 2], 3)
+  expect found.clustering.groups == [[0, 2, 3], [1], [4, 5], [6, 7]] and found.clustering.cost == 18
+  expect found.ids == [0, 1, 2, 3] and found.next_id == 4
+  expect changes(found) == [(6, 2, 3), (7, 2, 3)]
+  expect found.created == [3] and retirements(found) == []
+}
+
+// Two sets of three from node `first` on, with a false match and a verdict between them.
+fn two_sets(first: Int, weight: Size, false_weight: Size) -> List<Edge> {
+  pairs = [(0, 1), (0, 2), (1, 2), (3, 4), (3, 5), (4, 5)]
+  pairs.map(((a, b)) => same(first + a, first + b, weight))
+    + [same(first, first + 3, false_weight), must_differ(first + 1, first + 5)]
+}
+
+test "a gain elsewhere on their island doesn't spoil groups that a verdict has parted" {
+  edges = two_sets(0, 90, 95) + two_sets(6, 900, 10) + [different(2, 8, 1)]
+  found = recluster(12, edges, [0, 0, 0, 1, 1, 1, 2, 2, 2, 2, 2, 3], 4)
+  expect found.clustering.groups == [[0, 1, 2], [3, 4, 5], [6, 7, 8], [9, 10, 11]]
+  expect found.clustering.cost == 105 and found.ids == [0, 1, 2, 3] and found.next_id == 4
+  expect changes(found) == [(9, 2, 3), (10, 2, 3)]
+  expect found.created == [] and retirements(found) == []
+}
