@@ -19,6 +19,7 @@ Rules 1 to 7 hold for a plain call and for a rerun. The rest are about a rerun.
 11. The reported changes are exactly the differences between the ids that I gave and those that I got.
 12. Naming masters never changes my groups, cost, overruled edges or loops.
 13. A retired id that a master had leads to where the first such master is now.
+14. A rerun never swaps some of my groups for dearer ones on the same records, unless an absolute judgment requires it. That is, on any set of nodes that's made of whole groups both in the start and in the answer, and inside which the start keeps the absolutes, the edges inside it cost no more than they did in the start.
 
 The *start* is the earlier groups, each split into the pieces that its own "same" and "must be same" edges connect, with each new node alone. An *island* is a largest set of nodes connected by edges of any kind. An edge of weight 0 connects nothing.
 

@@ -252,6 +252,7 @@ pub fn recluster(
     any start: List<Size> {
       rules.is_start(edges, earlier, start)
         and rules.changes_for_a_reason(edges, start, result.clustering.group_of)
+        and rules.no_region_costs_more(edges, result.clustering.group_of, start)
     }
   }
 

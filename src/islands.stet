@@ -12,7 +12,8 @@ import ./rules {
   are_tied, cost_in, cuts_no_evidence, has_one_label, is_island, price_of, cost_of,
   cuts_no_group_edge, cuts_no_tie, goes_against, has_ends_below, has_same_groups_in, is_connected,
   is_cut_off, is_evidence, is_in, is_light, is_permitted, is_settled, is_together, join_helps,
-  joined, moves_only_tied, no_join_helps, no_tied_move_helps, refines, says_same, total_weight,
+  joined, moves_only_tied, no_join_helps, no_tied_move_helps, refines, respects, says_same,
+  total_weight,
 }
 
 // Each island keeps the groups of `kept`, unless those of `offered` cost strictly less there.

@@ -2,11 +2,11 @@
 // lowers the cost and touches just one island, or makes no edge dearer. This file is only here for
 // its proofs.
 
-import ./islands { groups_stay_inside, respects }
+import ./islands { groups_stay_inside }
 import ./judgments { Edge }
 import ./partitions { alone, contracted, is_composed }
 import ./rules {
-  cost_in, cost_of, has_ends_below, is_connected, is_cut_off, is_in, joined, price_of,
+  cost_in, cost_of, has_ends_below, is_connected, is_cut_off, is_in, joined, price_of, respects,
 }
 
 pub spec fn pays_same_in(edges: [Edge], region: [Bool], before: [Size], after: [Size]) -> Bool {

@@ -316,6 +316,30 @@ pub spec fn changes_for_a_reason(edges: [Edge], start: [Size], group_of: [Size])
   }
 }
 
+// No group has nodes both in the region and outside it.
+pub spec fn respects(group_of: [Size], region: [Bool]) -> Bool {
+  every node, group in group_of {
+    every other, other_group in group_of {
+      if group == other_group { is_in(region, node) == is_in(region, other) }
+    }
+  }
+}
+
+pub spec fn edges_inside(edges: [Edge], region: [Bool]) -> [Edge] {
+  edges.filter(edge => is_in(region, edge.a) and is_in(region, edge.b))
+}
+
+// Take any region that's made of whole groups of both. If `than` keeps the absolutes inside it,
+// `group_of` costs no more there.
+pub spec fn no_region_costs_more(edges: [Edge], group_of: [Size], than: [Size]) -> Bool {
+  every region: List<Bool> {
+    inside = edges_inside(edges, region)
+    if respects(group_of, region) and respects(than, region) and is_permitted(inside, than) {
+      cost_of(inside, group_of) <= cost_of(inside, than)
+    }
+  }
+}
+
 // The labels cut none of the "same" edges whose ends had one id.
 pub spec fn cuts_no_earlier_edge(edges: [Edge], earlier: [Int?], labels: [Size]) -> Bool {
   every edge in edges {

@@ -21,6 +21,22 @@ fn expect_reasons(edges: [Edge], earlier: [Int?], labels: [Size], plain: [Size])
       expect nodes.all(a => nodes.all(b => (labels[a] == labels[b]) == (start[a] == start[b])))
     }
   }
+
+  expect_no_dearer_swap(edges, start, labels)
+}
+
+// Any set of nodes that's made of whole groups of both is made of the smallest such sets, and the
+// edges between those cost the same in both.
+fn expect_no_dearer_swap(edges: [Edge], start: [Size], labels: [Size]) {
+  sets = components(labels.size, edges, edge => {
+    start[edge.a] == start[edge.b] or labels[edge.a] == labels[edge.b]
+  })
+
+  for set in Set.of(sets) {
+    inside = edges.filter(edge => sets[edge.a] == set and sets[edge.b] == set)
+    start_cost = price(start, inside) else continue
+    expect price(labels, inside) is some(cost) and cost <= start_cost
+  }
 }
 
 fn count_shared(earlier: [Int?], id: Int, members: [Size]) -> Int {
@@ -177,6 +193,22 @@ test "islands that share earlier groups keep the rules" (seed: u32) {
 
   earlier = drawn_ids(edit rng, 24)
   _ = checked_rerun(edges, earlier, 1 << 60, drawn_masters(edit rng, 24))
+}
+
+// Each run of ten nodes had the groups that a plain call gives it with other weights, which are now
+// better than a plain call's on some runs and worse on others. Weak edges make the runs one island.
+test "good and bad earlier groups on one island keep the rules" (seed: u32) {
+  var rng = random.new(seed), edges = List<Edge>(), earlier = List<Int?>()
+  for first in 0..120 by 10 {
+    own = noisy_edges(edit rng, 10).filter(edge => meaning(edge).price is not none)
+    outdated = own + own.filter(_ => rng.chance(0.3))
+    earlier.extend(cluster(10, outdated).group_of.map(group => some(first + group)))
+    edges.extend(own.map(edge => Edge { ..edge, a: first + edge.a, b: first + edge.b }))
+    edges.push(evidence.different(first + rng.below(10), (first + 10) % 120, 1))
+  }
+
+  found = recluster(120, edges, earlier, 120).clustering
+  expect_reasons(edges, earlier, found.group_of, cluster(120, edges).group_of)
 }
 
 test "reruns keep the rules as records arrive, and judgments come and go" (seed: u32) {

@@ -37,15 +37,6 @@ pub proof fn group_stays_whole(edges: [Edge], region: [Bool], group_of: [Size], 
   prove refines(group_of, masked)
 }
 
-// No group has nodes both in the region and outside it.
-pub spec fn respects(group_of: [Size], region: [Bool]) -> Bool {
-  every node, group in group_of {
-    every other, other_group in group_of {
-      if group == other_group { is_in(region, node) == is_in(region, other) }
-    }
-  }
-}
-
 // Labels the nodes 1 in the region, and 0 outside it.
 pub spec fn sides(region: [Bool], node_count: Size) -> [Size] {
   alone(node_count).map(node => Size(Int(is_in(region, node))))
