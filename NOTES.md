@@ -36,7 +36,7 @@ The *start* is the earlier groups, each split into the pieces that its own "same
 - Loops of equally heavy edges come in the order of those edges.
 - There can be at most 2^32 nodes.
 - A rerun in which every node is new has the plain call's groups.
-- An island that has to leave its start is mended and improved from there. It only gets the plain call's groups if those cost strictly less than that.
+- An island that has to leave its start is mended and improved from there. It only gets the plain call's groups if those cost strictly less than that, and even then gets its start's groups back where rule 14 asks for them.
 - A group takes the earlier id of its first master in the list, however few of its nodes had it. A master that's a new node, or whose id another group has taken, is passed over. The other groups then share out the ids that are left.
 - Where masters of two groups had one id, the first that decides its group's id keeps it.
 - A master that isn't a node is refused, after the three refusals about ids and before the plain call's. A caller who lists every refusal has to list that one too, even with no masters.

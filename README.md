@@ -91,7 +91,7 @@ fn main() {
 
 **Sort edges that you read from a database.** A result that's fed back with the same edges in the same order changes nothing. In another order the search may find cheaper groups, and then ids change though the evidence didn't. So sort them by something that's fixed and unique, such as their primary key.
 
-**Groups.** The *start* is the earlier groups, each split into the pieces that its own `same` and `must_be_same` edges connect, with each new node alone. An *island* is a largest set of nodes connected by edges of any kind. An edge of weight 0 connects nothing. Where an island's start keeps the absolutes, its groups stay as they started, unless the new ones cost strictly less on that island. No island costs more than it does in `cluster`. That's decided for a whole island, so when one does change, ties elsewhere on it may fall another way, and a part of it may even get worse groups than it had.
+**Groups.** The *start* is the earlier groups, each split into the pieces that its own `same` and `must_be_same` edges connect, with each new node alone. An *island* is a largest set of nodes connected by edges of any kind. An edge of weight 0 connects nothing. Where an island's start keeps the absolutes, its groups stay as they started, unless the new ones cost strictly less on that island. No island costs more than it does in `cluster`. When an island does change, ties elsewhere on it may fall another way, but none of its groups are swapped for dearer ones on the same nodes, unless an absolute requires it.
 
 **Ids.** Any masters go first, as described below. Then every pair of an earlier id and a group that share nodes is taken in turn: most shared nodes first, then the lower id, then the group that's listed first. The group takes the id if neither is taken yet. The remaining groups, in order, get new ids, counting up from `next_id`.
 
@@ -132,7 +132,7 @@ Masters never change `clustering`. Changes, created ids and retired ids are repo
 ## How it searches
 Nodes that must be the same are treated as one. The search keeps merging the two groups that are drawn together most strongly. Then it moves nodes, splits any group that has come apart and joins groups again, until none of that helps. Nodes with few edges are tried first, so a record with an edge to every other isn't read again after each move. If the rounds go on, small groups next to a move are split and joined on the spot.
 
-A rerun searches twice: once like that, and once from the start. For that second search, nodes that must be the same go to the group of the lowest of them, and a group with a `must_differ` inside it is broken up to be merged again. Each island gets the groups that came from its start, unless the plain search's are strictly cheaper.
+A rerun searches twice: once like that, and once from the start. For that second search, nodes that must be the same go to the group of the lowest of them, and a group with a `must_differ` inside it is broken up to be merged again. Each island gets the groups that came from its start, unless the plain search's are strictly cheaper. Last, any set of nodes on which the start's groups were permitted and cheaper gets them back, and the search goes on from there.
 
 The cheapest grouping is NP-hard to find, so this one may cost more. On 200 random graphs of seven nodes, it was the cheapest in 193.
 
@@ -157,7 +157,8 @@ These hold for every call whose weights, `node_count` and `max_loops` are in the
 All of that holds for a rerun whose ids and masters aren't refused, and so do these:
 - A rerun's ids and masters are refused exactly when the table above says, in that order and ahead of any other refusal.
 - An island's groups only change from its start if the start violates an absolute judgment, or the new groups cost strictly less.
-- No island costs more than it does in a plain call. This rule and the one before it are about whole islands. Once an island changes, any group on it may change, even for the worse.
+- No island costs more than it does in a plain call.
+- Take any set of nodes that's made of whole groups both in the start and in the answer, and count the edges inside it. If the start keeps the absolutes there, the answer costs no more there than the start does.
 - No two groups share an id. Each group's id is new or was held by one of its nodes, and is below the `next_id` that's returned.
 - A master that had an id keeps it, with two exceptions. A master before it in the list may keep that same id, or may be in its group and keep another.
 - Naming masters never changes the groups, the cost, the overruled edges or the loops.

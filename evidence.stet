@@ -20,7 +20,7 @@ import ./src/partitions {
 import ./src/review { find_loops }
 import ./src/rules
 import ./src/search { search }
-import ./src/starts { find_start, resume }
+import ./src/starts { find_start, restore_start, resume }
 
 // A record `{ a, b, judgment }`. The functions below are short ways to make one.
 pub type Edge = judgments.Edge
@@ -217,7 +217,8 @@ IdProblem is Shown {
 // and 0 for `next_id`.
 //
 // An island of connected nodes only changes its groups to keep an absolute judgment or to cost
-// strictly less, and never costs more than it does in `cluster`.
+// strictly less, and never costs more than it does in `cluster`. Nor are any of its groups swapped
+// for dearer ones on the same nodes, unless an absolute judgment requires it.
 //
 // `masters` lists nodes whose ids should follow them, most important first. Each one's group takes
 // its earlier id, unless a master before it has decided that group's id or taken that id.
@@ -325,8 +326,9 @@ pub fn recluster(
   plain = cluster(node_count, edges, max_loops: 0).group_of
   start = find_start(node_count, edges, earlier)
   resumed = resume(node_count, edges, start)
-  group_of = keep_unless_cheaper(node_count, edges, resumed, plain)
-  proof starts.cheaper_islands_have_a_reason(edges, start, resumed, plain, group_of)
+  cheaper = keep_unless_cheaper(node_count, edges, resumed, plain)
+  proof starts.cheaper_islands_have_a_reason(edges, start, resumed, plain, cheaper)
+  group_of = restore_start(node_count, edges, start, cheaper)
   proof absolutes.tied_moves_cover_single_ones(edges, group_of)
   clustering = describe(edges, group_of, max_loops)
 

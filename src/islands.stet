@@ -38,9 +38,11 @@ pub fn keep_unless_cheaper(
   }
 
   island_of = find_islands(node_count, edges)
-  kept_costs = cost_by_island(edges, island_of, kept)
-  offered_costs = cost_by_island(edges, island_of, offered)
+  kept_costs = cost_by_part(edges, island_of, kept)
+  offered_costs = cost_by_part(edges, island_of, offered)
   takes_offer = island_of.map(island => offered_costs[island] < kept_costs[island])
+  proof groups_stay_inside(edges, takes_offer, offered)
+  proof groups_stay_inside(edges, takes_offer, kept)
   group_of = mix(node_count, edges, takes_offer, offered, kept)
   proof mixture_is_settled(edges, takes_offer, offered, kept, group_of)
   prove every island: List<Bool> {
@@ -77,21 +79,22 @@ fn find_islands(node_count: NodeCount, edges: [Edge]) -> List<Size> {
   connect(node_count, edges, edge => edge.says_same() or edge.says_different())
 }
 
-fn cost_by_island(edges: [Edge], island_of: [Size], group_of: [Size]) -> List<Int> {
+// An edge counts toward the part that its first end is in.
+pub fn cost_by_part(edges: [Edge], part_of: [Size], group_of: [Size]) -> List<Int> {
   proved require is_light(edges), every edge in edges { has_ends_below(edge, group_of.size) }
-  proved require island_of.size == group_of.size, is_numbered_below(island_of, 1 << 32)
+  proved require part_of.size == group_of.size, is_numbered_below(part_of, 1 << 32)
   claim never panics
-  claim is_numbered_below(island_of, result.size)
-  claim every island, cost in result { cost == numbered_cost(edges, island_of, island, group_of) }
+  claim is_numbered_below(part_of, result.size)
+  claim every part, cost in result { cost == numbered_cost(edges, part_of, part, group_of) }
 
-  var costs = List.filled(count_groups(island_of), 0)
+  var costs = List.filled(count_groups(part_of), 0)
   for at, edge in edges {
     invariant every cost in costs { 0 <= cost <= total_weight(edges[..at]) }
-    invariant every island, cost in costs {
-      cost == numbered_cost(edges[..at], island_of, island, group_of)
+    invariant every part, cost in costs {
+      cost == numbered_cost(edges[..at], part_of, part, group_of)
     }
 
-    if edge.is_contradicted_by(group_of) { costs[island_of[edge.a]] += edge.weight() }
+    if edge.is_contradicted_by(group_of) { costs[part_of[edge.a]] += edge.weight() }
   }
 
   costs
@@ -99,7 +102,7 @@ fn cost_by_island(edges: [Edge], island_of: [Size], group_of: [Size]) -> List<In
 
 // Gives the marked nodes the groups of `first`, and the rest those of `second`. Each of those is
 // connected, so following its edges finds it again, under a number that's in order.
-fn mix(
+pub fn mix(
   node_count: NodeCount,
   edges: [Edge],
   marked: [Bool],
@@ -107,7 +110,7 @@ fn mix(
   second: [Size],
 ) -> List<Size> {
   proved require every edge in edges { has_ends_below(edge, node_count) }
-  proved require marked.size == node_count, is_cut_off(edges, marked)
+  proved require marked.size == node_count, respects(first, marked), respects(second, marked)
   proved require first.size == node_count,
     is_numbered_below(first, node_count),
     is_connected(edges, first)

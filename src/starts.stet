@@ -10,11 +10,12 @@ import ./partitions {
   is_contracted, is_numbered_below, is_numbered_in_order, keeps_apart, expansion_is_connected,
   expansion_leaves_no_join,
 }
-import ./progress { expansion_improves, improves_in, pays_same_in }
+import ./patches { take_cheaper_patches }
+import ./progress { expansion_improves, improves, improves_in, pays_same_in }
 import ./rules {
   changes_for_a_reason, cost_in, cuts_no_tie, has_same_groups_in, is_cut_off, is_in, is_island,
   is_permitted_in, is_start, refines, has_ends_below, is_connected, is_light, is_permitted,
-  is_settled,
+  is_settled, cost_of, no_island_costs_more, no_region_costs_more,
 }
 import ./search { search_from }
 
@@ -45,7 +46,8 @@ pub fn resume(node_count: NodeCount, edges: [Edge], start: [Size]) -> List<Size>
   claim result.size == node_count
     and is_numbered_below(result, node_count)
     and is_settled(edges, result)
-  claim changes_for_a_reason(edges, start, result)
+  claim is_numbered_in_order(result) and changes_for_a_reason(edges, start, result)
+  claim if is_permitted(edges, start) { improves(edges, start, result) }
 
   bundle_of = bundle_nodes(node_count, edges)
   between = contract(edges, bundle_of)
@@ -69,6 +71,45 @@ pub fn resume(node_count: NodeCount, edges: [Edge], start: [Size]) -> List<Size>
   }
 
   proof improvement_is_a_reason(edges, start, expanded, group_of)
+  proof unmended_start_improves(edges, start, expanded, group_of)
+  group_of
+}
+
+// Puts the start's groups back on each patch where they keep the absolutes and cost strictly less.
+// That can give their neighbors a reason to move, so the search resumes, and this looks again.
+pub fn restore_start(
+  node_count: NodeCount,
+  edges: [Edge],
+  start: [Size],
+  take group_of: List<Size>,
+) -> List<Size> {
+  proved require is_light(edges), every edge in edges { has_ends_below(edge, node_count) }
+  proved require start.size == node_count,
+    is_numbered_below(start, node_count),
+    is_connected(edges, start)
+  proved require group_of.size == node_count, is_numbered_below(group_of, node_count)
+  proved require is_numbered_in_order(group_of), is_settled(edges, group_of)
+  proved require changes_for_a_reason(edges, start, group_of)
+  claim never panics
+  claim terminates
+  claim result.size == node_count and is_numbered_below(result, node_count)
+  claim is_numbered_in_order(result) and is_settled(edges, result)
+  claim changes_for_a_reason(edges, start, result) and no_region_costs_more(edges, result, start)
+  claim no_island_costs_more(edges, result, old group_of)
+
+  while take_cheaper_patches(node_count, edges, group_of, start) is some(restored) {
+    invariant group_of.size == node_count and is_numbered_below(group_of, node_count)
+    invariant is_numbered_in_order(group_of) and is_settled(edges, group_of)
+    invariant improves(edges, old group_of, group_of)
+    decreases cost_of(edges, group_of)
+
+    prove is_permitted(edges, restored)
+    group_of = resume(node_count, edges, restored)
+    proof improvement_adds_no_cost(edges, restored, group_of)
+  }
+
+  proof improvement_adds_no_cost(edges, old group_of, group_of)
+  proof improvement_keeps_reasons(edges, start, old group_of, group_of)
   group_of
 }
 

@@ -3,7 +3,7 @@
 
 part of islands
 
-spec fn outside(region: [Bool]) -> [Bool] { region.map(is_inside => not is_inside) }
+pub spec fn outside(region: [Bool]) -> [Bool] { region.map(is_inside => not is_inside) }
 
 // Numbers the marked nodes' groups from `first`, and the others' from `second`, with no clash.
 spec fn mixed_labels(marked: [Bool], first: [Size], second: [Size]) -> [Size] {
@@ -18,7 +18,7 @@ spec fn mixed_labels(marked: [Bool], first: [Size], second: [Size]) -> [Size] {
 // Labels that cut none of the edges that hold a region's groups together cut none of those groups.
 pub proof fn group_stays_whole(edges: [Edge], region: [Bool], group_of: [Size], labels: [Size]) {
   require group_of.size <= 1 << 32, every edge in edges { has_ends_below(edge, group_of.size) }
-  require is_cut_off(edges, region), is_connected(edges, group_of), labels.size == group_of.size
+  require respects(group_of, region), is_connected(edges, group_of), labels.size == group_of.size
   require every edge in edges {
     if is_in(region, edge.a) and says_same(edge) and is_together(edge, group_of) {
       is_together(edge, labels)
@@ -31,7 +31,6 @@ pub proof fn group_stays_whole(edges: [Edge], region: [Bool], group_of: [Size], 
     }
   }
 
-  groups_stay_inside(edges, region, group_of)
   masked = alone(group_of.size).map(node => if is_in(region, node) { labels[node] } else { 0 })
   prove cuts_no_group_edge(edges, group_of, masked)
   prove refines(group_of, masked)
@@ -196,8 +195,8 @@ proof fn same_change_costs_the_same(
   }
 }
 
-spec fn numbered_cost(edges: [Edge], island_of: [Size], number: Int, group_of: [Size]) -> Int {
-  edges.sum(edge => if island_of.get(edge.a) is some(own) and own == number {
+pub spec fn numbered_cost(edges: [Edge], part_of: [Size], number: Int, group_of: [Size]) -> Int {
+  edges.sum(edge => if part_of.get(edge.a) is some(own) and own == number {
     price_of(edge, group_of)
   } else {
     0
@@ -232,7 +231,12 @@ proof fn numbered_cost_is_cost_in(
   claim numbered_cost(edges, island_of, number, group_of) == cost_in(edges, island, group_of)
 }
 
-proof fn same_groups_cost_the_same(edges: [Edge], region: [Bool], first: [Size], second: [Size]) {
+pub proof fn same_groups_cost_the_same(
+  edges: [Edge],
+  region: [Bool],
+  first: [Size],
+  second: [Size],
+) {
   require has_same_groups_in(region, first, second),
     every edge in edges { has_ends_below(edge, first.size) }
   claim cost_in(edges, region, first) == cost_in(edges, region, second)

@@ -103,6 +103,8 @@ proof fn same_prices_mean_same_groups(
   require is_permitted_in(edges, region, second), is_connected(edges, second)
   claim has_same_groups_in(region, first, second)
 
+  groups_stay_inside(edges, region, first)
+  groups_stay_inside(edges, region, second)
   group_stays_whole(edges, region, first, second)
   group_stays_whole(edges, region, second, first)
 }
@@ -122,4 +124,69 @@ pub proof fn cheaper_islands_have_a_reason(
   }
 
   claim changes_for_a_reason(edges, start, group_of)
+}
+
+proof fn improvement_adds_no_cost(edges: [Edge], before: [Size], after: [Size]) {
+  require every edge in edges { has_ends_below(edge, before.size) }
+  require improves(edges, before, after)
+  claim cost_of(edges, after) <= cost_of(edges, before)
+  claim no_island_costs_more(edges, after, before)
+
+  prove every region: List<Bool> {
+    if is_cut_off(edges, region) {
+      cost_in(edges, region, after) <= cost_in(edges, region, before)
+    }
+  } by {
+    prove improves_in(edges, region, before, after)
+  }
+
+  everywhere = before.map(_ => true)
+  prove is_cut_off(edges, everywhere)
+  prove cost_in(edges, everywhere, before) == cost_of(edges, before)
+  prove cost_in(edges, everywhere, after) == cost_of(edges, after)
+}
+
+proof fn improvement_keeps_reasons(edges: [Edge], start: [Size], before: [Size], after: [Size]) {
+  require start.size == before.size == after.size,
+    start.size <= 1 << 32,
+    every edge in edges { has_ends_below(edge, start.size) }
+  require is_connected(edges, before), is_permitted(edges, before)
+  require is_connected(edges, after), is_permitted(edges, after)
+  require changes_for_a_reason(edges, start, before), improves(edges, before, after)
+  claim changes_for_a_reason(edges, start, after)
+
+  improvement_is_a_reason(edges, before, before, after)
+  prove every island: List<Bool> {
+    if is_island(edges, island, after.size) and is_permitted_in(edges, island, start) {
+      has_same_groups_in(island, start, after)
+        or cost_in(edges, island, after) < cost_in(edges, island, start)
+    }
+  } by {
+    prove is_permitted_in(edges, island, before)
+    if has_same_groups_in(island, start, before) {
+      islands.same_groups_cost_the_same(edges, island, start, before)
+    }
+
+    if has_same_groups_in(island, before, after) {
+      islands.same_groups_cost_the_same(edges, island, before, after)
+    }
+  }
+}
+
+proof fn unmended_start_improves(edges: [Edge], start: [Size], mended: [Size], group_of: [Size]) {
+  require improves(edges, mended, group_of)
+  require every region: List<Bool> {
+    if is_cut_off(edges, region) and is_permitted_in(edges, region, start) {
+      pays_same_in(edges, region, start, mended)
+    }
+  }
+
+  require every edge in edges { has_ends_below(edge, start.size) }
+
+  claim if is_permitted(edges, start) { improves(edges, start, group_of) }
+
+  if is_permitted(edges, start) {
+    prove pays_same_in(edges, start.map(_ => true), start, mended)
+    progress.no_dearer_edge_improves(edges, start, mended)
+  }
 }
