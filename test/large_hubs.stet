@@ -110,6 +110,17 @@ fn timed(shape: Str, input: Input) {
   if elapsed > 1s + time_for_each_edge * input.edges.size { fail TooSlow { shape } }
 }
 
+// Few patterns that are drawn from nothing keep a hub moving, so this starts from one that does. It
+// shifts every score, and adds a few edges.
+fn varied(edit rng: random.Rng, pattern: Pattern) -> Pattern {
+  var scores = pattern.scores.map(((a, b, score)) => (a, b, 10 * score + rng.between(-9, 9)))
+  for _ in 0..rng.below(4) {
+    scores.push((rng.below(2 + pattern.size), 2 + rng.below(pattern.size), rng.between(-30, 30)))
+  }
+
+  Pattern { ..pattern, scores, hub_score: 10 * pattern.hub_score + rng.between(-9, 9) }
+}
+
 fn main() {
   copies = match Env.args() {
     [count] => count.to_int() else panic("the argument is a number of copies")
@@ -118,6 +129,11 @@ fn main() {
 
   var rng = random.new(1)
   for (shape, pattern) in [("plain call", visited), ("rerun", visited_in_rerun)] {
+    for draw in 0..30 {
+      drawn = repeated(varied(edit rng, pattern), copies / 4)
+      timed("{shape}, draw {draw}", if draw % 2 == 0 { drawn } else { shuffled(edit rng, drawn) })
+    }
+
     input = repeated(pattern, copies)
     timed(shape, input)
     timed("{shape}, shuffled", shuffled(edit rng, input))
