@@ -25,7 +25,7 @@ The *start* is the earlier groups, each split into the pieces that its own "same
 
 ## Other rules that a user would notice
 - A permitted move is any move of one node, to another group or to a new one of its own, that breaks no absolute judgment.
-- There's no limit on work. Every call runs until no move or join helps, and README.md has to warn of the graphs on which that's slow.
+- There's no limit on work. Every call runs until no move or join helps, and README.md has to warn that rows with rising weights can take minutes, and that other shapes may be slow too.
 - Loops are for the heaviest overruled edges, and each has the shortest chain of upheld edges that contradicts its edge.
 - Weights are whole numbers, so that the cost is exact.
 - An edge of weight 0 is no evidence. It's never overruled, and never in a loop. Adding one can still change how a tie is broken.

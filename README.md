@@ -130,7 +130,7 @@ fn main() {
 Masters never change `clustering`. Changes, created ids and retired ids are reported in the same way with or without them. A call with no masters never fails with `:unknown_master`, but a `match` that lists every case of `IdProblem` needs an arm for it.
 
 ## How it searches
-Nodes that must be the same are treated as one. The search keeps merging the two groups that are drawn together most strongly. Then it moves nodes, splits any group that has come apart and joins groups again, until none of that helps. Nodes with few edges are tried first, so a record with an edge to every other isn't read again after each move. If the rounds go on, small groups next to a move are split and joined on the spot.
+Nodes that must be the same are treated as one. The search keeps merging the two groups that are drawn together most strongly. Then it moves nodes, splits any group that has come apart and joins groups again, until none of that helps. Nodes with few edges are tried first, so a record with an edge to every other isn't read again after each move. If such a record keeps moving itself, groups are joined before its neighbors follow, so that it needn't visit them one at a time. If the rounds go on, small groups next to a move are split and joined on the spot.
 
 A rerun searches twice: once like that, and once from the start. For that second search, nodes that must be the same go to the group of the lowest of them, and a group with a `must_differ` inside it is broken up to be merged again. Each island gets the groups that came from its start, unless the plain search's are strictly cheaper. Last, any set of nodes on which the start's groups were permitted and cheaper gets them back, and the search goes on from there.
 
@@ -138,8 +138,9 @@ The cheapest grouping is NP-hard to find, so this one may cost more. On 200 rand
 
 On one core, 100,000 records with 500,000 judgments took about a second. A million with five million took about 17 s, or 50 s when the judgments were pure noise, and under 1.5 GB. Even a node with no edges takes about 65 bytes, so don't use sparse ids as node numbers. A rerun usually takes about twice as long as a plain call, and up to about three times if there are few edges. Masters add little to that. The most that was measured is 40%, with every node a master and no edges.
 
-Two things can take time that grows much faster than the input:
-- There's no bound on the number of moves or rounds. In a long row of nodes whose weights rise steadily, every group can creep along the whole row. One of 40,000 nodes took about 10 s. Earlier groups that don't fit such a row can set that off in a rerun, even where a plain call is quick.
+There's no limit on work, and some calls take time that grows much faster than the input:
+- There's no bound on the number of moves or rounds. In a long row of nodes whose weights rise steadily, every group can creep along the whole row. Such a row can take minutes: one of 40,000 nodes took about 10 s, and one of 100,000 about three minutes. Earlier groups that don't fit the row can set that off in a rerun, even where a plain call is quick.
+- Other shapes may be slow too, even with small weights. Nothing proves that the search is quick, and only some shapes have been timed.
 - Each loop may search all of its one or two groups, so asking for every loop of a huge group is slow. All 9,000 loops of a group of 20,000 nodes took about 10 s.
 
 ## What's proved
@@ -175,4 +176,4 @@ The proofs say nothing of how long a call takes, and suppose that memory doesn't
 - `max_loops` changes nothing but the loops.
 - `same`, `different`, `must_be_same` and `must_differ` make the edges that they name, and a failure prints as it should.
 - How near the cost comes to the cheapest, on small graphs. It can be many times the cheapest. If one strong false match links two sets of duplicates, a `must_differ` between them may push out just one record, and leave the rest merged.
-- Speed. test/large.stet fails if a large graph is slow, in any of several shapes and with its nodes numbered either way. It also draws repeating rows, and small groups whose loops are all asked for. test/large_reruns.stet fails if a large rerun takes four times as long as a plain call, or twice as long with masters as without.
+- Speed. test/large.stet fails if a large graph is slow, in any of several shapes and with its nodes numbered either way. It also draws repeating rows, and small groups whose loops are all asked for. test/large_hubs.stet does the same for small patterns that repeat around two records. test/large_reruns.stet fails if a large rerun takes four times as long as a plain call, or twice as long with masters as without.

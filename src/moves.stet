@@ -124,6 +124,7 @@ fn move_for_node(graph: Graph, group_of: [Size], node: Size, unused_group: Size)
 }
 
 // Moves the nodes, and wakes their neighbors, which are all that this can give a reason to move.
+// Those of a hub that keeps moving wait for the next round.
 fn make_move(graph: Graph, edit group_of: List<Size>, edit waiting: Worklist, move: Move) {
   proved require group_of.size == graph.links.size, waiting.node_count() == group_of.size
   proved require every node in move.nodes { node < group_of.size }
@@ -133,6 +134,7 @@ fn make_move(graph: Graph, edit group_of: List<Size>, edit waiting: Worklist, mo
 
   for node in move.nodes {
     group_of[node] = move.target
+    if not waiting.count_move(node) { continue }
     proof links_are_sound(graph.edges, graph.links.size, node)
     for link in graph.links[node] { waiting.wake(link.to) }
   }

@@ -6,10 +6,18 @@
 //
 // A node that's woken also waits for a look at its whole piece. That may read `reach` links, so it
 // comes after the nodes of about that size or less, and before the hubs.
+//
+// A hub can be drawn to a small group, which then breaks up, and so on to the next of thousands. So
+// a hub that keeps moving stops waking its neighbors. It's then still in such a group when the
+// round ends, the joins bring all of the others to it, and they break up together in the next
+// round.
 
 // Nodes with fewer links than this share a queue, which keeps most graphs in their memory order.
 const few_links = 32
 const queue_count = 64
+
+// A hub that moves no more often than this in a round is just finding its place.
+const least_patience = 4
 
 type Rank = u8 where it < queue_count
 data Entry { rank: Rank, is_in_reach: Bool, is_queued: Bool }
@@ -22,6 +30,9 @@ pub type Worklist {
   entries: List<Entry>,
   pieces: Set<Size>,
   piece_rank: Rank,
+  // How often each hub has moved, and how many of those moves may wake its neighbors.
+  hub_moves: Map<Size, Size>,
+  patience: Size,
 }
   claim every node in @pieces { node < @entries.size }
   claim @queues.size == queue_count
@@ -49,6 +60,8 @@ pub fn Worklist.new(link_counts: [Size], reach: Size) -> Worklist {
     entries,
     pieces: Set(),
     piece_rank: rank_of(reach),
+    hub_moves: Map(),
+    patience: max(reach, least_patience),
   }
 
   for node in 0..link_counts.size { waiting.add(node) }
@@ -65,6 +78,19 @@ fn Worklist.add(edit self, node: Size) {
   if @entries[node].is_queued { return }
   @entries[node].is_queued = true
   @queues[@entries[node].rank].push_back(node)
+}
+
+// Counts a move of this node, and returns whether its neighbors should be woken.
+pub fn Worklist.count_move(edit self, node: Size) -> Bool {
+  proved require node < @node_count()
+  claim never panics
+  claim @node_count() == (old self).node_count()
+
+  if @entries[node].rank == 0 { return true }
+  edit moves = @hub_moves.get_or_insert(node, 0)
+  if moves >= @patience { return false }
+  moves += 1
+  true
 }
 
 // Something next to this node has moved.

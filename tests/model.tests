@@ -1,6 +1,6 @@
 // Checks results against the rules, by slow and plain code that calls none of the package's.
 
-import evidence { Clustering, Edge, Judgment, Loop, cluster }
+import evidence { Clustering, Edge, Judgment, Loop, cluster, different, same }
 import random
 
 // What a judgment says, and what it costs to go against it. An absolute one has no price.
@@ -227,6 +227,21 @@ test "graphs with hubs keep the rules" (seed: u32) {
   }
 
   expect_rules(8, edges)
+}
+
+// Node 0 is drawn to each run of five in turn, so it moves until it no longer wakes its neighbors.
+test "graphs with a hub that keeps moving keep the rules" {
+  var rng = random.new(each(0..10))
+  var edges = noisy_edges(edit rng, 52).first_items(3) + [same(0, 1, 8)]
+  for i in 2..52 by 5 {
+    edges.extend([same(i + 2, i + 1, 3), same(i + 3, i, 6), same(i + 3, i + 1, 3)])
+    edges.extend([same(i + 3, i + 2, 6), same(i + 4, i + 2, 5), same(i + 4, i + 3, 3)])
+    edges.extend([different(i + 1, i, 7), different(i + 2, i, 1), different(i + 4, i, 4)])
+    edges.extend([different(0, i, 4), different(0, i + 1, 5), same(0, i + 2, 7), same(0, i + 3, 6)])
+    for node in i..i + 5 { edges.push(different(1, node, 9)) }
+  }
+
+  expect_rules(52, edges)
 }
 
 // Moves and joins take turns along this row, so the search goes on to move whole pieces of groups.
