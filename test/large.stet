@@ -199,6 +199,23 @@ fn drawn_small_groups(node_count: Size) {
   }
 }
 
+// Two sets of three have a false match and a verdict between them, many times over on one island.
+fn many_verdicts(copies: Size) {
+  var edges = List<Edge>()
+  for i in 0..6 * copies by 6 {
+    for j in [i, i + 3] {
+      edges.extend([same(j, j + 1, 90), same(j, j + 2, 90), same(j + 1, j + 2, 90)])
+    }
+
+    edges.extend([same(i, i + 3, 95), must_differ(i + 1, i + 5)])
+    if i > 0 { edges.push(different(i - 4, i + 2, 1)) }
+  }
+
+  timed("many verdicts", 6 * copies, edges, found => {
+    found.cost == 95 * copies and found.groups.all(members => members.size == 3)
+  })
+}
+
 // The only loop goes through every node.
 fn ring(node_count: Size) {
   var edges = List.filled_by(node_count - 1, node => same(node, node + 1, 1))
@@ -225,6 +242,7 @@ fn main() {
     else => 160_001
   }
 
+  many_verdicts(node_count / 8)
   drawn_small_groups(node_count / 2)
   lookalike(node_count)
   duplicates(node_count)

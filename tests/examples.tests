@@ -113,6 +113,12 @@ test "a move that would be cheaper isn't made if it breaks a must_differ" {
   expect found.groups == [[0, 1], [2, 3]] and found.cost == 12
 }
 
+test "a verdict parts two sets of duplicates at their false match" {
+  sets = [(0, 1), (0, 2), (1, 2), (3, 4), (3, 5), (4, 5)].map(((a, b)) => same(a, b, 90))
+  found = cluster(6, sets + [same(0, 3, 95), must_differ(1, 5)])
+  expect found.groups == [[0, 1, 2], [3, 4, 5]] and found.cost == 95
+}
+
 // 0 and 4 are only connected through 1, which moves.
 test "a group is split when the node that held it together leaves" {
   edges = [

@@ -315,6 +315,16 @@ fn two_sets(first: Int, weight: Size, false_weight: Size) -> List<Edge> {
     + [same(first, first + 3, false_weight), must_differ(first + 1, first + 5)]
 }
 
+test "a verdict parts two sets that were one group, or that had one record pushed out" {
+  found = recluster(6, two_sets(0, 90, 95), [0, 0, 0, 0, 0, 0], 1)
+  expect found.clustering.groups == [[0, 1, 2], [3, 4, 5]] and found.clustering.cost == 95
+  expect found.ids == [0, 1] and found.next_id == 2
+  expect changes(found) == [(3, 0, 1), (4, 0, 1), (5, 0, 1)]
+  expect found.created == [1] and retirements(found) == []
+  expect recluster(6, two_sets(0, 90, 95), [0, 0, 0, 0, 0, 1], 2)
+    == Reclustering { ..found, changed: found.changed.first_items(2), created: [] }
+}
+
 test "a gain elsewhere on their island doesn't spoil groups that a verdict has parted" {
   edges = two_sets(0, 90, 95) + two_sets(6, 900, 10) + [different(2, 8, 1)]
   found = recluster(12, edges, [0, 0, 0, 1, 1, 1, 2, 2, 2, 2, 2, 3], 4)
