@@ -26,6 +26,8 @@ The *start* is the earlier groups, each split into the pieces that its own "same
 ## Other rules that a user would notice
 - A permitted move is any move of one node, to another group or to a new one of its own, that breaks no absolute judgment.
 - There's no limit on work. Every call runs until no move or join helps, and README.md has to warn that rows with rising weights can take minutes, and that other shapes may be slow too.
+- A verdict between two sets of duplicates parts them at their false matches, in a plain call and in a rerun, however they're numbered. That has to hold for sets of 3 to 50 with 50 to 94 on each pair and one false match of 95, for sets of 5 to 50 with two, and for many such pairs on one island. README.md has to give the limit that remains.
+- A small pattern that repeats around two records, as in test/large_hubs.stet, takes time roughly in step with its size.
 - Loops are for the heaviest overruled edges, and each has the shortest chain of upheld edges that contradicts its edge.
 - Weights are whole numbers, so that the cost is exact.
 - An edge of weight 0 is no evidence. It's never overruled, and never in a loop. Adding one can still change how a tie is broken.

@@ -132,9 +132,19 @@ Masters never change `clustering`. Changes, created ids and retired ids are repo
 ## How it searches
 Nodes that must be the same are treated as one. The search keeps merging the two groups that are drawn together most strongly. Then it moves nodes, splits any group that has come apart and joins groups again, until none of that helps. Nodes with few edges are tried first, so a record with an edge to every other isn't read again after each move. If such a record keeps moving itself, groups are joined before its neighbors follow, so that it needn't visit them one at a time. If the rounds go on, small groups next to a move are split and joined on the spot.
 
+A strong false match between two sets of duplicates is merged first, so a `must_differ` between them may at first push out just one record. The search therefore also looks at the groups that a `must_differ` keeps apart. There it finds the sets whose matches are borne out by their nodes' other matches, puts back together any that was cut, and keeps the result where it's cheaper.
+
 A rerun searches twice: once like that, and once from the start. For that second search, nodes that must be the same go to the group of the lowest of them, and a group with a `must_differ` inside it is broken up to be merged again. Each island gets the groups that came from its start, unless the plain search's are strictly cheaper. Last, any set of nodes on which the start's groups were permitted and cheaper gets them back, and the search goes on from there.
 
 The cheapest grouping is NP-hard to find, so this one may cost more. On 200 random graphs of seven nodes, it was the cheapest in 193.
+
+**A verdict can still leave two things merged.** It parts two sets at their false matches if each has a match on every pair of its nodes, those weigh about the same, and the false matches together weigh less than any other cut. That's tested for sets of 3 to 50 with weights of 50 to 94 and a false match of 95, and for sets of 5 to 50 with two. It may push out just one record instead, at many times the cheapest cost, if:
+- few of a set's pairs have a match, as in a chain or a ring of records
+- a set's matches with other nodes, apart from the heaviest, weigh as much as its own
+- a set also has a `must_differ` inside it
+- the verdict is a heavy `different`, and not a `must_differ`.
+
+If that happens, remove the false match, which the loops will usually show.
 
 On one core, 100,000 records with 500,000 judgments took about a second. A million with five million took about 17 s, or 50 s when the judgments were pure noise, and under 1.5 GB. Even a node with no edges takes about 65 bytes, so don't use sparse ids as node numbers. A rerun usually takes about twice as long as a plain call, and up to about three times if there are few edges. Masters add little to that. The most that was measured is 40%, with every node a master and no edges.
 
@@ -175,5 +185,6 @@ The proofs say nothing of how long a call takes, and suppose that memory doesn't
 - `node_ids()` gives each node its group's id.
 - `max_loops` changes nothing but the loops.
 - `same`, `different`, `must_be_same` and `must_differ` make the edges that they name, and a failure prints as it should.
-- How near the cost comes to the cheapest, on small graphs. It can be many times the cheapest. If one strong false match links two sets of duplicates, a `must_differ` between them may push out just one record, and leave the rest merged.
+- How near the cost comes to the cheapest, on small graphs. It can be many times the cheapest.
+- That a verdict parts two sets of duplicates at their false matches, within the limits above.
 - Speed. test/large.stet fails if a large graph is slow, in any of several shapes and with its nodes numbered either way. It also draws repeating rows, and small groups whose loops are all asked for. test/large_hubs.stet does the same for small patterns that repeat around two records. test/large_reruns.stet fails if a large rerun takes four times as long as a plain call, or twice as long with masters as without.

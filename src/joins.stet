@@ -82,7 +82,7 @@ fn Joiner.new(group_count: Size, edges: [Edge]) -> Joiner {
   Joiner { offers: Heap.of(list_offers(bonds), is_better), bonds }
 }
 
-fn sum_edges(group_count: Size, edges: [Edge]) -> List<Map<Size, Bond>> {
+pub fn sum_edges(group_count: Size, edges: [Edge]) -> List<Map<Size, Bond>> {
   proved require is_contracted(edges, group_count), is_light(edges)
   claim never panics
   claim result.size == group_count and has_neighbors_in_range(result)
@@ -92,6 +92,10 @@ fn sum_edges(group_count: Size, edges: [Edge]) -> List<Map<Size, Bond>> {
   for at, edge in edges {
     invariant bonds.size == group_count and has_neighbors_in_range(bonds)
     invariant sums_edges(bonds, edges[..at], alone(group_count))
+
+    // An edge of weight 0 makes no neighbor. If it did, one island's groups could break another's
+    // ties, and a rerun that mixes islands could change when it's fed back.
+    if not edge.says_same() and not edge.says_different() { continue }
 
     proof pull_is_bounded(edges, at + 1, alone(group_count), edge.a, edge.b)
     proof pull_is_bounded(edges, at + 1, alone(group_count), edge.b, edge.a)

@@ -1,4 +1,5 @@
-// The search: greedy merges, and then moves and joins while they help.
+// The search: greedy merges, and then moves and joins while they help, and new cuts where a
+// must_differ has parted the wrong nodes.
 
 import ./joins { join_groups }
 import ./judgments { Edge }
@@ -8,8 +9,10 @@ import ./partitions {
   expansion_is_connected, expansion_keeps_apart, expansion_leaves_no_join, is_contracted,
   is_numbered_below, is_numbered_in_order, keeps_apart,
 }
+import ./patches { take_cheaper_patches }
 import ./progress { expansion_improves, improves, no_dearer_edge_improves }
 import ./rules { cost_of, is_connected, is_light, no_join_helps, no_move_helps }
+import ./verdicts { gather_cut_sets }
 
 // Returns each node's group. The edges have to be contracted already, so that each joins two
 // different nodes and none is a must_be_same.
@@ -34,8 +37,8 @@ pub fn search_from(node_count: NodeCount, edges: [Edge], start: List<Size>) -> L
   settle(node_count, edges, rejoin(edges, split(node_count, edges, start)))
 }
 
-// Moves nodes and joins groups until neither helps. This ends because each move and join lowers the
-// cost, and no split raises it.
+// Moves nodes, joins groups and cuts them anew, until none of that helps. This ends because each of
+// those lowers the cost, and no split raises it.
 fn settle(node_count: NodeCount, edges: [Edge], take group_of: List<Size>) -> List<Size> {
   proved require is_contracted(edges, node_count), is_light(edges)
   proved require group_of.size == node_count, is_numbered_below(group_of, node_count)
@@ -54,8 +57,10 @@ fn settle(node_count: NodeCount, edges: [Edge], take group_of: List<Size>) -> Li
   // A round reads every edge, and a move that waits for a join would need a round of its own. So
   // the more rounds there have been, the larger the pieces that are joined or split on the spot.
   var round = 0
-  while move_nodes(graph, edit group_of, reach: round * round) {
-    // Each round starts from groups that joins have just settled, so if no node moves, that's all.
+  while move_nodes(graph, edit group_of, reach: round * round)
+      or recut(node_count, edges, edit group_of) {
+    // Each round starts from groups that joins have just settled, so if nothing changes, that's
+    // all.
     invariant no_join_helps(edges, group_of) and is_connected(edges, group_of)
 
     // Moves, splits and joins each improve the islands that they touch.
@@ -68,6 +73,28 @@ fn settle(node_count: NodeCount, edges: [Edge], take group_of: List<Size>) -> Li
 
   proof content_nodes_cant_improve(edges, group_of)
   group_of
+}
+
+// Regroups the sets of duplicates that a must_differ has cut through, wherever that lowers the
+// cost. Returns whether it did.
+fn recut(node_count: NodeCount, edges: [Edge], edit group_of: List<Size>) -> Bool {
+  proved require is_contracted(edges, node_count), is_light(edges)
+  proved require group_of.size == node_count, is_numbered_below(group_of, node_count)
+  proved require keeps_apart(edges, group_of), is_connected(edges, group_of)
+  claim never panics
+  claim terminates
+  claim group_of.size == node_count and keeps_apart(edges, group_of)
+  claim improves(edges, old group_of, group_of)
+  claim if result {
+    cost_of(edges, group_of) < cost_of(edges, old group_of)
+  } else {
+    group_of == old group_of
+  }
+
+  gathered = gather_cut_sets(node_count, edges, group_of) else return false
+  offered = rejoin(edges, split(node_count, edges, gathered))
+  group_of = take_cheaper_patches(node_count, edges, group_of, offered) else return false
+  true
 }
 
 // Splits each group into its connected pieces. A node that left may have been all that held its

@@ -216,6 +216,33 @@ fn many_verdicts(copies: Size) {
   })
 }
 
+// Sets of five in a row, each with a false match and a verdict against the one before it.
+fn row_of_sets(set_count: Size) {
+  var edges = List<Edge>()
+  for first in 0..5 * set_count by 5 {
+    for a in first..first + 5 {
+      for b in first..a { edges.push(same(a, b, 90)) }
+    }
+
+    if first > 0 {
+      edges.extend([same(first - 4, first, 95), must_differ(first - 2, first + 2)])
+    }
+  }
+
+  timed("row of sets", 5 * set_count, edges, found => found.cost == 95 * (set_count - 1))
+}
+
+// All nodes look like one set, with many verdicts inside it. Pushing out a node for each is enough.
+fn strays(node_count: Size) {
+  var edges = band_edges(node_count, [[9, 9, 9, 9]]), cost = 0
+  for stray in 10..node_count - 10 by 10 {
+    edges.push(must_differ(stray, stray + 1))
+    cost += 8 * 9
+  }
+
+  timed("strays", node_count, edges, found => found.cost <= cost)
+}
+
 // The only loop goes through every node.
 fn ring(node_count: Size) {
   var edges = List.filled_by(node_count - 1, node => same(node, node + 1, 1))
@@ -243,6 +270,8 @@ fn main() {
   }
 
   many_verdicts(node_count / 8)
+  row_of_sets(node_count / 8)
+  strays(node_count)
   drawn_small_groups(node_count / 2)
   lookalike(node_count)
   duplicates(node_count)

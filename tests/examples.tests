@@ -119,6 +119,12 @@ test "a verdict parts two sets of duplicates at their false match" {
   expect found.groups == [[0, 1, 2], [3, 4, 5]] and found.cost == 95
 }
 
+test "a verdict parts two sets though one has a match elsewhere that outweighs it" {
+  sets = [(0, 1), (0, 2), (1, 2), (3, 4), (3, 5), (4, 5)].map(((a, b)) => same(a, b, 50))
+  found = cluster(7, sets + [same(0, 3, 95), must_differ(1, 5), same(each(0..6), 6, 200)])
+  expect found.groups.size == 2 and found.cost == 95
+}
+
 // 0 and 4 are only connected through 1, which moves.
 test "a group is split when the node that held it together leaves" {
   edges = [

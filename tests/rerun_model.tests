@@ -211,6 +211,23 @@ test "good and bad earlier groups on one island keep the rules" (seed: u32) {
   expect_reasons(edges, earlier, found.group_of, cluster(120, edges).group_of)
 }
 
+// Runs of four are sets of duplicates, with false matches and verdicts anywhere, even inside them.
+// So sets are gathered, and that's only sometimes cheaper.
+test "sets with verdicts keep the rules, whatever their earlier groups" (seed: u32) {
+  var rng = random.new(seed), edges = List<Edge>()
+  for a in 0..20 {
+    for b in a / 4 * 4..a { edges.push(evidence.same(a, b, rng.between(2, 4))) }
+  }
+
+  for _ in 0..rng.below(8) {
+    (a, b) = (rng.below(20), rng.below(20))
+    edges.push(evidence.same(a, b, rng.below(9)))
+    edges.push(evidence.must_differ(a / 4 * 4 + rng.below(2), b / 4 * 4 + 2 + rng.below(2)))
+  }
+
+  _ = checked_rerun(edges, drawn_ids(edit rng, 20), 1 << 60, drawn_masters(edit rng, 20))
+}
+
 test "reruns keep the rules as records arrive, and judgments come and go" (seed: u32) {
   var rng = random.new(seed), edges = List<Edge>(), earlier = List<Int?>(), next_id = 0
   for _ in 0..8 {

@@ -75,13 +75,18 @@ test "a verdict parts two sets at their one or two false matches" (seed: u32) {
   }
 }
 
-// Each set is confused with one before it, so they form rows, stars and other trees.
+// The sets form a row or a tree. Each is large enough that cutting it costs more than all of its
+// false matches do.
 test "verdicts part many sets that false matches have linked" (seed: u32) {
   set_time_limit(120s)
   var rng = random.new(seed), planted = Planted {}, sets = List<List<Size>>()
+  branches = rng.between(1, 2)
   for count in 0..8 {
-    added = planted.add_set(edit rng, rng.between(3, 7))
-    if count > 0 { planted.confuse(edit rng, added, sets[rng.below(count)], 1) }
+    added = planted.add_set(edit rng, 2 * branches + rng.between(3, 5))
+    if count > 0 {
+      planted.confuse(edit rng, added, sets[(count - 1) / branches], 1)
+    }
+
     sets.push(added)
   }
 

@@ -28,7 +28,7 @@ spec fn bond_at(bonds: [Map<Size, Bond>], x: Int, y: Int) -> Bond {
   neighbors.get(key) else Bond {}
 }
 
-spec fn has_neighbors_in_range(bonds: [Map<Size, Bond>]) -> Bool {
+pub spec fn has_neighbors_in_range(bonds: [Map<Size, Bond>]) -> Bool {
   every group, neighbors in bonds {
     every neighbor, _ in neighbors { neighbor < bonds.size and neighbor != group }
   }
