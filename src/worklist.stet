@@ -17,7 +17,7 @@ const few_links = 32
 const queue_count = 64
 
 // A hub that moves no more often than this in a round is just finding its place.
-const least_patience = 4
+const least_patience = 8
 
 type Rank = u8 where it < queue_count
 data Entry { rank: Rank, is_in_reach: Bool, is_queued: Bool }
