@@ -138,7 +138,8 @@ A rerun searches twice: once like that, and once from the start. For that second
 
 The cheapest grouping is NP-hard to find, so this one may cost more. On 200 random graphs of seven nodes, it was the cheapest in 193.
 
-**A verdict can still leave two things merged.** It parts two sets at their false matches if each has a match on every pair of its nodes, those weigh about the same, and the false matches together weigh less than any other cut. That's tested for sets of 3 to 50 with weights of 50 to 94 and a false match of 95, and for sets of 5 to 50 with two. It may push out just one record instead, at many times the cheapest cost, if:
+**A verdict can still leave two things merged.** It does part two sets of duplicates that have a match of 50 to 94 on each of their pairs, if they have 3 to 50 nodes and one false match of 95, or 5 to 50 nodes and two. Beyond cases like those it may push out just one record, at many times the cheapest cost. That's likeliest if:
+- one record has many false matches
 - few of a set's pairs have a match, as in a chain or a ring of records
 - a set's matches with other nodes, apart from the heaviest, weigh as much as its own
 - a set also has a `must_differ` inside it
@@ -146,11 +147,11 @@ The cheapest grouping is NP-hard to find, so this one may cost more. On 200 rand
 
 If that happens, remove the false match, which the loops will usually show.
 
-On one core, 100,000 records with 500,000 judgments took about a second. A million with five million took about 17 s, or 50 s when the judgments were pure noise, and under 1.5 GB. Even a node with no edges takes about 65 bytes, so don't use sparse ids as node numbers. A rerun usually takes about twice as long as a plain call, and up to about three times if there are few edges. Masters add little to that. The most that was measured is 40%, with every node a master and no edges.
+On one core, 100,000 records with 500,000 judgments took about a second. A million with five million took about 17 s, or 50 s when the judgments were pure noise, and under 1.5 GB. Even a node with no edges takes about 65 bytes, so don't use sparse ids as node numbers. A rerun usually takes about twice as long as a plain call, and up to about three times if there are few edges. Verdicts that part groups can make either call take up to about twice as long, if they're many or their groups are huge. Masters add little to that. The most that was measured is 40%, with every node a master and no edges.
 
 There's no limit on work, and some calls take time that grows much faster than the input:
 - There's no bound on the number of moves or rounds. In a long row of nodes whose weights rise steadily, every group can creep along the whole row. Such a row can take minutes: one of 40,000 nodes took about 10 s, and one of 100,000 about three minutes. Earlier groups that don't fit the row can set that off in a rerun, even where a plain call is quick.
-- Other shapes may be slow too, even with small weights. Nothing proves that the search is quick, and only some shapes have been timed.
+- Other shapes may be slow too, even with small weights. Of rows that repeat a random pattern of edges, verdicts and earlier groups, about one in 20,000 took quadratic time in a rerun.
 - Each loop may search all of its one or two groups, so asking for every loop of a huge group is slow. All 9,000 loops of a group of 20,000 nodes took about 10 s.
 
 ## What's proved

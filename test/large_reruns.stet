@@ -122,6 +122,25 @@ fn duplicates(node_count: Size, edge_count: Size) -> List<Edge> {
   })
 }
 
+// Each pair of sets of three has a false match and a verdict, which had pushed out one record.
+fn many_verdicts(copies: Size) {
+  var edges = List<Edge>()
+  for i in 0..6 * copies by 6 {
+    for j in [i, i + 3] {
+      edges.extend([same(j, j + 1, 90), same(j, j + 2, 90), same(j + 1, j + 2, 90)])
+    }
+
+    edges.extend([same(i, i + 3, 95), must_differ(i + 1, i + 5)])
+    if i > 0 { edges.push(different(i - 4, i + 2, 1)) }
+  }
+
+  earlier = List.filled_by(6 * copies, node => some(node / 6 * 2 + Int(node % 6 == 5)))
+  found = timed("many verdicts", edges, earlier, 2 * copies)
+  if found.node_ids() != List.filled_by(6 * copies, node => some(node / 3)) {
+    fail WrongAnswer { shape: "many verdicts" }
+  }
+}
+
 // Each node had its own id. They come in no order, and differ only in their high bits.
 fn scattered_ids(shape: Str, node_count: Size, edges: [Edge]) {
   var rng = random.new(2), earlier = List.filled_by(node_count, node => some(node << 32))
@@ -137,6 +156,9 @@ fn main() {
 
   one_verdict(node_count / 3)
   history("duplicates", node_count / 3, duplicates(node_count / 3, node_count / 3 * 5))
+  verdicts = List.filled_by(node_count / 300, k => must_differ(97 * k, 97 * k + 2))
+  history("verdicts", node_count / 3, duplicates(node_count / 3, node_count / 3 * 5) + verdicts)
+  many_verdicts(node_count / 15)
   history("mostly alone", node_count, duplicates(node_count, node_count / 5))
   scattered_ids("scattered ids", node_count, duplicates(node_count, node_count / 5))
   scattered_ids("all merge", node_count, List.filled_by(node_count - 1, a => same(a, a + 1, 1)))
