@@ -41,6 +41,8 @@ pub fn keep_unless_cheaper(
   kept_costs = cost_by_part(edges, island_of, kept)
   offered_costs = cost_by_part(edges, island_of, offered)
   takes_offer = island_of.map(island => offered_costs[island] < kept_costs[island])
+
+  // Whole islands are whole groups, in both groupings.
   proof groups_stay_inside(edges, takes_offer, offered)
   proof groups_stay_inside(edges, takes_offer, kept)
   group_of = mix(node_count, edges, takes_offer, offered, kept)

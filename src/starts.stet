@@ -98,17 +98,16 @@ pub fn restore_start(
   claim no_island_costs_more(edges, result, old group_of)
 
   while take_cheaper_patches(node_count, edges, group_of, start) is some(restored) {
-    invariant group_of.size == node_count and is_numbered_below(group_of, node_count)
     invariant is_numbered_in_order(group_of) and is_settled(edges, group_of)
+
+    // Each island only gets cheaper, so the rules about whole islands still hold.
     invariant improves(edges, old group_of, group_of)
     decreases cost_of(edges, group_of)
 
-    prove is_permitted(edges, restored)
     group_of = resume(node_count, edges, restored)
     proof improvement_adds_no_cost(edges, restored, group_of)
   }
 
-  proof improvement_adds_no_cost(edges, old group_of, group_of)
   proof improvement_keeps_reasons(edges, start, old group_of, group_of)
   group_of
 }

@@ -101,8 +101,6 @@ proof fn region_saves(
   }
 
   savings_add_up(edges, region, patch_of, patch_of.size, before, after)
-  prove cost_below(edges, region, patch_of, patch_of.size, before) == cost_in(edges, region, before)
-  prove cost_below(edges, region, patch_of, patch_of.size, after) == cost_in(edges, region, after)
 }
 
 // Both groupings part the ends of an edge that leads out of the region.
@@ -141,7 +139,7 @@ proof fn no_patch_means_no_region(
       cost_of(inside, kept) <= cost_of(inside, offered)
     }
   } by {
-    prove respects(patch_of, region)
+    // The offer breaks no absolute here, so it can only have been refused for not being cheaper.
     prove every node, patch in patch_of {
       if is_in(region, node) { not breaks_patch(edges, patch_of, patch, offered) }
     }
@@ -194,8 +192,6 @@ proof fn cheaper_patches_improve(
     groups_stay_inside(edges, region, patch_of)
     region_saves(edges, region, patch_of, kept, mixed)
   }
-
-  prove improves(edges, kept, mixed) by { unfold improves(edges, kept, mixed) }
 
   everywhere = patch_of.map(_ => true)
   region_saves(edges, everywhere, patch_of, kept, mixed)

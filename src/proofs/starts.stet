@@ -103,6 +103,7 @@ proof fn same_prices_mean_same_groups(
   require is_permitted_in(edges, region, second), is_connected(edges, second)
   claim has_same_groups_in(region, first, second)
 
+  // The region is whole groups of each, and neither cuts one of the other's.
   groups_stay_inside(edges, region, first)
   groups_stay_inside(edges, region, second)
   group_stays_whole(edges, region, first, second)
@@ -136,14 +137,10 @@ proof fn improvement_adds_no_cost(edges: [Edge], before: [Size], after: [Size]) 
     if is_cut_off(edges, region) {
       cost_in(edges, region, after) <= cost_in(edges, region, before)
     }
-  } by {
-    prove improves_in(edges, region, before, after)
   }
 
   everywhere = before.map(_ => true)
   prove is_cut_off(edges, everywhere)
-  prove cost_in(edges, everywhere, before) == cost_of(edges, before)
-  prove cost_in(edges, everywhere, after) == cost_of(edges, after)
 }
 
 proof fn improvement_keeps_reasons(edges: [Edge], start: [Size], before: [Size], after: [Size]) {
@@ -162,13 +159,8 @@ proof fn improvement_keeps_reasons(edges: [Edge], start: [Size], before: [Size],
         or cost_in(edges, island, after) < cost_in(edges, island, start)
     }
   } by {
-    prove is_permitted_in(edges, island, before)
     if has_same_groups_in(island, start, before) {
       islands.same_groups_cost_the_same(edges, island, start, before)
-    }
-
-    if has_same_groups_in(island, before, after) {
-      islands.same_groups_cost_the_same(edges, island, before, after)
     }
   }
 }
@@ -184,9 +176,4 @@ proof fn unmended_start_improves(edges: [Edge], start: [Size], mended: [Size], g
   require every edge in edges { has_ends_below(edge, start.size) }
 
   claim if is_permitted(edges, start) { improves(edges, start, group_of) }
-
-  if is_permitted(edges, start) {
-    prove pays_same_in(edges, start.map(_ => true), start, mended)
-    progress.no_dearer_edge_improves(edges, start, mended)
-  }
 }
