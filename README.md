@@ -138,7 +138,7 @@ A rerun searches twice: once like that, and once from the start. For that second
 
 The cheapest grouping is NP-hard to find, so this one may cost more. On 200 random graphs of seven nodes, it was the cheapest in 193.
 
-**A verdict can still leave two things merged.** It does part two sets of duplicates that have a match of 50 to 94 on each of their pairs, if they have 3 to 50 nodes and one false match of 95, or 5 to 50 nodes and two. Beyond cases like those it may push out just one record, at many times the cheapest cost. That's likeliest if:
+**A verdict can still leave two things merged.** It does part two sets of duplicates that have a match of 50 to 94 on each of their pairs, if they have 3 to 50 nodes and one false match of 95, or 5 to 50 nodes and two. That holds in a plain call and in a rerun, however the nodes are numbered, and for many such pairs on one island. Beyond cases like those it may push out just one record, at many times the cheapest cost. That's likeliest if:
 - one record has many false matches
 - few of a set's pairs have a match, as in a chain or a ring of records
 - a set's matches with other nodes, apart from the heaviest, weigh as much as its own
