@@ -3,13 +3,7 @@
 
 import evidence { Clustering, Edge, cluster, different, must_be_same, must_differ, same }
 import random
-
-data WrongAnswer { shape: Text }
-data TooSlow { shape: Text }
-
-// The slowest shape takes about a tenth of this, and a time that grows with the square of the input
-// takes several times as much.
-const time_for_each_edge = 30us
+import ./support/checks { WrongAnswer, check_answer, in_linear_time, size_argument }
 
 // The search visits nodes by their numbers, so each shape is also tried with those reversed.
 fn timed(
@@ -32,15 +26,8 @@ fn timed_once(
   is_right: fn(Clustering) -> Bool,
   max_loops: Size = 100,
 ) {
-  start = Clock.monotonic()
-  found = cluster(node_count, edges, max_loops)
-  elapsed = Clock.monotonic() - start
-  Console.print(
-    "{shape}: {edges.size} edges, {found.groups.size} groups, cost {found.cost}, {elapsed.ms()} ms"
-  )
-
-  if not is_right(found) { fail WrongAnswer { shape } }
-  if elapsed > 1s + time_for_each_edge * edges.size { fail TooSlow { shape } }
+  found = in_linear_time(shape, edges.size, () => cluster(node_count, edges, max_loops))
+  check_answer(shape, is_right(found))
 }
 
 // Each run of five nodes is one thing, and a tenth of the judgments are wrong. The answer has to
@@ -264,11 +251,7 @@ fn long_contradiction(node_count: Size) {
 }
 
 fn main() {
-  node_count = match Env.args() {
-    [count] => count.to_int() else panic("the argument is a number of nodes")
-    else => 160_001
-  }
-
+  node_count = size_argument(usual: 160_001)
   many_verdicts(node_count / 8)
   row_of_sets(node_count / 8)
   strays(node_count)

@@ -3,12 +3,7 @@
 
 import evidence { Edge, cluster, different, recluster, same }
 import random
-
-data TooSlow { shape: Text }
-
-// These take about a twentieth of this, and a time that grows with the square of the input takes
-// several times as much.
-const time_for_each_edge = 30us
+import ./support/checks { in_linear_time, size_argument }
 
 // Two nodes and a score. A negative one says "different".
 type Score = (Int, Int, Int)
@@ -98,16 +93,10 @@ fn shuffled(edit rng: random.Rng, input: Input) -> Input {
 
 fn timed(shape: Str, input: Input) {
   node_count = input.earlier.size
-  start = Clock.monotonic()
-  found = if input.earlier.all(id => id is none) {
-    cluster(node_count, input.edges)
-  } else {
+  _ = in_linear_time(shape, input.edges.size, () => {
+    if input.earlier.all(id => id is none) { return cluster(node_count, input.edges) }
     recluster(node_count, input.edges, input.earlier, node_count).clustering
-  }
-
-  elapsed = Clock.monotonic() - start
-  Console.print("{shape}: {input.edges.size} edges, cost {found.cost}, {elapsed.ms()} ms")
-  if elapsed > 1s + time_for_each_edge * input.edges.size { fail TooSlow { shape } }
+  })
 }
 
 // Few patterns that are drawn from nothing keep a hub moving, so this starts from one that does. It
@@ -122,11 +111,7 @@ fn varied(edit rng: random.Rng, pattern: Pattern) -> Pattern {
 }
 
 fn main() {
-  copies = match Env.args() {
-    [count] => count.to_int() else panic("the argument is a number of copies")
-    else => 20_000
-  }
-
+  copies = size_argument(usual: 20_000)
   var rng = random.new(1)
   for (shape, pattern) in [("plain call", visited), ("rerun", visited_in_rerun)] {
     for draw in 0..30 {

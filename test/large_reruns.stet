@@ -3,30 +3,19 @@
 
 import evidence { Change, Edge, Reclustering, cluster, different, must_differ, recluster, same }
 import random
-
-data WrongAnswer { shape: Text }
-data TooSlow { shape: Text }
+import ./support/checks { check_answer, size_argument, within_factor }
 
 // A rerun may take about three times as long as a plain call, and most of these take about two.
-const too_many_times = 4
-
-// Other work on the machine can slow a call, so one that's too slow is tried again.
 fn timed(shape: Str, edges: [Edge], earlier: [Int?], next_id: Int) -> Reclustering {
-  for _ in 0..5 {
-    start = Clock.monotonic()
-    plain = cluster(earlier.size, edges)
-    middle = Clock.monotonic()
-    found = recluster(earlier.size, edges, earlier, next_id)
-    (plain_time, elapsed) = (middle - start, Clock.monotonic() - middle)
-    Console.print(
-      "{shape}: {found.changed.size} changed, {elapsed.ms()} ms, plain {plain_time.ms()} ms"
-    )
+  (plain, found) = within_factor(
+    shape,
+    factor: 4,
+    baseline: () => cluster(earlier.size, edges),
+    call: () => recluster(earlier.size, edges, earlier, next_id),
+  )
 
-    if found.clustering.cost > plain.cost { fail WrongAnswer { shape } }
-    if elapsed < plain_time * too_many_times { return found }
-  }
-
-  fail TooSlow { shape }
+  check_answer(shape, found.clustering.cost <= plain.cost)
+  found
 }
 
 // Masters shouldn't double the time, even when every node is one and there are no edges to search.
@@ -37,19 +26,15 @@ fn timed_with_masters(
   next_id: Int,
   masters: [Int],
 ) -> Reclustering {
-  for _ in 0..5 {
-    start = Clock.monotonic()
-    without = recluster(earlier.size, edges, earlier, next_id)
-    middle = Clock.monotonic()
-    found = recluster(earlier.size, edges, earlier, next_id, masters: masters)
-    (time_without, elapsed) = (middle - start, Clock.monotonic() - middle)
-    Console.print("{shape}: {elapsed.ms()} ms, without masters {time_without.ms()} ms")
+  (without, found) = within_factor(
+    shape,
+    factor: 2,
+    baseline: () => recluster(earlier.size, edges, earlier, next_id),
+    call: () => recluster(earlier.size, edges, earlier, next_id, masters: masters),
+  )
 
-    if found.clustering != without.clustering { fail WrongAnswer { shape } }
-    if elapsed < time_without * 2 { return found }
-  }
-
-  fail TooSlow { shape }
+  check_answer(shape, found.clustering == without.clustering)
+  found
 }
 
 fn many_masters(count: Size) {
@@ -73,7 +58,7 @@ fn many_masters(count: Size) {
     and found.changed == changed
     and found.created == List.filled_by(count, k => count + k)
     and found.retired.is_empty()
-  if not is_right { fail WrongAnswer { shape: "many masters" } }
+  check_answer("many masters", is_right)
 }
 
 // Every node is a master, and they're listed in no order.
@@ -81,7 +66,7 @@ fn all_masters(shape: Str, edges: [Edge], earlier: [Int?]) {
   var rng = random.new(3), masters: List<Int> = List.filled_by(earlier.size, node => node)
   rng.shuffle(edit masters)
   found = timed_with_masters(shape, edges, earlier, earlier.size << 32, masters)
-  if found.node_ids()[masters[0]] != earlier[masters[0]] { fail WrongAnswer { shape } }
+  check_answer(shape, found.node_ids()[masters[0]] == earlier[masters[0]])
 }
 
 fn one_verdict(group_count: Size) {
@@ -98,7 +83,7 @@ fn one_verdict(group_count: Size) {
     and found.changed == [Change { node: 2, from: 0, to: group_count }]
     and found.created == [group_count]
     and found.retired.is_empty()
-  if not is_right { fail WrongAnswer { shape: "one verdict" } }
+  check_answer("one verdict", is_right)
 }
 
 // A first run, a rerun once the last hundredth of the edges has arrived, and one with nothing new.
@@ -107,9 +92,7 @@ fn history(shape: Str, node_count: Size, edges: [Edge]) {
   first = timed("{shape}, first", early, List.filled(node_count, none), 0)
   second = timed("{shape}, more edges", edges, first.node_ids(), first.next_id)
   third = timed("{shape}, fed back", edges, second.node_ids(), second.next_id)
-  if third != (Reclustering { ..second, changed: [], created: [], retired: [] }) {
-    fail WrongAnswer { shape }
-  }
+  check_answer(shape, third == Reclustering { ..second, changed: [], created: [], retired: [] })
 }
 
 // Each run of five nodes is one thing, and a tenth of the judgments are wrong.
@@ -136,9 +119,8 @@ fn many_verdicts(copies: Size) {
 
   earlier = List.filled_by(6 * copies, node => some(node / 6 * 2 + Int(node % 6 == 5)))
   found = timed("many verdicts", edges, earlier, 2 * copies)
-  if found.node_ids() != List.filled_by(6 * copies, node => some(node / 3)) {
-    fail WrongAnswer { shape: "many verdicts" }
-  }
+  is_right = found.node_ids() == List.filled_by(6 * copies, node => some(node / 3))
+  check_answer("many verdicts", is_right)
 }
 
 // Each node had its own id. They come in no order, and differ only in their high bits.
@@ -149,11 +131,7 @@ fn scattered_ids(shape: Str, node_count: Size, edges: [Edge]) {
 }
 
 fn main() {
-  node_count = match Env.args() {
-    [count] => count.to_int() else panic("the argument is a number of nodes")
-    else => 300_000
-  }
-
+  node_count = size_argument(usual: 300_000)
   one_verdict(node_count / 3)
   history("duplicates", node_count / 3, duplicates(node_count / 3, node_count / 3 * 5))
   verdicts = List.filled_by(node_count / 300, k => must_differ(97 * k, 97 * k + 2))
