@@ -4,6 +4,7 @@
 import evidence { Clustering, Edge, cluster, different, must_be_same, must_differ, same }
 import random
 import ./support/checks { WrongAnswer, check_answer, in_linear_time, size_argument }
+import ./support/graphs { Duplicates, band_edges }
 
 // The search visits nodes by their numbers, so each shape is also tried with those reversed.
 fn timed(
@@ -30,19 +31,9 @@ fn timed_once(
   check_answer(shape, is_right(found))
 }
 
-// Each run of five nodes is one thing, and a tenth of the judgments are wrong. The answer has to
-// cost no more than the truth does.
+// The answer has to cost no more than the truth does.
 fn duplicates(node_count: Size) {
-  var rng = random.new(1), edges = List<Edge>(), true_cost = 0
-  for _ in 0..5 * node_count {
-    a = rng.below(node_count)
-    b = (a + 1 + rng.below(6)) % node_count
-    (weight, is_wrong) = (rng.between(1, 100), rng.chance(0.1))
-    if is_wrong { true_cost += weight }
-    says_same = (a / 5 == b / 5) != is_wrong
-    edges.push(if says_same { same(a, b, weight) } else { different(a, b, weight) })
-  }
-
+  Duplicates { edges, true_cost } = graphs.duplicates(node_count, 5 * node_count)
   timed("duplicates", node_count, edges, found => found.cost <= true_cost)
 }
 
@@ -119,28 +110,12 @@ fn dense_noise(node_count: Size) {
   timed("dense noise", node_count, edges, found => found.cost < cost_alone)
 }
 
-// Nodes in a row, each compared with the next few. `pattern` repeats along the row, and gives a
-// node's scores, nearest first. A negative one says "different".
-fn band_edges(node_count: Size, pattern: [List<Int>]) -> List<Edge> {
-  var edges = List<Edge>()
-  for a in 0..node_count {
-    for gap, score in pattern[a % pattern.size].first_items(node_count - 1 - a) {
-      b = a + 1 + gap
-      if score > 0 { edges.push(same(a, b, score)) }
-      if score < 0 { edges.push(different(a, b, -score)) }
-    }
-  }
-
-  edges
-}
-
 fn beats_staying_alone(found: Clustering, edges: [Edge]) -> Bool {
   found.cost < edges.sum(edge => if edge.judgment is :same(weight) { weight } else { 0 })
 }
 
-// A move makes a join help, which makes the next move help, and so on along the row.
 fn zipper(node_count: Size) {
-  edges = band_edges(node_count, [[7, 0, 0, -4], [6, 0, 0, -9, 8, -9]])
+  edges = graphs.zipper(node_count)
   timed("zipper", node_count, edges, found => beats_staying_alone(found, edges))
 }
 
@@ -186,19 +161,8 @@ fn drawn_small_groups(node_count: Size) {
   }
 }
 
-// Two sets of three have a false match and a verdict between them, many times over on one island.
 fn many_verdicts(copies: Size) {
-  var edges = List<Edge>()
-  for i in 0..6 * copies by 6 {
-    for j in [i, i + 3] {
-      edges.extend([same(j, j + 1, 90), same(j, j + 2, 90), same(j + 1, j + 2, 90)])
-    }
-
-    edges.extend([same(i, i + 3, 95), must_differ(i + 1, i + 5)])
-    if i > 0 { edges.push(different(i - 4, i + 2, 1)) }
-  }
-
-  timed("many verdicts", 6 * copies, edges, found => {
+  timed("many verdicts", 6 * copies, graphs.many_verdicts(copies), found => {
     found.cost == 95 * copies and found.groups.all(members => members.size == 3)
   })
 }

@@ -1,45 +1,13 @@
 // Times small patterns that repeat around two records, which have edges to every copy. Its argument
 // is the number of copies.
 
-import evidence { Edge, cluster, different, recluster, same }
+import evidence { Edge, cluster, recluster }
 import random
 import ./support/checks { in_linear_time, size_argument }
+import ./support/graphs { Pattern, moving_hub, shuffle_graph }
 
-// Two nodes and a score. A negative one says "different".
-type Score = (Int, Int, Int)
-
-// Nodes 0 and 1 are the hubs, and each copy has `size` nodes from 2 on. `earlier` gives those their
-// groups for a rerun, or is empty for a plain call.
-data Pattern { size: Size, hub_score: Int, scores: List<Score>, earlier: List<Int> = [] }
-
-// Node 0 is drawn to each copy in turn. The copy regroups once it has come, and it goes on.
-const visited = Pattern {
-  size: 5,
-  hub_score: 8,
-  scores: [
-    (3, 2, -7),
-    (4, 2, -1),
-    (4, 3, 3),
-    (5, 2, 6),
-    (5, 3, 3),
-    (5, 4, 6),
-    (6, 2, -4),
-    (6, 4, 5),
-    (6, 5, 3),
-    (0, 2, -4),
-    (0, 3, -5),
-    (0, 4, 7),
-    (0, 5, 6),
-    (1, 2, -9),
-    (1, 3, -9),
-    (1, 4, -9),
-    (1, 5, -9),
-    (1, 6, -9),
-  ],
-}
-
-// The same happens here, but only from these earlier groups.
-const visited_in_rerun = Pattern {
+// Node 0 keeps moving here too, but only from these earlier groups.
+const moving_hub_in_rerun = Pattern {
   size: 4,
   hub_score: 1,
   scores: [
@@ -61,31 +29,12 @@ const visited_in_rerun = Pattern {
 
 data Input { edges: List<Edge>, earlier: List<Int?> }
 
-fn scored(a: Int, b: Int, score: Int) -> Edge {
-  if score < 0 { different(a, b, -score) } else { same(a, b, score) }
-}
-
 fn repeated(pattern: Pattern, copies: Size) -> Input {
-  var edges: List<Edge> = [scored(0, 1, pattern.hub_score)]
-  var earlier: List<Int?> = List.filled(2 + pattern.size * copies, none)
-  for k in 0..copies {
-    shift = pattern.size * k
-    for (a, b, score) in pattern.scores {
-      edges.push(scored(if a < 2 { a } else { a + shift }, b + shift, score))
-    }
-
-    for at, group in pattern.earlier { earlier[2 + shift + at] = 1 + shift + group }
-  }
-
-  if not pattern.earlier.is_empty() { (earlier[0], earlier[1]) = (0, 0) }
-  Input { edges, earlier }
+  Input { edges: pattern.edges(copies), earlier: pattern.earlier_ids(copies) }
 }
 
 fn shuffled(edit rng: random.Rng, input: Input) -> Input {
-  var numbers = List.filled_by(input.earlier.size, node => node)
-  rng.shuffle(edit numbers)
-  var edges = input.edges.map(edge => Edge { ..edge, a: numbers[edge.a], b: numbers[edge.b] })
-  rng.shuffle(edit edges)
+  (numbers, edges) = shuffle_graph(edit rng, input.earlier.size, input.edges)
   var earlier = copy input.earlier
   for node, id in input.earlier { earlier[numbers[node]] = id }
   Input { edges, earlier }
@@ -113,7 +62,7 @@ fn varied(edit rng: random.Rng, pattern: Pattern) -> Pattern {
 fn main() {
   copies = size_argument(usual: 20_000)
   var rng = random.new(1)
-  for (shape, pattern) in [("plain call", visited), ("rerun", visited_in_rerun)] {
+  for (shape, pattern) in [("plain call", moving_hub), ("rerun", moving_hub_in_rerun)] {
     for draw in 0..30 {
       drawn = repeated(varied(edit rng, pattern), copies / 4)
       timed("{shape}, draw {draw}", if draw % 2 == 0 { drawn } else { shuffled(edit rng, drawn) })

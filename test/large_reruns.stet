@@ -1,9 +1,10 @@
 // Reruns large graphs, checks the answers, and compares each time with a plain call's, or for one
 // with masters, with a rerun's that has none. Its argument is the number of nodes.
 
-import evidence { Change, Edge, Reclustering, cluster, different, must_differ, recluster, same }
+import evidence { Change, Edge, Reclustering, cluster, must_differ, recluster, same }
 import random
 import ./support/checks { check_answer, size_argument, within_factor }
+import ./support/graphs { duplicates }
 
 // A rerun may take about three times as long as a plain call, and most of these take about two.
 fn timed(shape: Str, edges: [Edge], earlier: [Int?], next_id: Int) -> Reclustering {
@@ -95,30 +96,10 @@ fn history(shape: Str, node_count: Size, edges: [Edge]) {
   check_answer(shape, third == Reclustering { ..second, changed: [], created: [], retired: [] })
 }
 
-// Each run of five nodes is one thing, and a tenth of the judgments are wrong.
-fn duplicates(node_count: Size, edge_count: Size) -> List<Edge> {
-  var rng = random.new(1)
-  List.filled_by(edge_count, _ => {
-    a = rng.below(node_count)
-    (b, weight) = ((a + 1 + rng.below(6)) % node_count, rng.between(1, 100))
-    if (a / 5 == b / 5) != rng.chance(0.1) { same(a, b, weight) } else { different(a, b, weight) }
-  })
-}
-
-// Each pair of sets of three has a false match and a verdict, which had pushed out one record.
+// Each verdict had pushed out one record.
 fn many_verdicts(copies: Size) {
-  var edges = List<Edge>()
-  for i in 0..6 * copies by 6 {
-    for j in [i, i + 3] {
-      edges.extend([same(j, j + 1, 90), same(j, j + 2, 90), same(j + 1, j + 2, 90)])
-    }
-
-    edges.extend([same(i, i + 3, 95), must_differ(i + 1, i + 5)])
-    if i > 0 { edges.push(different(i - 4, i + 2, 1)) }
-  }
-
   earlier = List.filled_by(6 * copies, node => some(node / 6 * 2 + Int(node % 6 == 5)))
-  found = timed("many verdicts", edges, earlier, 2 * copies)
+  found = timed("many verdicts", graphs.many_verdicts(copies), earlier, 2 * copies)
   is_right = found.node_ids() == List.filled_by(6 * copies, node => some(node / 3))
   check_answer("many verdicts", is_right)
 }
@@ -133,19 +114,24 @@ fn scattered_ids(shape: Str, node_count: Size, edges: [Edge]) {
 fn main() {
   node_count = size_argument(usual: 300_000)
   one_verdict(node_count / 3)
-  history("duplicates", node_count / 3, duplicates(node_count / 3, node_count / 3 * 5))
+  dense = duplicates(node_count / 3, node_count / 3 * 5).edges
+  history("duplicates", node_count / 3, dense)
   verdicts = List.filled_by(node_count / 300, k => must_differ(97 * k, 97 * k + 2))
-  history("verdicts", node_count / 3, duplicates(node_count / 3, node_count / 3 * 5) + verdicts)
+  history("verdicts", node_count / 3, dense + verdicts)
   many_verdicts(node_count / 15)
-  history("mostly alone", node_count, duplicates(node_count, node_count / 5))
-  scattered_ids("scattered ids", node_count, duplicates(node_count, node_count / 5))
-  scattered_ids("all merge", node_count, List.filled_by(node_count - 1, a => same(a, a + 1, 1)))
-  _ = timed("all were one", duplicates(node_count, node_count), List.filled(node_count, some(0)), 1)
-  _ = timed("all part", [], List.filled(node_count, some(0)), 1)
+
+  sparse = duplicates(node_count, node_count / 5).edges
+  history("mostly alone", node_count, sparse)
+  scattered_ids("scattered ids", node_count, sparse)
+  row = List.filled_by(node_count - 1, a => same(a, a + 1, 1))
+  scattered_ids("all merge", node_count, row)
+  one_id = List.filled(node_count, some(0))
+  _ = timed("all were one", duplicates(node_count, node_count).edges, one_id, 1)
+  _ = timed("all part", [], one_id, 1)
 
   many_masters(node_count / 3)
   own_ids = List.filled_by(node_count, node => some(node << 32))
   all_masters("masters alone", [], own_ids)
-  all_masters("masters merge", List.filled_by(node_count - 1, a => same(a, a + 1, 1)), own_ids)
-  all_masters("masters part", [], List.filled(node_count, some(0)))
+  all_masters("masters merge", row, own_ids)
+  all_masters("masters part", [], one_id)
 }

@@ -1,6 +1,7 @@
 // Cases that were worked out by hand.
 
 import evidence { Loop, Problem, cluster, different, must_be_same, must_differ, same }
+import /test/support/graphs { sets_with_verdict }
 
 test "the lightest edge of a contradictory triangle is overruled" {
   found = cluster(3, [same(0, 1, 9), same(1, 2, 4), different(0, 2, 7)])
@@ -114,14 +115,12 @@ test "a move that would be cheaper isn't made if it breaks a must_differ" {
 }
 
 test "a verdict parts two sets of duplicates at their false match" {
-  sets = [(0, 1), (0, 2), (1, 2), (3, 4), (3, 5), (4, 5)].map(((a, b)) => same(a, b, 90))
-  found = cluster(6, sets + [same(0, 3, 95), must_differ(1, 5)])
+  found = cluster(6, sets_with_verdict())
   expect found.groups == [[0, 1, 2], [3, 4, 5]] and found.cost == 95
 }
 
 test "a verdict parts two sets though one has a match elsewhere that outweighs it" {
-  sets = [(0, 1), (0, 2), (1, 2), (3, 4), (3, 5), (4, 5)].map(((a, b)) => same(a, b, 50))
-  found = cluster(7, sets + [same(0, 3, 95), must_differ(1, 5), same(each(0..6), 6, 200)])
+  found = cluster(7, sets_with_verdict(weight: 50) + [same(each(0..6), 6, 200)])
   expect found.groups.size == 2 and found.cost == 95
 }
 

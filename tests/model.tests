@@ -1,7 +1,8 @@
 // Checks results against the rules, by slow and plain code that calls none of the package's.
 
-import evidence { Clustering, Edge, Judgment, Loop, cluster, different, same }
+import evidence { Clustering, Edge, Judgment, Loop, cluster }
 import random
+import /test/support/graphs { moving_hub, zipper }
 
 // What a judgment says, and what it costs to go against it. An absolute one has no price.
 pub data Meaning { is_same: Bool, price: Int? }
@@ -232,29 +233,13 @@ test "graphs with hubs keep the rules" (seed: u32) {
 // Node 0 is drawn to each run of five in turn, so it moves until it no longer wakes its neighbors.
 test "graphs with a hub that keeps moving keep the rules" {
   var rng = random.new(each(0..10))
-  var edges = noisy_edges(edit rng, 52).first_items(3) + [same(0, 1, 8)]
-  for i in 2..52 by 5 {
-    edges.extend([same(i + 2, i + 1, 3), same(i + 3, i, 6), same(i + 3, i + 1, 3)])
-    edges.extend([same(i + 3, i + 2, 6), same(i + 4, i + 2, 5), same(i + 4, i + 3, 3)])
-    edges.extend([different(i + 1, i, 7), different(i + 2, i, 1), different(i + 4, i, 4)])
-    edges.extend([different(0, i, 4), different(0, i + 1, 5), same(0, i + 2, 7), same(0, i + 3, 6)])
-    for node in i..i + 5 { edges.push(different(1, node, 9)) }
-  }
-
-  expect_rules(52, edges)
+  expect_rules(52, noisy_edges(edit rng, 52).first_items(3) + moving_hub.edges(copies: 10))
 }
 
 // Moves and joins take turns along this row, so the search goes on to move whole pieces of groups.
 test "graphs that take many rounds keep the rules" {
-  var rng = random.new(each(0..20)), edges = noisy_edges(edit rng, 60)
-  edges.truncate(4)
-  for i in 0..52 by 2 {
-    edges.extend([evidence.same(i, i + 1, 7), evidence.different(i, i + 4, 4)])
-    edges.extend([evidence.same(i + 1, i + 2, 6), evidence.different(i + 1, i + 5, 9)])
-    edges.extend([evidence.same(i + 1, i + 6, 8), evidence.different(i + 1, i + 7, 9)])
-  }
-
-  expect_rules(60, edges)
+  var rng = random.new(each(0..20))
+  expect_rules(60, noisy_edges(edit rng, 60).first_items(4) + zipper(60))
 }
 
 test "every graph of four nodes with these judgments keeps the rules" {

@@ -1,14 +1,9 @@
 // Reruns that were worked out by hand.
 
 import evidence {
-  Edge, IdProblem, Loop, Reclustering, cluster, different, must_be_same, must_differ, recluster,
-  same,
+  IdProblem, Loop, Reclustering, cluster, different, must_be_same, must_differ, recluster, same,
 }
-
-// A negative score says "different".
-fn scored(scores: [(Int, Int, Int)]) -> List<Edge> {
-  scores.map(((a, b, score)) => if score < 0 { different(a, b, -score) } else { same(a, b, score) })
-}
+import /test/support/graphs { scored_edges, sets_with_verdict, two_sets }
 
 // Each change as (node, from, to).
 fn changes(found: Reclustering) -> List<(Size, Int, Int)> {
@@ -97,8 +92,7 @@ test "an edge of weight 0 doesn't make two islands one" {
 }
 
 test "an old mistake that no single move mends doesn't stick" {
-  triangles = [(0, 1), (0, 2), (1, 2), (3, 4), (3, 5), (4, 5)].map(((a, b)) => same(a, b, 50))
-  found = recluster(6, triangles + [same(2, 3, 10), different(0, 5, 30)], [1, 1, 1, 1, 1, 1], 2)
+  found = recluster(6, two_sets(50) + [same(2, 3, 10), different(0, 5, 30)], [1, 1, 1, 1, 1, 1], 2)
   expect found.clustering.groups == [[0, 1, 2], [3, 4, 5]] and found.clustering.cost == 10
   expect found.ids == [1, 2] and found.next_id == 3
   expect changes(found) == [(3, 1, 2), (4, 1, 2), (5, 1, 2)]
@@ -277,7 +271,7 @@ test "the first master that isn't a node is refused, after bad ids and ahead of 
 }
 
 test "a result that's fed back with its edges reversed only changes to cost less" {
-  edges = scored([
+  edges = scored_edges([
     (0, 1, 4),
     (0, 3, 4),
     (0, 4, -3),
@@ -299,8 +293,8 @@ test "a result that's fed back with its edges reversed only changes to cost less
 }
 
 test "a gain elsewhere on their island doesn't spoil right groups" {
-  right = scored([(0, 1, -3), (0, 3, 7), (1, 2, -8), (1, 3, 8), (2, 3, 7)])
-  wrong = scored([(4, 5, 90), (6, 7, 90), (5, 6, 10), (4, 7, -50)])
+  right = scored_edges([(0, 1, -3), (0, 3, 7), (1, 2, -8), (1, 3, 8), (2, 3, 7)])
+  wrong = scored_edges([(4, 5, 90), (6, 7, 90), (5, 6, 10), (4, 7, -50)])
   found = recluster(8, right + wrong + [different(2, 4, 1)], [0, 1, 0, 0, 2, 2, 2, 2], 3)
   expect found.clustering.groups == [[0, 2, 3], [1], [4, 5], [6, 7]] and found.clustering.cost == 18
   expect found.ids == [0, 1, 2, 3] and found.next_id == 4
@@ -308,25 +302,20 @@ test "a gain elsewhere on their island doesn't spoil right groups" {
   expect found.created == [3] and retirements(found) == []
 }
 
-// Two sets of three from node `first` on, with a false match and a verdict between them.
-fn two_sets(first: Int, weight: Size, false_weight: Size) -> List<Edge> {
-  pairs = [(0, 1), (0, 2), (1, 2), (3, 4), (3, 5), (4, 5)]
-  pairs.map(((a, b)) => same(first + a, first + b, weight))
-    + [same(first, first + 3, false_weight), must_differ(first + 1, first + 5)]
-}
-
 test "a verdict parts two sets that were one group, or that had one record pushed out" {
-  found = recluster(6, two_sets(0, 90, 95), [0, 0, 0, 0, 0, 0], 1)
+  found = recluster(6, sets_with_verdict(), [0, 0, 0, 0, 0, 0], 1)
   expect found.clustering.groups == [[0, 1, 2], [3, 4, 5]] and found.clustering.cost == 95
   expect found.ids == [0, 1] and found.next_id == 2
   expect changes(found) == [(3, 0, 1), (4, 0, 1), (5, 0, 1)]
   expect found.created == [1] and retirements(found) == []
-  expect recluster(6, two_sets(0, 90, 95), [0, 0, 0, 0, 0, 1], 2)
+  expect recluster(6, sets_with_verdict(), [0, 0, 0, 0, 0, 1], 2)
     == Reclustering { ..found, changed: found.changed.first_items(2), created: [] }
 }
 
 test "a gain elsewhere on their island doesn't spoil groups that a verdict has parted" {
-  edges = two_sets(0, 90, 95) + two_sets(6, 900, 10) + [different(2, 8, 1)]
+  edges = sets_with_verdict()
+    + sets_with_verdict(weight: 900, false_weight: 10, first: 6)
+    + [different(2, 8, 1)]
   found = recluster(12, edges, [0, 0, 0, 1, 1, 1, 2, 2, 2, 2, 2, 3], 4)
   expect found.clustering.groups == [[0, 1, 2], [3, 4, 5], [6, 7, 8], [9, 10, 11]]
   expect found.clustering.cost == 105 and found.ids == [0, 1, 2, 3] and found.next_id == 4

@@ -3,6 +3,7 @@
 
 import evidence { Edge, cluster, different, must_differ, recluster, same }
 import random
+import /test/support/graphs { shuffle_graph }
 
 // Nodes and their edges. `set_of` has each node's set.
 data Planted { set_of: List<Size> = [], edges: List<Edge> = [] }
@@ -36,10 +37,7 @@ fn Planted.confuse(edit self, edit rng: random.Rng, a: [Size], b: [Size], false_
 // from a single group, and one from a group that has had a verdict's record pushed out.
 fn Planted.expect_found(self, edit rng: random.Rng, cost: Int) {
   node_count = @set_of.size
-  var numbers = List.filled_by(node_count, node => node)
-  rng.shuffle(edit numbers)
-  var edges = @edges.map(edge => Edge { ..edge, a: numbers[edge.a], b: numbers[edge.b] })
-  rng.shuffle(edit edges)
+  (numbers, edges) = shuffle_graph(edit rng, node_count, @edges)
 
   var pushed_out: List<Int?> = List.filled(node_count, some(0))
   for edge in edges.filter(edge => edge.judgment is :must_differ) {
