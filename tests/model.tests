@@ -1,8 +1,6 @@
 // Checks results against the rules, by slow and plain code that calls none of the package's.
 
-import evidence { Clustering, Edge, Judgment, Loop, cluster }
-import random
-import /test/support/graphs { moving_hub, zipper }
+import evidence { Clustering, Edge, Loop, cluster }
 
 // What a judgment says, and what it costs to go against it. An absolute one has no price.
 pub data Meaning { is_same: Bool, price: Int? }
@@ -113,7 +111,8 @@ fn expect_no_better_move(labels: [Size], edges: [Edge], cost: Int, is_moving: fn
   }
 }
 
-fn expect_rules(node_count: Size, edges: [Edge]) {
+// Makes a plain call, and checks its answer or its refusal.
+pub fn expect_rules(node_count: Size, edges: [Edge]) {
   // These labels keep nodes apart wherever that's allowed, so if they fail, all labels do.
   bundles = components(node_count, edges, edge => edge.judgment is :must_be_same)
   found = cluster(node_count, edges, max_loops: edges.size) catch problem {
@@ -162,116 +161,9 @@ pub fn expect_promises(node_count: Size, edges: [Edge], found: Clustering) {
   expect_loops(edges, found)
 }
 
-pub type Node = Int where 0 <= it < 6
-pub type Kind = same(u8) | different(u8) | must_be_same | must_differ
-
-pub fn drawn_edges(drawn: [(Node, Node, Kind)]) -> List<Edge> {
-  drawn.map(((a, b, kind)) => match kind {
-    :same(weight) => evidence.same(a, b, weight)
-    :different(weight) => evidence.different(a, b, weight)
-    :must_be_same => evidence.must_be_same(a, b)
-    :must_differ => evidence.must_differ(a, b)
-  })
-}
-
-test "generated edges keep the rules" (drawn: List<(Node, Node, Kind)>) {
-  expect_rules(6, drawn_edges(drawn))
-}
-
-// Generated lists are mostly refused or settled by greedy merges. These have few absolutes and a
-// lot of conflict, so that moves, splits and later joins all happen.
-pub fn noisy_edges(edit rng: random.Rng, node_count: Size) -> List<Edge> {
-  heaviest = [1, 3, 100][rng.below(3)]
-  List.filled_by(rng.below(6 * node_count), _ => {
-    (a, b) = (rng.below(node_count), rng.below(node_count))
-    match rng.below(40) {
-      0 => evidence.must_be_same(a, b)
-      1..=2 => evidence.must_differ(a, b)
-      3..=24 => evidence.same(a, b, rng.below(heaviest + 1))
-      else => evidence.different(a, b, rng.below(heaviest + 1))
-    }
-  })
-}
-
-test "noisy graphs keep the rules" (seed: u32) {
-  var rng = random.new(seed)
-  for node_count in [4, 9, 14, 20] { expect_rules(node_count, noisy_edges(edit rng, node_count)) }
-}
-
-// Sparse graphs have long chains, and several of different lengths between the same two nodes.
-fn sparse_edges(edit rng: random.Rng, node_count: Size, judgments: [Judgment]) -> List<Edge> {
-  List.filled_by(2 * node_count, _ => {
-    (a, distance) = (rng.below(node_count), 1 + rng.below(4))
-    Edge { a, b: (a + distance) % node_count, judgment: judgments[rng.below(judgments.size)] }
-  })
-}
-
-test "sparse graphs are explained by their shortest chains" (seed: u32) {
-  var rng = random.new(seed)
-  judgments: List<Judgment> = [:same(1), :same(9), :same(9), :must_be_same, :different(2), :same(0)]
-  expect_rules(18, sparse_edges(edit rng, 18, judgments + [:different(0), :different(20)]))
-}
-
-test "of many contradictions, the first is shown with its shortest chain" (seed: u32) {
-  var rng = random.new(seed)
-  judgments: List<Judgment> = [:must_be_same, :must_be_same, :must_be_same, :must_differ, :same(9)]
-  expect_rules(18, sparse_edges(edit rng, 18, judgments))
-}
-
-// A node with more than 32 links waits in another queue than the rest.
-test "graphs with hubs keep the rules" (seed: u32) {
-  var rng = random.new(seed), edges = noisy_edges(edit rng, 8)
-  for _ in 0..90 {
-    (hub, other, weight) = (rng.below(3) / 2, rng.below(8), rng.below(9))
-    judgment: Judgment = if rng.chance(0.5) { :same(weight) } else { :different(weight) }
-    edges.push(Edge { a: hub, b: other, judgment })
-  }
-
-  expect_rules(8, edges)
-}
-
-// Node 0 is drawn to each run of five in turn, so it moves until it no longer wakes its neighbors.
-test "graphs with a hub that keeps moving keep the rules" {
-  var rng = random.new(each(0..10))
-  expect_rules(52, noisy_edges(edit rng, 52).first_items(3) + moving_hub.edges(copies: 10))
-}
-
-// Moves and joins take turns along this row, so the search goes on to move whole pieces of groups.
-test "graphs that take many rounds keep the rules" {
-  var rng = random.new(each(0..20))
-  expect_rules(60, noisy_edges(edit rng, 60).first_items(4) + zipper(60))
-}
-
-test "every graph of four nodes with these judgments keeps the rules" {
-  set_time_limit(120s)
-  choices: List<Judgment> = [:same(2), :same(3), :different(4), :must_be_same, :must_differ]
-  pairs = [(0, 1), (0, 2), (0, 3), (1, 2), (1, 3), (2, 3)]
-  for code in 0..choices.size.pow(pairs.size) {
-    var edges = List<Edge>(), rest = code
-    for (a, b) in pairs {
-      edges.push(Edge { a, b, judgment: choices[rest % choices.size] })
-      rest /= choices.size
-    }
-
-    expect_rules(4, edges)
-  }
-}
-
-test "evidence that agrees with itself is never overruled" (labels: List<Node>, seed: u32) {
-  var rng = random.new(seed), edges = List<Edge>()
-  for _ in 0..3 * labels.size {
-    (a, b, weight) = (rng.below(labels.size), rng.below(labels.size), rng.below(9))
-    judgment: Judgment = if labels[a] == labels[b] { :same(weight) } else { :different(weight) }
-
-    edges.push(Edge { a, b, judgment })
-  }
-
-  expect cluster(labels.size, edges).overruled.is_empty()
-}
-
 // The least price of any labels that begin with these. Each new label is one more than any before
 // it, so that each grouping is tried once.
-fn least_price(edit labels: List<Size>, node_count: Size, edges: [Edge]) -> Int? {
+pub fn least_price(edit labels: List<Size>, node_count: Size, edges: [Edge]) -> Int? {
   if labels.size == node_count { return price(labels, edges) }
 
   var prices = List<Int>()
@@ -282,23 +174,4 @@ fn least_price(edit labels: List<Size>, node_count: Size, edges: [Edge]) -> Int?
   }
 
   prices.min()
-}
-
-// The rules would allow much worse answers than the search gives, so this holds it to its quality.
-test "nearly all small graphs get the cheapest groups there are" {
-  set_time_limit(120s)
-  var rng = random.new(7), solved = 0, cheapest = 0
-  while solved < 200 {
-    edges = noisy_edges(edit rng, 7)
-    var labels = List<Size>()
-    least = least_price(edit labels, 7, edges) else {
-      expect cluster(7, edges) fails :contradiction(_)
-      continue
-    }
-
-    solved += 1
-    if cluster(7, edges).cost == least { cheapest += 1 }
-  }
-
-  expect cheapest >= 190
 }
