@@ -1,7 +1,7 @@
 // Cases that were worked out by hand.
 
 import evidence { Loop, Problem, cluster, different, must_be_same, must_differ, same }
-import /test/support/graphs { sets_with_verdict }
+import /test/support/graphs { sets_with_verdict, two_sets }
 
 test "the lightest edge of a contradictory triangle is overruled" {
   found = cluster(3, [same(0, 1, 9), same(1, 2, 4), different(0, 2, 7)])
@@ -122,6 +122,12 @@ test "a verdict parts two sets of duplicates at their false match" {
 test "a verdict parts two sets though one has a match elsewhere that outweighs it" {
   found = cluster(7, sets_with_verdict(weight: 50) + [same(each(0..6), 6, 200)])
   expect found.groups.size == 2 and found.cost == 95
+}
+
+test "a verdict parts two sets though it's on a record that's only tied to one" {
+  found = cluster(7, two_sets(90) + [same(0, 3, 95), must_be_same(5, 6), must_differ(1, 6)])
+  expect found.groups == [[0, 1, 2], [3, 4, 5, 6]] and found.cost == 95
+  expect found.loops == [Loop { edge: 6, chain: [0, 8, 7, 4], nodes: [0, 1, 6, 5, 3] }]
 }
 
 // 0 and 4 are only connected through 1, which moves.

@@ -1,6 +1,6 @@
 // Which groups a rerun keeps and which it changes, worked out by hand.
 
-import evidence { Reclustering, different, must_be_same, must_differ, recluster, same }
+import evidence { Loop, Reclustering, different, must_be_same, must_differ, recluster, same }
 import /test/support/graphs { scored_edges, sets_with_verdict, two_sets }
 import ./reports { changes, retirements }
 
@@ -31,6 +31,22 @@ test "groups merge, and new records arrive" {
   expect found.ids == [5, 9] and found.next_id == 10
   expect changes(found) == [(0, 2, 5)]
   expect found.created == [9] and retirements(found) == [(2, 5)]
+}
+
+test "a new record that's tied to two old groups takes a node from one to the other" {
+  edges = [
+    same(0, 1, 9),
+    same(2, 3, 9),
+    different(1, 3, 20),
+    must_be_same(4, 0),
+    must_be_same(4, 2),
+  ]
+  found = recluster(5, edges, [5, 5, 3, 3, none], 6)
+  expect found.clustering.groups == [[0, 1, 2, 4], [3]] and found.clustering.cost == 9
+  expect found.clustering.loops == [Loop { edge: 1, chain: [4, 3, 0, 2], nodes: [2, 4, 0, 1, 3] }]
+  expect found.ids == [5, 3] and found.next_id == 6
+  expect changes(found) == [(2, 3, 5)]
+  expect found.created == [] and retirements(found) == []
 }
 
 test "an old mistake that no single move mends doesn't stick" {
@@ -129,4 +145,16 @@ test "a result that's fed back with its edges reversed only changes to cost less
 
   reversed = recluster(8, edges.reversed(), first.node_ids(), first.next_id)
   expect reversed.node_ids() == first.node_ids() or reversed.clustering.cost < first.clustering.cost
+}
+
+test "a rerun gives 100 loops unless it's asked for another number" {
+  edges = List.filled_by(101, at => different(0, 0, at + 1))
+  found = recluster(1, edges, [0], 1)
+  expect found.clustering.groups == [[0]] and found.clustering.cost == 5151
+  expect found.clustering.overruled == List.filled_by(101, at => at)
+  expect found.clustering.loops
+    == List.filled_by(100, at => Loop { edge: 100 - at, chain: [], nodes: [0] })
+  expect found.ids == [0] and found.next_id == 1
+  expect changes(found) == []
+  expect found.created == [] and retirements(found) == []
 }

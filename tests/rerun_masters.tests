@@ -1,6 +1,7 @@
 // How ids follow masters, worked out by hand.
 
-import evidence { Reclustering, must_differ, recluster, same }
+import evidence { Loop, Reclustering, must_differ, recluster, same }
+import /test/support/graphs { sets_with_verdict }
 import ./reports { changes, retirements }
 
 test "an id follows its master when a verdict parts it from its duplicates" {
@@ -11,6 +12,15 @@ test "an id follows its master when a verdict parts it from its duplicates" {
   expect changes(found) == [(0, 7, 10), (1, 7, 10)]
   expect found.created == [10] and retirements(found) == []
   expect recluster(3, edges, [7, 7, 7], 10, masters: []).ids == [7, 10]
+}
+
+test "of two sets that a verdict parts, the one with the master keeps the id" {
+  found = recluster(6, sets_with_verdict(), [0, 0, 0, 0, 0, 0], 1, masters: [5])
+  expect found.clustering.groups == [[0, 1, 2], [3, 4, 5]] and found.clustering.cost == 95
+  expect found.clustering.loops == [Loop { edge: 6, chain: [0, 7, 4], nodes: [0, 1, 5, 3] }]
+  expect found.ids == [1, 0] and found.next_id == 2
+  expect changes(found) == [(0, 0, 1), (1, 0, 1), (2, 0, 1)]
+  expect found.created == [1] and retirements(found) == []
 }
 
 fn rerun_merge(masters: [Int]) -> Reclustering {
@@ -67,6 +77,14 @@ test "of two parted masters that had one id, the first keeps it and the other is
 
   edges = [same(1, 2, 10), same(2, 3, 10), same(3, 4, 10)]
   expect recluster(5, edges, [1, 1, 6, 6, 7], 8, masters: [0, 1, 4]).ids == [1, 7]
+}
+
+test "a group that falls into three leaves its id to its first master" {
+  found = recluster(3, [], [4, 4, 4], 7, masters: [2, 1])
+  expect found.clustering.groups == [[0], [1], [2]] and found.clustering.cost == 0
+  expect found.ids == [7, 8, 4] and found.next_id == 9
+  expect changes(found) == [(0, 4, 7), (1, 4, 8)]
+  expect found.created == [7, 8] and retirements(found) == []
 }
 
 test "a master decides its retired id's successor, even if it didn't decide its group's id" {

@@ -1,6 +1,6 @@
 // What a rerun refuses, and in what order, worked out by hand.
 
-import evidence { IdProblem, Loop, must_be_same, must_differ, recluster, same }
+import evidence { Edge, IdProblem, Loop, must_be_same, must_differ, recluster, same }
 
 test "bad ids are refused in order, and ahead of a contradiction" {
   edges = [must_be_same(0, 1), must_differ(0, 1)]
@@ -36,6 +36,13 @@ test "the first master that isn't a node is refused, after bad ids and ahead of 
     chain: [0],
     nodes: [0, 1],
   })
+}
+
+test "a refusal has its chain, though no loops are asked for" {
+  ties: List<Edge> = [must_be_same(0, 1), must_be_same(1, 2)]
+  edges = ties + [must_differ(0, 3), must_differ(2, 0), must_differ(0, 1)]
+  expect recluster(4, edges, [0, 0, 1, 1], 2, max_loops: 0) fails :contradiction(shown)
+    and shown == Loop { edge: 3, chain: [1, 0], nodes: [2, 1, 0] }
 }
 
 test "the next unused id may reach the largest Int" {
