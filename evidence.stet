@@ -117,7 +117,7 @@ pub fn cluster(node_count: NodeCount, edges: [Edge], max_loops: Size = 100) -> C
 
   // Bad edges are always refused, and ahead of any contradiction.
   claim if succeeds or fails :contradiction(_) {
-    rules.is_light(edges) and every edge in edges { rules.has_ends_below(edge, node_count) }
+    rules.is_light(edges) and rules.are_in_range(edges, node_count)
   }
 
   claim if fails :contradiction(found) { rules.is_contradiction(edges, found) }
@@ -143,8 +143,7 @@ pub fn cluster(node_count: NodeCount, edges: [Edge], max_loops: Size = 100) -> C
 }
 
 fn describe(edges: [Edge], take group_of: List<Size>, max_loops: Size) -> Clustering {
-  proved require rules.is_light(edges),
-    every edge in edges { rules.has_ends_below(edge, group_of.size) }
+  proved require rules.is_light(edges), rules.are_in_range(edges, group_of.size)
   proved require partitions.is_numbered_below(group_of, group_of.size)
   proved require partitions.is_numbered_in_order(group_of), rules.is_permitted(edges, group_of)
   proved require rules.is_connected(edges, group_of), rules.no_join_helps(edges, group_of)
@@ -308,7 +307,7 @@ pub fn recluster(
   claim if fails :unknown_master(master) { rules.is_first_unknown(masters, node_count, master) }
 
   claim if succeeds or fails :contradiction(_) {
-    rules.is_light(edges) and every edge in edges { rules.has_ends_below(edge, node_count) }
+    rules.is_light(edges) and rules.are_in_range(edges, node_count)
   }
 
   claim if fails :contradiction(found) { rules.is_contradiction(edges, found) }
@@ -366,10 +365,7 @@ fn check_ids(node_count: NodeCount, earlier: [Int?], next_id: Int) fails IdProbl
 
 // Each sum that the search makes counts an edge at most once, so none overflows if the total fits.
 fn check_edges(node_count: NodeCount, edges: [Edge]) fails Problem {
-  claim if succeeds {
-    every edge in edges { rules.has_ends_below(edge, node_count) }
-  }
-
+  claim if succeeds { rules.are_in_range(edges, node_count) }
   claim if succeeds { rules.is_light(edges) }
   claim never panics
 

@@ -3,7 +3,7 @@
 
 import ./evidence { Clustering, Edge, Loop, NodeCount, Problem, cluster, recluster }
 import ./src/rules {
-  are_nodes, count_different, goes_against, has_ends_below, is_contradiction, is_contradictory,
+  are_in_range, are_nodes, count_different, goes_against, is_contradiction, is_contradictory,
   is_light, is_permitted, is_walk, says_different, says_same,
 }
 
@@ -11,7 +11,7 @@ import ./src/rules {
 // absolutes. Otherwise it's refused for a contradiction.
 pub fn cluster_valid_edges(node_count: NodeCount, edges: [Edge], max_loops: Size) -> Clustering
     fails Problem {
-  proved require is_light(edges), every edge in edges { has_ends_below(edge, node_count) }
+  proved require is_light(edges), are_in_range(edges, node_count)
   claim terminates
   claim never panics
   claim succeeds == any group_of: List<Size> {

@@ -11,13 +11,13 @@ import ./partitions {
   is_finest, is_numbered_below, is_numbered_in_order, keeps_apart, keeps_together, leaves,
 }
 import ./rules {
-  are_tied, cost_of, cuts_no_tie, goes_against, has_ends_below, is_connected, is_contradiction,
+  are_in_range, are_tied, cost_of, cuts_no_tie, goes_against, is_connected, is_contradiction,
   is_permitted, move_helps, moves_only_tied, no_move_helps, no_tied_move_helps,
 }
 
 // Returns each node's bundle.
 pub fn bundle_nodes(node_count: NodeCount, edges: [Edge]) -> List<Size> {
-  proved require every edge in edges { has_ends_below(edge, node_count) }
+  proved require are_in_range(edges, node_count)
   claim never panics
   claim result.size == node_count and is_numbered_below(result, node_count)
   claim is_numbered_in_order(result)
@@ -32,7 +32,7 @@ fn is_tie(edge: Edge) -> Bool { edge.judgment is :must_be_same }
 
 // Finds the first must_differ edge that's inside a bundle, and the chain that ties its ends.
 pub fn find_contradiction(edges: [Edge], bundle_of: [Size]) -> Loop? {
-  proved require every edge in edges { has_ends_below(edge, bundle_of.size) }
+  proved require are_in_range(edges, bundle_of.size)
   proved require keeps_together(edges, is_tie, bundle_of), is_finest(edges, is_tie, bundle_of)
   claim never panics
   claim if result is some(found) { is_contradiction(edges, found) }

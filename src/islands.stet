@@ -9,11 +9,10 @@ import ./partitions {
   is_numbered_in_order,
 }
 import ./rules {
-  are_tied, cost_in, cuts_no_evidence, has_one_label, is_island, price_of, cost_of,
-  cuts_no_group_edge, cuts_no_tie, goes_against, has_ends_below, has_same_groups_in, is_connected,
-  is_cut_off, is_evidence, is_in, is_light, is_permitted, is_settled, is_together, join_helps,
-  joined, moves_only_tied, no_join_helps, no_tied_move_helps, refines, respects, says_same,
-  total_weight,
+  are_in_range, are_tied, cost_in, cuts_no_evidence, has_one_label, is_island, price_of, cost_of,
+  cuts_no_group_edge, cuts_no_tie, goes_against, has_same_groups_in, is_connected, is_cut_off,
+  is_evidence, is_in, is_light, is_permitted, is_settled, is_together, join_helps, joined,
+  moves_only_tied, no_join_helps, no_tied_move_helps, refines, respects, says_same, total_weight,
 }
 
 // Each island keeps the groups of `kept`, unless those of `offered` cost strictly less there.
@@ -23,7 +22,7 @@ pub fn keep_unless_cheaper(
   kept: [Size],
   offered: [Size],
 ) -> List<Size> {
-  proved require is_light(edges), every edge in edges { has_ends_below(edge, node_count) }
+  proved require is_light(edges), are_in_range(edges, node_count)
   proved require kept.size == node_count,
     is_numbered_below(kept, node_count),
     is_settled(edges, kept)
@@ -71,7 +70,7 @@ pub fn keep_unless_cheaper(
 
 // Returns each node's island.
 fn find_islands(node_count: NodeCount, edges: [Edge]) -> List<Size> {
-  proved require every edge in edges { has_ends_below(edge, node_count) }
+  proved require are_in_range(edges, node_count)
 
   // So a claim about every island leaves out no node.
   claim every number in result {
@@ -83,7 +82,7 @@ fn find_islands(node_count: NodeCount, edges: [Edge]) -> List<Size> {
 
 // An edge counts toward the part that its first end is in.
 pub fn cost_by_part(edges: [Edge], part_of: [Size], group_of: [Size]) -> List<Int> {
-  proved require is_light(edges), every edge in edges { has_ends_below(edge, group_of.size) }
+  proved require is_light(edges), are_in_range(edges, group_of.size)
   proved require part_of.size == group_of.size, is_numbered_below(part_of, 1 << 32)
   claim never panics
   claim is_numbered_below(part_of, result.size)
@@ -111,7 +110,7 @@ pub fn mix(
   first: [Size],
   second: [Size],
 ) -> List<Size> {
-  proved require every edge in edges { has_ends_below(edge, node_count) }
+  proved require are_in_range(edges, node_count)
   proved require marked.size == node_count, respects(first, marked), respects(second, marked)
   proved require first.size == node_count,
     is_numbered_below(first, node_count),

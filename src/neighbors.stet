@@ -2,7 +2,7 @@
 // and only one between any two nodes.
 
 import ./judgments { Edge }
-import ./rules { connects, goes_against, has_ends_below, says_different, says_same }
+import ./rules { are_in_range, connects, goes_against, says_different, says_same }
 
 // Which edges to follow: just the must_be_same ones, or all that the groups agree with.
 pub type Usable = ties | upheld
@@ -18,13 +18,13 @@ pub type Neighbors {
   lists: List<List<Neighbor>>,
 }
   claim @lists.size == @group_of.size
-  claim every edge in @edges { has_ends_below(edge, @group_of.size) }
+  claim are_in_range(@edges, @group_of.size)
   claim every node, own in @lists {
     is_by_group(own) and lists_neighbors(own, node, @edges, @group_of, @usable)
   }
 
 pub fn Neighbors.new(edges: [Edge], group_of: [Size], usable: Usable) -> Neighbors {
-  proved require every edge in edges { has_ends_below(edge, group_of.size) }
+  proved require are_in_range(edges, group_of.size)
   claim never panics
   claim result.edges == edges and result.group_of == group_of and result.usable == usable
 
@@ -59,7 +59,7 @@ pub fn Neighbors.in_group(self, node: Size, group: Size) -> [Neighbor] {
 }
 
 fn list_both_ends(edges: [Edge], group_of: [Size], usable: Usable) -> List<List<Neighbor>> {
-  proved require every edge in edges { has_ends_below(edge, group_of.size) }
+  proved require are_in_range(edges, group_of.size)
   claim never panics
   claim result.size == group_of.size
   claim every node, own in result { lists_neighbors(own, node, edges, group_of, usable) }

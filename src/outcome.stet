@@ -3,7 +3,7 @@
 import ./judgments { Edge }
 import ./partitions { is_numbered_in_order }
 import ./rules {
-  are_in_order, cost_of, has_ends_below, is_light, lists_members, lists_overruled, total_weight,
+  are_in_range, are_in_order, cost_of, is_light, lists_members, lists_overruled, total_weight,
   weight_of,
 }
 
@@ -11,7 +11,7 @@ pub data Overruled { edges: List<Size>, cost: Int }
 
 // Returns the positions of the edges that the groups contradict, in order, and their total weight.
 pub fn find_overruled(edges: [Edge], group_of: [Size]) -> Overruled {
-  proved require is_light(edges), every edge in edges { has_ends_below(edge, group_of.size) }
+  proved require is_light(edges), are_in_range(edges, group_of.size)
   claim never panics
   claim lists_overruled(result.edges, edges, group_of)
   claim result.cost == cost_of(edges, group_of)

@@ -5,8 +5,9 @@ part proofs/partitions
 import graph { UnionFind }
 import ./judgments { Edge }
 import ./rules {
-  cost_of, cuts_no_group_edge, goes_against, has_ends_below, is_connected, is_permitted,
-  is_together, join_helps, joined, no_join_helps, refines, says_same, total_weight, weight_of,
+  are_in_range, cost_of, cuts_no_group_edge, goes_against, has_ends_below, is_connected,
+  is_permitted, is_together, join_helps, joined, no_join_helps, refines, says_same, total_weight,
+  weight_of,
 }
 
 // A UnionFind keeps its nodes in 32 bits.
@@ -40,7 +41,7 @@ pub fn number_sets(sets: UnionFind, node_count: NodeCount) -> List<Size> {
 
 // Groups the nodes that are connected by edges that pass `connects`.
 pub fn connect(node_count: NodeCount, edges: [Edge], connects: fn(Edge) -> Bool) -> List<Size> {
-  proved require every edge in edges { has_ends_below(edge, node_count) }
+  proved require are_in_range(edges, node_count)
   claim never panics
   claim result.size == node_count and is_numbered_below(result, node_count)
   claim is_numbered_in_order(result)
@@ -91,7 +92,7 @@ pub fn count_groups(group_of: [Size]) -> Int {
 
 // Returns the edges of the graph whose nodes are the groups. Those inside a group are left out.
 pub fn contract(edges: [Edge], group_of: [Size]) -> List<Edge> {
-  proved require every edge in edges { has_ends_below(edge, group_of.size) }
+  proved require are_in_range(edges, group_of.size)
   claim never panics
   claim result == contracted(edges, group_of) and total_weight(result) <= total_weight(edges)
   claim is_contracted(result, count_groups(group_of))

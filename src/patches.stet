@@ -10,7 +10,7 @@ import ./partitions {
 }
 import ./progress { improves, improves_in }
 import ./rules {
-  cost_in, cost_of, edges_inside, goes_against, has_ends_below, has_same_groups_in, is_connected,
+  are_in_range, cost_in, cost_of, edges_inside, goes_against, has_same_groups_in, is_connected,
   is_cut_off, is_in, is_light, is_permitted, is_together, no_region_costs_more, price_of, refines,
   respects, cuts_no_group_edge,
 }
@@ -23,7 +23,7 @@ pub fn take_cheaper_patches(
   kept: [Size],
   offered: [Size],
 ) -> List<Size>? {
-  proved require is_light(edges), every edge in edges { has_ends_below(edge, node_count) }
+  proved require is_light(edges), are_in_range(edges, node_count)
   proved require kept.size == node_count,
     is_numbered_below(kept, node_count),
     is_connected(edges, kept)
@@ -59,7 +59,7 @@ pub fn take_cheaper_patches(
 
 // Returns each node's patch.
 fn find_patches(node_count: NodeCount, edges: [Edge], first: [Size], second: [Size]) -> List<Size> {
-  proved require every edge in edges { has_ends_below(edge, node_count) }
+  proved require are_in_range(edges, node_count)
   proved require first.size == node_count, is_connected(edges, first)
   proved require second.size == node_count, is_connected(edges, second)
   claim never panics
@@ -82,7 +82,7 @@ fn find_patches(node_count: NodeCount, edges: [Edge], first: [Size], second: [Si
 
 // Returns whether each node's patch should take the offer.
 fn choose_patches(edges: [Edge], patch_of: [Size], kept: [Size], offered: [Size]) -> List<Bool> {
-  proved require is_light(edges), every edge in edges { has_ends_below(edge, patch_of.size) }
+  proved require is_light(edges), are_in_range(edges, patch_of.size)
   proved require kept.size == patch_of.size, offered.size == patch_of.size
   proved require is_numbered_below(patch_of, 1 << 32)
   claim never panics

@@ -6,7 +6,7 @@ import ./islands { groups_stay_inside }
 import ./judgments { Edge }
 import ./partitions { alone, contracted, is_composed }
 import ./rules {
-  cost_in, cost_of, has_ends_below, is_connected, is_cut_off, is_in, joined, price_of, respects,
+  are_in_range, cost_in, cost_of, is_connected, is_cut_off, is_in, joined, price_of, respects,
 }
 
 pub spec fn pays_same_in(edges: [Edge], region: [Bool], before: [Size], after: [Size]) -> Bool {
@@ -80,7 +80,7 @@ proof fn saving_is_all_inside(edges: [Edge], region: [Bool], before: [Size], aft
 pub proof fn good_join_improves(edges: [Edge], group_of: [Size], kept: Size, absorbed: Size) {
   spec after = joined(group_of, kept, absorbed)
 
-  require group_of.size <= 1 << 32, every edge in edges { has_ends_below(edge, group_of.size) }
+  require group_of.size <= 1 << 32, are_in_range(edges, group_of.size)
   require is_connected(edges, group_of), cost_of(edges, after) < cost_of(edges, group_of)
 
   claim improves(edges, group_of, after)
@@ -104,7 +104,7 @@ pub proof fn expansion_improves(
   before: [Size],
   after: [Size],
 ) {
-  require part_of.size <= 1 << 32, every edge in edges { has_ends_below(edge, part_of.size) }
+  require part_of.size <= 1 << 32, are_in_range(edges, part_of.size)
   require parts_before.size <= 1 << 32, is_connected(edges, part_of)
   require is_composed(before, part_of, parts_before), is_composed(after, part_of, parts_after)
   require improves(contracted(edges, part_of), parts_before, parts_after)
@@ -133,7 +133,7 @@ proof fn contraction_keeps_savings(
 ) {
   spec between = contracted(edges, part_of)
 
-  require is_cut_off(edges, region), every edge in edges { has_ends_below(edge, part_of.size) }
+  require is_cut_off(edges, region), are_in_range(edges, part_of.size)
   require is_composed(before, part_of, parts_before), is_composed(after, part_of, parts_after)
   require every node, part in part_of { is_in(parts, part) == is_in(region, node) }
 

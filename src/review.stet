@@ -11,7 +11,7 @@ import ./judgments { Edge }
 import ./neighbors { Neighbors }
 import ./partitions { is_between }
 import ./rules {
-  count_different, explains_overruling, goes_against, has_ends_below, is_ascending, is_connected,
+  are_in_range, count_different, explains_overruling, goes_against, is_ascending, is_connected,
   is_permitted, is_walk, joined, lists_heaviest, no_join_helps, outranks, refines, says_different,
   says_same,
 }
@@ -24,7 +24,7 @@ pub fn find_loops(
   max_loops: Size,
 ) -> List<Loop> {
   proved require every at in overruled { at < edges.size and goes_against(group_of, edges[at]) }
-  proved require every edge in edges { has_ends_below(edge, group_of.size) }
+  proved require are_in_range(edges, group_of.size)
   proved require is_ascending(overruled)
   proved require is_permitted(edges, group_of),
     is_connected(edges, group_of),

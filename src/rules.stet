@@ -9,6 +9,11 @@ pub spec fn has_ends_below(edge: Edge, node_count: Int) -> Bool {
   0 <= edge.a < node_count and 0 <= edge.b < node_count
 }
 
+// Both ends of every edge are nodes.
+pub spec fn are_in_range(edges: [Edge], node_count: Int) -> Bool {
+  every edge in edges { has_ends_below(edge, node_count) }
+}
+
 pub spec fn is_together(edge: Edge, group_of: [Size]) -> Bool {
   group_of.get(edge.a) == group_of.get(edge.b)
 }

@@ -13,16 +13,15 @@ import ./partitions {
 import ./patches { take_cheaper_patches }
 import ./progress { expansion_improves, improves, improves_in, pays_same_in }
 import ./rules {
-  changes_for_a_reason, cost_in, cuts_no_tie, has_same_groups_in, is_cut_off, is_in, is_island,
-  is_permitted_in, is_start, refines, has_ends_below, is_connected, is_light, is_permitted,
-  is_settled, cost_of, no_island_costs_more, no_region_costs_more,
+  are_in_range, changes_for_a_reason, cost_in, cuts_no_tie, has_same_groups_in, is_cut_off, is_in,
+  is_island, is_permitted_in, is_start, refines, is_connected, is_light, is_permitted, is_settled,
+  cost_of, no_island_costs_more, no_region_costs_more,
 }
 import ./search { search_from }
 
 // Splits each earlier group into its connected pieces, and leaves each new node alone.
 pub fn find_start(node_count: NodeCount, edges: [Edge], earlier: [Int?]) -> List<Size> {
-  proved require earlier.size == node_count,
-    every edge in edges { has_ends_below(edge, node_count) }
+  proved require earlier.size == node_count, are_in_range(edges, node_count)
   claim never panics
   claim result.size == node_count and is_numbered_below(result, node_count)
   claim is_connected(edges, result) and is_start(edges, earlier, result)
@@ -37,7 +36,7 @@ pub fn find_start(node_count: NodeCount, edges: [Edge], earlier: [Int?]) -> List
 // Mends the start where it violates an absolute judgment, and then moves and joins while that
 // helps.
 pub fn resume(node_count: NodeCount, edges: [Edge], start: [Size]) -> List<Size> {
-  proved require is_light(edges), every edge in edges { has_ends_below(edge, node_count) }
+  proved require is_light(edges), are_in_range(edges, node_count)
   proved require any group_of: List<Size> { is_permitted(edges, group_of) }
   proved require start.size == node_count, is_numbered_below(start, node_count)
   proved require is_connected(edges, start)
@@ -83,7 +82,7 @@ pub fn restore_start(
   start: [Size],
   take group_of: List<Size>,
 ) -> List<Size> {
-  proved require is_light(edges), every edge in edges { has_ends_below(edge, node_count) }
+  proved require is_light(edges), are_in_range(edges, node_count)
   proved require start.size == node_count,
     is_numbered_below(start, node_count),
     is_connected(edges, start)

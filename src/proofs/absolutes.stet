@@ -8,7 +8,7 @@ pub proof fn bundles_keep_absolutes(
   group_of_bundle: [Size],
   group_of: [Size],
 ) {
-  require every edge in edges { has_ends_below(edge, bundle_of.size) }
+  require are_in_range(edges, bundle_of.size)
   require is_composed(group_of, bundle_of, group_of_bundle)
   require keeps_together(edges, is_tie, bundle_of), keeps_apart(edges, bundle_of)
   require keeps_apart(contracted(edges, bundle_of), group_of_bundle)
@@ -23,7 +23,7 @@ pub proof fn settled_bundles_settle_nodes(
   group_of_bundle: [Size],
   group_of: [Size],
 ) {
-  require every edge in edges { has_ends_below(edge, bundle_of.size) }
+  require are_in_range(edges, bundle_of.size)
   require only_tied_nodes_share(edges, bundle_of), is_composed(group_of, bundle_of, group_of_bundle)
   require is_permitted(edges, group_of),
     no_move_helps(contracted(edges, bundle_of), group_of_bundle)
@@ -59,7 +59,7 @@ pub proof fn settled_bundles_settle_ties(
   group_of_bundle: [Size],
   group_of: [Size],
 ) {
-  require every edge in edges { has_ends_below(edge, bundle_of.size) }
+  require are_in_range(edges, bundle_of.size)
   require keeps_together(edges, is_tie, bundle_of), is_finest(edges, is_tie, bundle_of)
   require is_composed(group_of, bundle_of, group_of_bundle)
   require no_move_helps(contracted(edges, bundle_of), group_of_bundle)

@@ -17,7 +17,7 @@ spec fn mixed_labels(marked: [Bool], first: [Size], second: [Size]) -> [Size] {
 
 // Labels that cut none of the edges that hold a region's groups together cut none of those groups.
 pub proof fn group_stays_whole(edges: [Edge], region: [Bool], group_of: [Size], labels: [Size]) {
-  require group_of.size <= 1 << 32, every edge in edges { has_ends_below(edge, group_of.size) }
+  require group_of.size <= 1 << 32, are_in_range(edges, group_of.size)
   require respects(group_of, region), is_connected(edges, group_of), labels.size == group_of.size
   require every edge in edges {
     if is_in(region, edge.a) and says_same(edge) and is_together(edge, group_of) {
@@ -42,7 +42,7 @@ pub spec fn sides(region: [Bool], node_count: Size) -> [Size] {
 }
 
 pub proof fn groups_stay_inside(edges: [Edge], region: [Bool], group_of: [Size]) {
-  require group_of.size <= 1 << 32, every edge in edges { has_ends_below(edge, group_of.size) }
+  require group_of.size <= 1 << 32, are_in_range(edges, group_of.size)
   require is_cut_off(edges, region), is_connected(edges, group_of)
   claim respects(group_of, region)
 
@@ -52,7 +52,7 @@ pub proof fn groups_stay_inside(edges: [Edge], region: [Bool], group_of: [Size])
 // In this region, `mixed` has the groups of `source`, which are settled.
 spec fn copies(edges: [Edge], region: [Bool], mixed: [Size], source: [Size]) -> Bool {
   mixed.size <= 1 << 32
-    and (every edge in edges { has_ends_below(edge, mixed.size) })
+    and are_in_range(edges, mixed.size)
     and is_cut_off(edges, region)
     and has_same_groups_in(region, mixed, source)
     and is_numbered_below(source, source.size)
@@ -208,7 +208,7 @@ spec fn has_number(island: [Bool], island_of: [Size], number: Int) -> Bool {
 }
 
 proof fn island_has_a_number(edges: [Edge], island: [Bool], island_of: List<Size>, node: Int) {
-  require island_of.size <= 1 << 32, every edge in edges { has_ends_below(edge, island_of.size) }
+  require island_of.size <= 1 << 32, are_in_range(edges, island_of.size)
   require is_island(edges, island, island_of.size), is_in(island, node)
   require cuts_no_evidence(edges, island_of)
   require every labels: List<Size> {
@@ -237,7 +237,6 @@ pub proof fn same_groups_cost_the_same(
   first: [Size],
   second: [Size],
 ) {
-  require has_same_groups_in(region, first, second),
-    every edge in edges { has_ends_below(edge, first.size) }
+  require has_same_groups_in(region, first, second), are_in_range(edges, first.size)
   claim cost_in(edges, region, first) == cost_in(edges, region, second)
 }

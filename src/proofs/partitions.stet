@@ -8,7 +8,7 @@ pub proof fn expansion_keeps_apart(
   group_of_part: [Size],
   group_of: [Size],
 ) {
-  require every edge in edges { has_ends_below(edge, part_of.size) }
+  require are_in_range(edges, part_of.size)
   require is_composed(group_of, part_of, group_of_part)
   require keeps_apart(edges, part_of), keeps_apart(contracted(edges, part_of), group_of_part)
   claim keeps_apart(edges, group_of)
@@ -31,7 +31,7 @@ pub proof fn contraction_keeps_cost(
   group_of_part: [Size],
   group_of: [Size],
 ) {
-  require every edge in edges { has_ends_below(edge, part_of.size) }
+  require are_in_range(edges, part_of.size)
   require is_composed(group_of, part_of, group_of_part)
   claim cost_of(edges, group_of)
     == cost_of(contracted(edges, part_of), group_of_part) + cost_inside(edges, part_of)
@@ -47,7 +47,7 @@ pub proof fn contraction_keeps_permission(
   group_of_part: [Size],
   group_of: [Size],
 ) {
-  require every edge in edges { has_ends_below(edge, part_of.size) }
+  require are_in_range(edges, part_of.size)
   require is_composed(group_of, part_of, group_of_part)
   claim if is_permitted(edges, group_of) { is_permitted(contracted(edges, part_of), group_of_part) }
 
@@ -63,7 +63,7 @@ pub proof fn expansion_leaves_no_join(
   group_of_part: [Size],
   group_of: [Size],
 ) {
-  require every edge in edges { has_ends_below(edge, part_of.size) }
+  require are_in_range(edges, part_of.size)
   require is_composed(group_of, part_of, group_of_part)
   require no_join_helps(contracted(edges, part_of), group_of_part)
   claim no_join_helps(edges, group_of)
@@ -88,7 +88,7 @@ pub proof fn expansion_adds_no_cost(
 ) {
   spec between = contracted(edges, part_of)
 
-  require every edge in edges { has_ends_below(edge, part_of.size) }
+  require are_in_range(edges, part_of.size)
   require is_composed(group_of, part_of, group_of_part), group_of_part.size <= 1 << 32
   require cost_of(between, group_of_part) <= cost_of(between, alone(group_of_part.size))
 
@@ -104,7 +104,7 @@ pub proof fn expansion_is_connected(
   group_of_part: [Size],
   group_of: [Size],
 ) {
-  require every edge in edges { has_ends_below(edge, part_of.size) }
+  require are_in_range(edges, part_of.size)
   require is_composed(group_of, part_of, group_of_part), group_of_part.size <= 1 << 32
   require is_connected(edges, part_of), is_connected(contracted(edges, part_of), group_of_part)
   claim is_connected(edges, group_of)
@@ -130,7 +130,7 @@ proof fn contraction_cuts_no_edge(
   part_labels: [Size],
   labels: [Size],
 ) {
-  require every edge in edges { has_ends_below(edge, part_of.size) }
+  require are_in_range(edges, part_of.size)
   require is_composed(group_of, part_of, group_of_part), is_composed(labels, part_of, part_labels)
   require cuts_no_group_edge(edges, group_of, labels), part_labels.size == group_of_part.size
   claim cuts_no_group_edge(contracted(edges, part_of), group_of_part, part_labels)

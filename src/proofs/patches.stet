@@ -88,7 +88,7 @@ proof fn region_saves(
   before: [Size],
   after: [Size],
 ) {
-  require every edge in edges { has_ends_below(edge, patch_of.size) }
+  require are_in_range(edges, patch_of.size)
   require is_numbered_below(patch_of, patch_of.size), respects(patch_of, region)
   require every node, patch in patch_of {
     if is_in(region, node) { saving_on(edges, patch_of, patch, before, after) >= 0 }
@@ -105,7 +105,7 @@ proof fn region_saves(
 
 // Both groupings part the ends of an edge that leads out of the region.
 proof fn only_inside_differs(edges: [Edge], region: [Bool], first: [Size], second: [Size]) {
-  require first.size == second.size, every edge in edges { has_ends_below(edge, first.size) }
+  require first.size == second.size, are_in_range(edges, first.size)
   require respects(first, region), respects(second, region)
 
   spec inside = edges_inside(edges, region)
@@ -124,7 +124,7 @@ proof fn no_patch_means_no_region(
   offered: [Size],
   takes_offer: [Bool],
 ) {
-  require every edge in edges { has_ends_below(edge, patch_of.size) }
+  require are_in_range(edges, patch_of.size)
   require are_patches(edges, patch_of, kept, offered),
     is_choice(takes_offer, edges, patch_of, kept, offered)
   require not takes_offer.has(true)
@@ -157,7 +157,7 @@ proof fn cheaper_patches_improve(
   takes_offer: [Bool],
   mixed: [Size],
 ) {
-  require patch_of.size <= 1 << 32, every edge in edges { has_ends_below(edge, patch_of.size) }
+  require patch_of.size <= 1 << 32, are_in_range(edges, patch_of.size)
   require are_patches(edges, patch_of, kept, offered),
     is_choice(takes_offer, edges, patch_of, kept, offered)
   require takes_offer.has(true)

@@ -7,7 +7,7 @@ proof fn chain_crosses_once(near: Neighbors, chain: [Size], nodes: [Size], steps
   spec edges = near.edges
   spec group_of = near.group_of
 
-  require every edge in edges { has_ends_below(edge, group_of.size) }
+  require are_in_range(edges, group_of.size)
   require near.usable is :upheld, is_walk(edges, chain, nodes), 0 <= steps <= chain.size
   require every i, at in chain { may_step(near, nodes[0], edges[at], nodes[i], nodes[i + 1]) }
 
@@ -23,7 +23,7 @@ proof fn nothing_bars_an_explanation(near: Neighbors, overruled: Edge) {
   spec edges = near.edges
   spec group_of = near.group_of
 
-  require every edge in edges { has_ends_below(edge, group_of.size) }
+  require are_in_range(edges, group_of.size)
   require near.usable is :upheld, edges.has(overruled), goes_against(group_of, overruled)
   require is_permitted(edges, group_of),
     is_connected(edges, group_of),
@@ -42,7 +42,7 @@ proof fn nothing_bars_an_explanation(near: Neighbors, overruled: Edge) {
 
 // Two groups with a "same" edge between them also have a "different" one, or a join would help.
 proof fn parted_groups_are_opposed(edges: [Edge], group_of: [Size], parted: Edge) {
-  require every edge in edges { has_ends_below(edge, group_of.size) }
+  require are_in_range(edges, group_of.size)
   require edges.has(parted), says_same(parted), goes_against(group_of, parted)
   require is_permitted(edges, group_of), no_join_helps(edges, group_of)
 

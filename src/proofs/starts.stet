@@ -14,7 +14,7 @@ proof fn mending_spares_region(
 ) {
   spec between = contracted(edges, bundle_of)
 
-  require start.size <= 1 << 32, every edge in edges { has_ends_below(edge, start.size) }
+  require start.size <= 1 << 32, are_in_range(edges, start.size)
   require is_cut_off(edges, region),
     is_permitted_in(edges, region, start),
     is_connected(edges, start)
@@ -65,8 +65,7 @@ proof fn contraction_adds_no_bar(
 }
 
 proof fn improvement_is_a_reason(edges: [Edge], start: [Size], mended: [Size], group_of: [Size]) {
-  require start.size == group_of.size <= 1 << 32,
-    every edge in edges { has_ends_below(edge, start.size) }
+  require start.size == group_of.size <= 1 << 32, are_in_range(edges, start.size)
   require is_connected(edges, start), is_connected(edges, group_of), is_permitted(edges, group_of)
   require progress.improves(edges, mended, group_of)
   require every region: List<Bool> {
@@ -96,8 +95,7 @@ proof fn same_prices_mean_same_groups(
   first: [Size],
   second: [Size],
 ) {
-  require first.size == second.size <= 1 << 32,
-    every edge in edges { has_ends_below(edge, first.size) }
+  require first.size == second.size <= 1 << 32, are_in_range(edges, first.size)
   require is_cut_off(edges, region), pays_same_in(edges, region, first, second)
   require is_permitted_in(edges, region, first), is_connected(edges, first)
   require is_permitted_in(edges, region, second), is_connected(edges, second)
@@ -128,7 +126,7 @@ pub proof fn cheaper_islands_have_a_reason(
 }
 
 proof fn improvement_adds_no_cost(edges: [Edge], before: [Size], after: [Size]) {
-  require every edge in edges { has_ends_below(edge, before.size) }
+  require are_in_range(edges, before.size)
   require improves(edges, before, after)
   claim cost_of(edges, after) <= cost_of(edges, before)
   claim no_island_costs_more(edges, after, before)
@@ -146,7 +144,7 @@ proof fn improvement_adds_no_cost(edges: [Edge], before: [Size], after: [Size]) 
 proof fn improvement_keeps_reasons(edges: [Edge], start: [Size], before: [Size], after: [Size]) {
   require start.size == before.size == after.size,
     start.size <= 1 << 32,
-    every edge in edges { has_ends_below(edge, start.size) }
+    are_in_range(edges, start.size)
   require is_connected(edges, before), is_permitted(edges, before)
   require is_connected(edges, after), is_permitted(edges, after)
   require changes_for_a_reason(edges, start, before), improves(edges, before, after)
@@ -173,7 +171,7 @@ proof fn unmended_start_improves(edges: [Edge], start: [Size], mended: [Size], g
     }
   }
 
-  require every edge in edges { has_ends_below(edge, start.size) }
+  require are_in_range(edges, start.size)
 
   claim if is_permitted(edges, start) { improves(edges, start, group_of) }
 }
