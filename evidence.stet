@@ -6,8 +6,8 @@
 pub module
 
 import ./src/absolutes {
-  bundle_nodes, bundles_keep_absolutes, find_contradiction, settled_bundles_settle_nodes,
-  settled_bundles_settle_ties,
+  bundle_nodes, bundles_keep_absolutes, find_contradiction, settled_bundles_settle_ties,
+  tied_moves_cover_single_ones,
 }
 import ./src/chains
 import ./src/ids { assign_ids, find_changes, find_retired, master_overlaps, rank_overlaps }
@@ -134,7 +134,6 @@ pub fn cluster(node_count: NodeCount, edges: [Edge], max_loops: Size = 100) -> C
   group_of_bundle = search(count_groups(bundle_of), contract(edges, bundle_of))
   group_of = compose(bundle_of, group_of_bundle)
   proof bundles_keep_absolutes(edges, bundle_of, group_of_bundle, group_of)
-  proof settled_bundles_settle_nodes(edges, bundle_of, group_of_bundle, group_of)
   proof settled_bundles_settle_ties(edges, bundle_of, group_of_bundle, group_of)
   proof expansion_is_connected(edges, bundle_of, group_of_bundle, group_of)
   proof expansion_leaves_no_join(edges, bundle_of, group_of_bundle, group_of)
@@ -144,13 +143,14 @@ pub fn cluster(node_count: NodeCount, edges: [Edge], max_loops: Size = 100) -> C
 
 fn describe(edges: [Edge], take group_of: List<Size>, max_loops: Size) -> Clustering {
   proved require rules.is_light(edges), rules.are_in_range(edges, group_of.size)
-  proved require partitions.is_numbered_below(group_of, group_of.size)
-  proved require partitions.is_numbered_in_order(group_of), rules.is_permitted(edges, group_of)
-  proved require rules.is_connected(edges, group_of), rules.no_join_helps(edges, group_of)
+  proved require group_of.size <= 1 << 32, partitions.is_numbered_below(group_of, group_of.size)
+  proved require partitions.is_numbered_in_order(group_of), rules.is_settled(edges, group_of)
 
   claim never panics
   claim result.group_of == group_of and result.groups.size <= group_of.size
+  claim rules.no_move_helps(edges, group_of)
 
+  proof tied_moves_cover_single_ones(edges, group_of)
   overruled = find_overruled(edges, group_of)
   Clustering {
     groups: list_members(group_of),
@@ -328,7 +328,6 @@ pub fn recluster(
   cheaper = keep_unless_cheaper(node_count, edges, resumed, plain)
   proof starts.cheaper_islands_have_a_reason(edges, start, resumed, plain, cheaper)
   group_of = restore_start(node_count, edges, start, cheaper)
-  proof absolutes.tied_moves_cover_single_ones(edges, group_of)
   clustering = describe(edges, group_of, max_loops)
 
   by_count = rank_overlaps(earlier, clustering.groups)

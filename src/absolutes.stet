@@ -8,11 +8,11 @@ import ./judgments { Edge }
 import ./neighbors { Neighbors }
 import ./partitions {
   NodeCount, connect, contracted, contraction_keeps_cost, contraction_keeps_permission, is_composed,
-  is_finest, is_numbered_below, is_numbered_in_order, keeps_apart, keeps_together, leaves,
+  is_finest, is_numbered_below, is_numbered_in_order, keeps_apart, keeps_together,
 }
 import ./rules {
-  are_in_range, are_tied, cost_of, cuts_no_tie, goes_against, is_connected, is_contradiction,
-  is_permitted, move_helps, moves_only_tied, no_move_helps, no_tied_move_helps,
+  are_in_range, cost_of, cuts_no_tie, is_connected, is_contradiction, is_permitted, move_helps,
+  moves_only_tied, no_move_helps, no_tied_move_helps,
 }
 
 // Returns each node's bundle.
@@ -21,7 +21,6 @@ pub fn bundle_nodes(node_count: NodeCount, edges: [Edge]) -> List<Size> {
   claim never panics
   claim result.size == node_count and is_numbered_below(result, node_count)
   claim is_numbered_in_order(result)
-  claim only_tied_nodes_share(edges, result)
   claim keeps_together(edges, is_tie, result) and is_finest(edges, is_tie, result)
   claim is_connected(edges, result)
 
@@ -45,15 +44,4 @@ pub fn find_contradiction(edges: [Edge], bundle_of: [Size]) -> Loop? {
   found = close_loop(Neighbors(edges, bundle_of, :ties), at)
     else panic("a bundle is connected by must_be_same edges")
   found
-}
-
-// A node that shares its bundle has a must_be_same edge to some other node.
-pub spec fn only_tied_nodes_share(edges: [Edge], bundle_of: [Size]) -> Bool {
-  every node, bundle in bundle_of {
-    every other, other_bundle in bundle_of {
-      if other != node and other_bundle == bundle {
-        any edge in edges { edge.judgment is :must_be_same and leaves(edge, node) }
-      }
-    }
-  }
 }

@@ -50,14 +50,6 @@ pub fn connect(node_count: NodeCount, edges: [Edge], connects: fn(Edge) -> Bool)
     is_connected(edges, result)
   }
 
-  claim every node, group in result {
-    every other, other_group in result {
-      if other != node and other_group == group {
-        any edge in edges { connects(edge) and leaves(edge, node) }
-      }
-    }
-  }
-
   var sets = UnionFind()
   for at, edge in edges {
     invariant every done in edges[..at] {
@@ -68,13 +60,6 @@ pub fn connect(node_count: NodeCount, edges: [Edge], connects: fn(Edge) -> Bool)
       if keeps_together(edges, connects, labels) {
         every node: Int { labels.get(node) == labels.get(sets.smallest_in_set(node)) }
       }
-    }
-
-    invariant every node: Int {
-      lowest = sets.smallest_in_set(node)
-      lowest == node
-        or ((any each in edges { connects(each) and leaves(each, node) })
-          and any each in edges { connects(each) and leaves(each, lowest) })
     }
 
     if connects(edge) { _ = sets.union(edge.a, edge.b) }
@@ -183,6 +168,3 @@ pub spec fn is_composed(group_of: [Size], part_of: [Size], group_of_part: [Size]
   group_of.size == part_of.size
     and every node, part in part_of { group_of_part.get(part) == group_of[node] }
 }
-
-// The edge goes from this node to another.
-pub spec fn leaves(edge: Edge, node: Int) -> Bool { (edge.a == node) != (edge.b == node) }

@@ -15,43 +15,6 @@ pub proof fn bundles_keep_absolutes(
   claim is_permitted(edges, group_of)
 }
 
-// A node that's tied to another can't move by itself. Any other is a whole bundle, so the search
-// has tried moving it.
-pub proof fn settled_bundles_settle_nodes(
-  edges: [Edge],
-  bundle_of: [Size],
-  group_of_bundle: [Size],
-  group_of: [Size],
-) {
-  require are_in_range(edges, bundle_of.size)
-  require only_tied_nodes_share(edges, bundle_of), is_composed(group_of, bundle_of, group_of_bundle)
-  require is_permitted(edges, group_of),
-    no_move_helps(contracted(edges, bundle_of), group_of_bundle)
-  claim no_move_helps(edges, group_of)
-
-  prove every node in 0..group_of.size {
-    every target: Size { not move_helps(edges, group_of, node, target) }
-  } by {
-    moved = group_of.with_item_at(node, target)
-    moved_bundles = group_of_bundle.with_item_at(bundle_of[node], target)
-    if target == group_of[node] {
-      prove moved == group_of
-    } else if edges.first_where(edge => edge.judgment is :must_be_same and leaves(edge, node))
-        is some(tie) {
-      prove not goes_against(group_of, tie) and goes_against(moved, tie)
-    } else {
-      // Moving the node is moving its bundle.
-      prove is_composed(moved, bundle_of, moved_bundles)
-      prove not move_helps(contracted(edges, bundle_of), group_of_bundle, bundle_of[node], target)
-      contraction_keeps_cost(edges, bundle_of, group_of_bundle, group_of)
-
-      // The cost changes by as much for the nodes as for the bundles.
-      contraction_keeps_cost(edges, bundle_of, moved_bundles, moved)
-      contraction_keeps_permission(edges, bundle_of, moved_bundles, moved)
-    }
-  }
-}
-
 // The nodes that are tied to one are its bundle, and a permitted move takes them all to one group.
 pub proof fn settled_bundles_settle_ties(
   edges: [Edge],
