@@ -5,18 +5,13 @@
 
 pub module
 
-import ./src/absolutes {
-  bundle_nodes, bundles_keep_absolutes, find_contradiction, settled_bundles_settle_ties,
-  tied_moves_cover_single_ones,
-}
+import ./src/absolutes { Bundles, tied_moves_cover_single_ones }
 import ./src/chains
 import ./src/ids { assign_ids, find_changes, find_retired, master_overlaps, rank_overlaps }
 import ./src/islands { keep_unless_cheaper }
 import ./src/judgments
 import ./src/outcome { find_overruled, list_members }
-import ./src/partitions {
-  compose, contract, count_groups, expansion_is_connected, expansion_leaves_no_join,
-}
+import ./src/partitions
 import ./src/review { find_loops }
 import ./src/rules
 import ./src/search { search }
@@ -128,16 +123,10 @@ pub fn cluster(node_count: NodeCount, edges: [Edge], max_loops: Size = 100) -> C
   claim if fails :too_heavy { not rules.is_light(edges) }
 
   check_edges(node_count, edges)
-  bundle_of = bundle_nodes(node_count, edges)
-  if find_contradiction(edges, bundle_of) is some(found) { fail :contradiction(found) }
+  bundles = Bundles(node_count, edges)
+  if bundles.find_contradiction() is some(found) { fail :contradiction(found) }
 
-  group_of_bundle = search(count_groups(bundle_of), contract(edges, bundle_of))
-  group_of = compose(bundle_of, group_of_bundle)
-  proof bundles_keep_absolutes(edges, bundle_of, group_of_bundle, group_of)
-  proof settled_bundles_settle_ties(edges, bundle_of, group_of_bundle, group_of)
-  proof expansion_is_connected(edges, bundle_of, group_of_bundle, group_of)
-  proof expansion_leaves_no_join(edges, bundle_of, group_of_bundle, group_of)
-
+  group_of = bundles.expand(search(bundles.count(), bundles.edges_between()))
   describe(edges, group_of, max_loops)
 }
 
@@ -148,7 +137,7 @@ fn describe(edges: [Edge], take group_of: List<Size>, max_loops: Size) -> Cluste
 
   claim never panics
   claim result.group_of == group_of and result.groups.size <= group_of.size
-  claim rules.no_move_helps(edges, group_of)
+  claim rules.no_move_helps(edges, result.group_of)
 
   proof tied_moves_cover_single_ones(edges, group_of)
   overruled = find_overruled(edges, group_of)

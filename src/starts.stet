@@ -2,20 +2,19 @@
 
 part proofs/starts
 
-import ./absolutes { bundle_nodes, bundles_keep_absolutes, settled_bundles_settle_ties }
+import ./absolutes { Bundles }
 import ./islands { group_stays_whole, groups_stay_inside, has_cheaper }
 import ./judgments { Edge }
 import ./partitions {
-  NodeCount, alone, contracted, is_composed, compose, connect, contract, count_groups,
-  is_contracted, is_numbered_below, is_numbered_in_order, keeps_apart, expansion_is_connected,
-  expansion_leaves_no_join,
+  NodeCount, alone, connect, contracted, count_groups, is_composed, is_contracted,
+  is_numbered_below, is_numbered_in_order, keeps_apart,
 }
 import ./patches { take_cheaper_patches }
-import ./progress { expansion_improves, improves, improves_in, pays_same_in }
+import ./progress { expansion_improves, improves, pays_same_in }
 import ./rules {
-  are_in_range, changes_for_a_reason, cost_in, cuts_no_tie, has_same_groups_in, is_cut_off, is_in,
-  is_island, is_permitted_in, is_start, refines, is_connected, is_light, is_permitted, is_settled,
-  cost_of, no_island_costs_more, no_region_costs_more,
+  are_in_range, changes_for_a_reason, cost_in, cost_of, cuts_no_tie, has_same_groups_in,
+  is_connected, is_cut_off, is_in, is_island, is_light, is_permitted, is_permitted_in, is_settled,
+  is_start, no_island_costs_more, no_region_costs_more, refines,
 }
 import ./search { search_from }
 
@@ -48,17 +47,14 @@ pub fn resume(node_count: NodeCount, edges: [Edge], start: [Size]) -> List<Size>
   claim is_numbered_in_order(result) and changes_for_a_reason(edges, start, result)
   claim if is_permitted(edges, start) { improves(edges, start, result) }
 
-  bundle_of = bundle_nodes(node_count, edges)
-  between = contract(edges, bundle_of)
-  placed = place_bundles(bundle_of, start)
+  bundles = Bundles(node_count, edges)
+  between = bundles.edges_between()
+  placed = place_bundles(bundles.bundle_of, start)
   mended = dissolve_barred(between, placed)
   group_of_bundle = search_from(mended.size, between, mended)
-  group_of = compose(bundle_of, group_of_bundle)
-  proof bundles_keep_absolutes(edges, bundle_of, group_of_bundle, group_of)
-  proof settled_bundles_settle_ties(edges, bundle_of, group_of_bundle, group_of)
-  proof expansion_is_connected(edges, bundle_of, group_of_bundle, group_of)
-  proof expansion_leaves_no_join(edges, bundle_of, group_of_bundle, group_of)
+  group_of = bundles.expand(group_of_bundle)
 
+  spec bundle_of = bundles.bundle_of
   spec expanded = bundle_of.map(bundle => mended[bundle])
   proof expansion_improves(edges, bundle_of, mended, group_of_bundle, expanded, group_of)
   prove every region: List<Bool> {

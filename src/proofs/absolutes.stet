@@ -1,4 +1,4 @@
-// Why a search over bundles keeps the absolutes, and leaves no single node with a better move.
+// Why a search over bundles keeps the absolutes, and leaves no node or bundle with a better move.
 
 part of absolutes
 
