@@ -8,14 +8,13 @@ pub module
 import ./src/absolutes { Bundles, tied_moves_cover_single_ones }
 import ./src/chains
 import ./src/ids { assign_ids, find_changes, find_retired, master_overlaps, rank_overlaps }
-import ./src/islands { keep_unless_cheaper }
 import ./src/judgments
 import ./src/outcome { find_overruled, list_members }
 import ./src/partitions
 import ./src/review { find_loops }
 import ./src/rules
 import ./src/search { search }
-import ./src/starts { find_start, restore_start, resume }
+import ./src/starts { regroup }
 
 // A record `{ a, b, judgment }`. The functions below are short ways to make one.
 pub type Edge = judgments.Edge
@@ -307,17 +306,11 @@ pub fn recluster(
   claim if fails :too_heavy { not rules.is_light(edges) }
 
   check_ids(node_count, earlier, next_id)
-  if masters.first_where(node => not 0 <= node < node_count) is some(master) {
-    fail :unknown_master(master)
-  }
+  check_masters(node_count, masters)
 
+  // The plain call also refuses bad edges and contradictions.
   plain = cluster(node_count, edges, max_loops: 0).group_of
-  start = find_start(node_count, edges, earlier)
-  resumed = resume(node_count, edges, start)
-  cheaper = keep_unless_cheaper(node_count, edges, resumed, plain)
-  proof starts.cheaper_islands_have_a_reason(edges, start, resumed, plain, cheaper)
-  group_of = restore_start(node_count, edges, start, cheaper)
-  clustering = describe(edges, group_of, max_loops)
+  clustering = describe(edges, regroup(node_count, edges, earlier, plain), max_loops)
 
   by_count = rank_overlaps(earlier, clustering.groups)
   spec others = by_count
@@ -348,6 +341,12 @@ fn check_ids(node_count: NodeCount, earlier: [Int?], next_id: Int) fails IdProbl
   if not 0 <= next_id <= Int.max_value() - node_count { fail :bad_next_id }
   for node, entry in earlier {
     if entry is some(id) and not 0 <= id < next_id { fail :bad_earlier_id(node) }
+  }
+}
+
+fn check_masters(node_count: NodeCount, masters: [Int]) fails IdProblem {
+  if masters.first_where(node => not 0 <= node < node_count) is some(master) {
+    fail :unknown_master(master)
   }
 }
 

@@ -3,7 +3,7 @@
 part proofs/starts
 
 import ./absolutes { Bundles }
-import ./islands { group_stays_whole, groups_stay_inside, has_cheaper }
+import ./islands { group_stays_whole, groups_stay_inside, has_cheaper, keep_unless_cheaper }
 import ./judgments { Edge }
 import ./partitions {
   NodeCount, alone, connect, contracted, count_groups, is_composed, is_contracted,
@@ -18,8 +18,36 @@ import ./rules {
 }
 import ./search { search_from }
 
-// Splits each earlier group into its connected pieces, and leaves each new node alone.
-pub fn find_start(node_count: NodeCount, edges: [Edge], earlier: [Int?]) -> List<Size> {
+// Returns each node's group in a rerun. `plain` has the groups that a plain call gives.
+pub fn regroup(
+  node_count: NodeCount,
+  edges: [Edge],
+  earlier: [Int?],
+  plain: List<Size>,
+) -> List<Size> {
+  proved require is_light(edges), are_in_range(edges, node_count), earlier.size == node_count
+  proved require plain.size == node_count, is_numbered_below(plain, node_count)
+  proved require is_settled(edges, plain)
+  claim never panics
+  claim terminates
+  claim result.size == node_count and is_numbered_below(result, node_count)
+  claim is_numbered_in_order(result) and is_settled(edges, result)
+  claim no_island_costs_more(edges, result, plain)
+  claim any start: List<Size> {
+    is_start(edges, earlier, start)
+      and changes_for_a_reason(edges, start, result)
+      and no_region_costs_more(edges, result, start)
+  }
+
+  start = find_start(node_count, edges, earlier)
+  resumed = resume(node_count, edges, start)
+  cheaper = keep_unless_cheaper(node_count, edges, resumed, plain)
+  proof cheaper_islands_have_a_reason(edges, start, resumed, plain, cheaper)
+  restore_start(node_count, edges, start, cheaper)
+}
+
+// The start has each earlier group split into its connected pieces, and each new node alone.
+fn find_start(node_count: NodeCount, edges: [Edge], earlier: [Int?]) -> List<Size> {
   proved require earlier.size == node_count, are_in_range(edges, node_count)
   claim never panics
   claim result.size == node_count and is_numbered_below(result, node_count)
@@ -32,24 +60,25 @@ pub fn find_start(node_count: NodeCount, edges: [Edge], earlier: [Int?]) -> List
   })
 }
 
-// Mends the start where it violates an absolute judgment, and then moves and joins while that
-// helps.
-pub fn resume(node_count: NodeCount, edges: [Edge], start: [Size]) -> List<Size> {
+// Searches on from the given groups, which are the start, or an answer with some of the start put
+// back. It mends them where they violate an absolute judgment. Then it moves nodes, joins groups
+// and cuts them anew while that helps.
+fn resume(node_count: NodeCount, edges: [Edge], given: [Size]) -> List<Size> {
   proved require is_light(edges), are_in_range(edges, node_count)
   proved require any group_of: List<Size> { is_permitted(edges, group_of) }
-  proved require start.size == node_count, is_numbered_below(start, node_count)
-  proved require is_connected(edges, start)
+  proved require given.size == node_count, is_numbered_below(given, node_count)
+  proved require is_connected(edges, given)
   claim never panics
   claim terminates
   claim result.size == node_count
     and is_numbered_below(result, node_count)
     and is_settled(edges, result)
-  claim is_numbered_in_order(result) and changes_for_a_reason(edges, start, result)
-  claim if is_permitted(edges, start) { improves(edges, start, result) }
+  claim is_numbered_in_order(result) and changes_for_a_reason(edges, given, result)
+  claim if is_permitted(edges, given) { improves(edges, given, result) }
 
   bundles = Bundles(node_count, edges)
   between = bundles.edges_between()
-  placed = place_bundles(bundles.bundle_of, start)
+  placed = place_bundles(bundles.bundle_of, given)
   mended = dissolve_barred(between, placed)
   group_of_bundle = search_from(mended.size, between, mended)
   group_of = bundles.expand(group_of_bundle)
@@ -58,21 +87,21 @@ pub fn resume(node_count: NodeCount, edges: [Edge], start: [Size]) -> List<Size>
   spec expanded = bundle_of.map(bundle => mended[bundle])
   proof expansion_improves(edges, bundle_of, mended, group_of_bundle, expanded, group_of)
   prove every region: List<Bool> {
-    if is_cut_off(edges, region) and is_permitted_in(edges, region, start) {
-      pays_same_in(edges, region, start, expanded)
+    if is_cut_off(edges, region) and is_permitted_in(edges, region, given) {
+      pays_same_in(edges, region, given, expanded)
     }
   } by {
-    mending_spares_region(edges, region, start, bundle_of, placed, mended, expanded)
+    mending_spares_region(edges, region, given, bundle_of, placed, mended, expanded)
   }
 
-  proof improvement_is_a_reason(edges, start, expanded, group_of)
-  proof unmended_start_improves(edges, start, expanded, group_of)
+  proof improvement_is_a_reason(edges, given, expanded, group_of)
+  proof unmended_start_improves(edges, given, expanded, group_of)
   group_of
 }
 
 // Puts the start's groups back on each patch where they keep the absolutes and cost strictly less.
 // That can give their neighbors a reason to move, so the search resumes, and this looks again.
-pub fn restore_start(
+fn restore_start(
   node_count: NodeCount,
   edges: [Edge],
   start: [Size],

@@ -2,7 +2,7 @@
 
 part of absolutes
 
-pub proof fn bundles_keep_absolutes(
+proof fn bundles_keep_absolutes(
   edges: [Edge],
   bundle_of: [Size],
   group_of_bundle: [Size],
@@ -16,7 +16,7 @@ pub proof fn bundles_keep_absolutes(
 }
 
 // The nodes that are tied to one are its bundle, and a permitted move takes them all to one group.
-pub proof fn settled_bundles_settle_ties(
+proof fn settled_bundles_settle_ties(
   edges: [Edge],
   bundle_of: List<Size>,
   group_of_bundle: [Size],

@@ -108,7 +108,7 @@ proof fn same_prices_mean_same_groups(
   group_stays_whole(edges, region, second, first)
 }
 
-pub proof fn cheaper_islands_have_a_reason(
+proof fn cheaper_islands_have_a_reason(
   edges: [Edge],
   start: [Size],
   kept: [Size],
