@@ -7,7 +7,7 @@ pub module
 
 import ./src/absolutes { Bundles, tied_moves_cover_single_ones }
 import ./src/chains
-import ./src/ids { assign_ids, find_changes, find_retired, master_overlaps, rank_overlaps }
+import ./src/ids { Handover, hand_on_ids }
 import ./src/judgments
 import ./src/outcome { find_overruled, list_members }
 import ./src/partitions
@@ -311,29 +311,10 @@ pub fn recluster(
   // The plain call also refuses bad edges and contradictions.
   plain = cluster(node_count, edges, max_loops: 0).group_of
   clustering = describe(edges, regroup(node_count, edges, earlier, plain), max_loops)
+  Handover { ids, changed, created, retired } =
+    hand_on_ids(earlier, next_id, masters, clustering.groups, clustering.group_of)
 
-  by_count = rank_overlaps(earlier, clustering.groups)
-  spec others = by_count
-  overlaps = master_overlaps(masters, earlier, clustering.group_of) + by_count
-  assigned = assign_ids(overlaps, clustering.groups.size, next_id)
-  retired = find_retired(overlaps, assigned.ids, assigned.taken)
-  proof ids.ids_follow_masters(masters, earlier, clustering.group_of, others, assigned.ids)
-  proof ids.successors_follow_masters(
-    masters, earlier, clustering.group_of, others, assigned.ids, retired,
-  )
-  proof ids.overlaps_cover_nodes(others, earlier, clustering.groups, clustering.group_of)
-  prove every overlap in overlaps {
-    any node in 0..node_count { ids.is_of(overlap, node, earlier, clustering.group_of) }
-  }
-
-  Reclustering {
-    changed: find_changes(earlier, clustering.group_of, assigned.ids),
-    retired,
-    clustering,
-    ids: assigned.ids,
-    next_id: next_id + assigned.created.size,
-    created: assigned.created,
-  }
+  Reclustering { clustering, ids, next_id: next_id + created.size, changed, created, retired }
 }
 
 fn check_ids(node_count: NodeCount, earlier: [Int?], next_id: Int) fails IdProblem {
