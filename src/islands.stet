@@ -5,14 +5,13 @@ part proofs/islands
 
 import ./judgments { Edge }
 import ./partitions {
-  NodeCount, connect, count_groups, alone, is_finest, keeps_together, is_numbered_below,
-  is_numbered_in_order,
+  NodeCount, alone, connect, cost_by_part, is_numbered_below, is_numbered_in_order, numbered_cost,
 }
+import ./regions { groups_stay_inside, mix, outside, same_groups_cost_the_same, sides }
 import ./rules {
-  are_in_range, are_tied, cost_in, cuts_no_evidence, has_one_label, is_island, price_of, cost_of,
-  cuts_no_group_edge, cuts_no_tie, goes_against, has_same_groups_in, is_connected, is_cut_off,
-  is_evidence, is_in, is_light, is_permitted, is_settled, is_together, join_helps, joined,
-  moves_only_tied, no_join_helps, no_tied_move_helps, refines, respects, says_same, total_weight,
+  are_in_range, are_tied, cost_in, cost_of, cuts_no_evidence, cuts_no_tie, goes_against,
+  has_same_groups_in, is_connected, is_cut_off, is_evidence, is_in, is_island, is_light,
+  is_permitted, is_settled, is_together, join_helps, joined, moves_only_tied, refines,
 }
 
 // Each island keeps the groups of `kept`, unless those of `offered` cost strictly less there.
@@ -78,62 +77,6 @@ fn find_islands(node_count: NodeCount, edges: [Edge]) -> List<Size> {
   }
 
   connect(node_count, edges, edge => edge.says_same() or edge.says_different())
-}
-
-// An edge counts toward the part that its first end is in.
-pub fn cost_by_part(edges: [Edge], part_of: [Size], group_of: [Size]) -> List<Int> {
-  proved require is_light(edges), are_in_range(edges, group_of.size)
-  proved require part_of.size == group_of.size, is_numbered_below(part_of, 1 << 32)
-  claim never panics
-  claim is_numbered_below(part_of, result.size)
-  claim every part, cost in result { cost == numbered_cost(edges, part_of, part, group_of) }
-
-  var costs = List.filled(count_groups(part_of), 0)
-  for at, edge in edges {
-    invariant every cost in costs { 0 <= cost <= total_weight(edges[..at]) }
-    invariant every part, cost in costs {
-      cost == numbered_cost(edges[..at], part_of, part, group_of)
-    }
-
-    if edge.is_contradicted_by(group_of) { costs[part_of[edge.a]] += edge.weight() }
-  }
-
-  costs
-}
-
-// Gives the marked nodes the groups of `first`, and the rest those of `second`. Each of those is
-// connected, so following its edges finds it again, under a number that's in order.
-pub fn mix(
-  node_count: NodeCount,
-  edges: [Edge],
-  marked: [Bool],
-  first: [Size],
-  second: [Size],
-) -> List<Size> {
-  proved require are_in_range(edges, node_count)
-  proved require marked.size == node_count, respects(first, marked), respects(second, marked)
-  proved require first.size == node_count,
-    is_numbered_below(first, node_count),
-    is_connected(edges, first)
-  proved require second.size == node_count,
-    is_numbered_below(second, node_count),
-    is_connected(edges, second)
-  claim never panics
-  claim result.size == node_count and is_numbered_below(result, node_count)
-  claim is_numbered_in_order(result) and is_connected(edges, result)
-  claim has_same_groups_in(marked, result, first)
-    and has_same_groups_in(outside(marked), result, second)
-
-  mixed = connect(node_count, edges, edge => {
-    group_of = if marked.get(edge.a) == true { first } else { second }
-    edge.says_same() and group_of.get(edge.a) == group_of.get(edge.b)
-  })
-
-  spec labels = mixed_labels(marked, first, second)
-  prove refines(mixed, labels)
-  proof group_stays_whole(edges, marked, first, mixed)
-  proof group_stays_whole(edges, outside(marked), second, mixed)
-  mixed
 }
 
 // On this island, `group_of` costs what `offered` does if that's cheaper, and is otherwise `kept`.

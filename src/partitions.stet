@@ -5,9 +5,9 @@ part proofs/partitions
 import graph { UnionFind }
 import ./judgments { Edge }
 import ./rules {
-  are_in_range, cost_of, cuts_no_group_edge, goes_against, has_ends_below, is_connected,
-  is_permitted, is_together, join_helps, joined, no_join_helps, refines, says_same, total_weight,
-  weight_of,
+  are_in_range, cost_of, cuts_no_group_edge, goes_against, has_ends_below, is_connected, is_light,
+  is_permitted, is_together, join_helps, joined, no_join_helps, price_of, refines, says_same,
+  total_weight, weight_of,
 }
 
 // A UnionFind keeps its nodes in 32 bits.
@@ -103,6 +103,30 @@ pub fn compose(part_of: [Size], group_of_part: [Size]) -> List<Size> {
   part_of.map(part => group_of_part[part])
 }
 
+// Returns what the groups cost in each part. An edge counts toward the part that its first end is
+// in.
+pub fn cost_by_part(edges: [Edge], part_of: [Size], group_of: [Size]) -> List<Int> {
+  proved require is_light(edges), are_in_range(edges, group_of.size)
+  proved require part_of.size == group_of.size, is_numbered_below(part_of, 1 << 32)
+  claim never panics
+  claim is_numbered_below(part_of, result.size)
+  claim every part, cost in result { cost == numbered_cost(edges, part_of, part, group_of) }
+
+  var costs = List.filled(count_groups(part_of), 0)
+  for at, edge in edges {
+    invariant every cost in costs { 0 <= cost <= total_weight(edges[..at]) }
+    invariant every part, cost in costs {
+      cost == numbered_cost(edges[..at], part_of, part, group_of)
+    }
+
+    if edge.is_contradicted_by(group_of) { costs[part_of[edge.a]] += edge.weight() }
+  }
+
+  costs
+}
+
+// The claims above are written in these terms.
+
 // Each node is a group by itself.
 pub spec fn alone(node_count: Size) -> [Size] {
   opaque
@@ -167,4 +191,12 @@ pub spec fn contracted(edges: [Edge], group_of: [Size]) -> [Edge] {
 pub spec fn is_composed(group_of: [Size], part_of: [Size], group_of_part: [Size]) -> Bool {
   group_of.size == part_of.size
     and every node, part in part_of { group_of_part.get(part) == group_of[node] }
+}
+
+pub spec fn numbered_cost(edges: [Edge], part_of: [Size], number: Int, group_of: [Size]) -> Int {
+  edges.sum(edge => if part_of.get(edge.a) is some(own) and own == number {
+    price_of(edge, group_of)
+  } else {
+    0
+  })
 }

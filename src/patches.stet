@@ -3,16 +3,14 @@
 
 part proofs/patches
 
-import ./islands { cost_by_part, group_stays_whole, groups_stay_inside, mix, numbered_cost }
 import ./judgments { Edge }
-import ./partitions {
-  NodeCount, alone, connect, is_numbered_below, is_numbered_in_order, keeps_apart,
-}
+import ./partitions { NodeCount, connect, cost_by_part, is_numbered_below, numbered_cost }
 import ./progress { improves, improves_in }
+import ./regions { groups_stay_inside, mix, outside, sides }
 import ./rules {
-  are_in_range, cost_in, cost_of, edges_inside, goes_against, has_same_groups_in, is_connected,
-  is_cut_off, is_in, is_light, is_permitted, is_together, no_region_costs_more, price_of, refines,
-  respects, cuts_no_group_edge,
+  are_in_range, cost_in, cost_of, cuts_no_group_edge, edges_inside, goes_against,
+  has_same_groups_in, is_connected, is_cut_off, is_in, is_light, is_permitted, is_together,
+  no_region_costs_more, price_of, refines, respects,
 }
 
 // Gives a patch the groups of `offered` if they keep the absolutes and cost strictly less there
@@ -74,7 +72,7 @@ fn find_patches(node_count: NodeCount, edges: [Edge], first: [Size], second: [Si
   prove every region: List<Bool> {
     if respects(first, region) and respects(second, region) { respects(patch_of, region) }
   } by {
-    prove refines(patch_of, islands.sides(region, node_count))
+    prove refines(patch_of, sides(region, node_count))
   }
 
   patch_of

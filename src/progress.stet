@@ -2,9 +2,9 @@
 // lowers the cost and touches just one island, or makes no edge dearer. This file is only here for
 // its proofs.
 
-import ./islands { groups_stay_inside }
 import ./judgments { Edge }
 import ./partitions { alone, contracted, is_composed }
+import ./regions { groups_stay_inside }
 import ./rules {
   are_in_range, cost_in, cost_of, is_connected, is_cut_off, is_in, joined, price_of, respects,
 }

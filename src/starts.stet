@@ -3,7 +3,7 @@
 part proofs/starts
 
 import ./absolutes { Bundles }
-import ./islands { group_stays_whole, groups_stay_inside, has_cheaper, keep_unless_cheaper }
+import ./islands { has_cheaper, keep_unless_cheaper }
 import ./judgments { Edge }
 import ./partitions {
   NodeCount, alone, connect, contracted, count_groups, is_composed, is_contracted,
@@ -11,6 +11,7 @@ import ./partitions {
 }
 import ./patches { take_cheaper_patches }
 import ./progress { expansion_improves, improves, pays_same_in }
+import ./regions { group_stays_whole, groups_stay_inside, same_groups_cost_the_same }
 import ./rules {
   are_in_range, changes_for_a_reason, cost_in, cost_of, cuts_no_tie, has_same_groups_in,
   is_connected, is_cut_off, is_in, is_island, is_light, is_permitted, is_permitted_in, is_settled,

@@ -162,7 +162,7 @@ proof fn cheaper_patches_improve(
     is_choice(takes_offer, edges, patch_of, kept, offered)
   require takes_offer.has(true)
   require has_same_groups_in(takes_offer, mixed, offered),
-    has_same_groups_in(islands.outside(takes_offer), mixed, kept)
+    has_same_groups_in(outside(takes_offer), mixed, kept)
   claim breaks_no_more(edges, kept, mixed)
   claim improves(edges, kept, mixed) and cost_of(edges, mixed) < cost_of(edges, kept)
 

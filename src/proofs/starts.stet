@@ -158,7 +158,7 @@ proof fn improvement_keeps_reasons(edges: [Edge], start: [Size], before: [Size],
     }
   } by {
     if has_same_groups_in(island, start, before) {
-      islands.same_groups_cost_the_same(edges, island, start, before)
+      same_groups_cost_the_same(edges, island, start, before)
     }
   }
 }
