@@ -3,16 +3,17 @@
 part proofs/joins
 
 import graph { UnionFind }
-import ./bonds { Bond, bond_of }
+import ./bonds {
+  Bond, bond_at, has_neighbors_in_range, is_barred_between, pull_between, pull_is_bounded,
+  sum_edges, sums_edges,
+}
 import ./judgments { Edge }
 import ./partitions {
-  NodeCount, alone, is_between, is_contracted, is_numbered_below, is_numbered_in_order, keeps_apart,
+  NodeCount, alone, is_contracted, is_numbered_below, is_numbered_in_order, keeps_apart,
   number_sets,
 }
 import ./progress { good_join_improves, improves, no_dearer_edge_improves }
-import ./rules {
-  cost_of, is_connected, is_light, is_permitted, join_helps, joined, no_join_helps, total_weight,
-}
+import ./rules { cost_of, is_connected, is_light, is_permitted, join_helps, joined, no_join_helps }
 
 // A join that would have saved `pull` when it was queued. It's stale if that has changed since.
 data Offer { pull: Int, low: Size, high: Size }
@@ -80,30 +81,6 @@ fn Joiner.new(group_count: Size, edges: [Edge]) -> Joiner {
 
   bonds = sum_edges(group_count, edges)
   Joiner { offers: Heap.of(list_offers(bonds), is_better), bonds }
-}
-
-pub fn sum_edges(group_count: Size, edges: [Edge]) -> List<Map<Size, Bond>> {
-  proved require is_contracted(edges, group_count), is_light(edges)
-  claim never panics
-  claim result.size == group_count and has_neighbors_in_range(result)
-  claim sums_edges(result, edges, alone(group_count))
-
-  var bonds = List.filled_by(group_count, _ => Map<Size, Bond>())
-  for at, edge in edges {
-    invariant bonds.size == group_count and has_neighbors_in_range(bonds)
-    invariant sums_edges(bonds, edges[..at], alone(group_count))
-
-    // An edge of weight 0 makes no neighbor. If it did, one island's groups could break another's
-    // ties, and a rerun that mixes islands could change when it's fed back.
-    if not edge.says_same() and not edge.says_different() { continue }
-
-    proof pull_is_bounded(edges, at + 1, alone(group_count), edge.a, edge.b)
-    proof pull_is_bounded(edges, at + 1, alone(group_count), edge.b, edge.a)
-    bonds[edge.a].get_or_insert(edge.b, Bond {}).add(bond_of(edge))
-    bonds[edge.b].get_or_insert(edge.a, Bond {}).add(bond_of(edge))
-  }
-
-  bonds
 }
 
 fn list_offers(bonds: [Map<Size, Bond>]) -> List<Offer> {

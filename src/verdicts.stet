@@ -6,8 +6,7 @@
 // This only proposes groups. The search takes them where they prove to be cheaper.
 
 import graph { UnionFind }
-import ./bonds { Bond, bond_of }
-import ./joins { has_neighbors_in_range, sum_edges }
+import ./bonds { Bond, bond_of, has_neighbors_in_range, sum_edges }
 import ./judgments { Edge }
 import ./partitions { NodeCount, is_contracted, is_numbered_below, keeps_apart, number_sets }
 import ./rules { is_light, total_weight }

@@ -12,28 +12,6 @@ spec fn has_same_groups(sets: UnionFind, leader_of: [Size]) -> Bool {
   }
 }
 
-spec fn pull_between(edges: [Edge], group_of: [Size], x: Int, y: Int) -> Int {
-  edges.sum(edge => if is_between(edge, group_of, x, y) { bond_of(edge).pull } else { 0 })
-}
-
-spec fn is_barred_between(edges: [Edge], group_of: [Size], x: Int, y: Int) -> Bool {
-  any edge in edges {
-    edge.judgment is :must_differ and is_between(edge, group_of, x, y)
-  }
-}
-
-spec fn bond_at(bonds: [Map<Size, Bond>], x: Int, y: Int) -> Bond {
-  neighbors = bonds.get(x) else return Bond {}
-  key = Size.of(y) else return Bond {}
-  neighbors.get(key) else Bond {}
-}
-
-pub spec fn has_neighbors_in_range(bonds: [Map<Size, Bond>]) -> Bool {
-  every group, neighbors in bonds {
-    every neighbor, _ in neighbors { neighbor < bonds.size and neighbor != group }
-  }
-}
-
 spec fn has_offers_in_range(offers: [Offer], group_count: Int) -> Bool {
   every offer in offers { offer.low < offer.high < group_count and offer.pull > 0 }
 }
@@ -65,16 +43,6 @@ spec fn keeps_offers(after: Joiner, before: Joiner) -> Bool {
 spec fn is_symmetric(bonds: [Map<Size, Bond>]) -> Bool {
   every x in 0..bonds.size {
     every y in 0..bonds.size { bond_at(bonds, x, y) == bond_at(bonds, y, x) }
-  }
-}
-
-spec fn sums_edges(bonds: [Map<Size, Bond>], edges: [Edge], leader_of: [Size]) -> Bool {
-  every x in 0..bonds.size {
-    every y in 0..bonds.size {
-      x == y
-        or (bond_at(bonds, x, y).pull == pull_between(edges, leader_of, x, y)
-          and bond_at(bonds, x, y).is_barred == is_barred_between(edges, leader_of, x, y))
-    }
   }
 }
 
@@ -248,11 +216,6 @@ proof fn no_offer_means_no_join(
     helpful_join_attracts(edges, leader_of, x, y)
     renumbering_changes_nothing(edges, joined(group_of, kept, absorbed), joined(leader_of, x, y))
   }
-}
-
-proof fn pull_is_bounded(edges: [Edge], count: Int, group_of: [Size], x: Int, y: Int) {
-  require 0 <= count <= edges.size
-  claim -total_weight(edges) <= pull_between(edges[..count], group_of, x, y) <= total_weight(edges)
 }
 
 proof fn joined_sums_fit(
