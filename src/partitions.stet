@@ -1,4 +1,14 @@
-// A partition is a list that gives each node the number of its group.
+// A partition is a list that gives each node the number of its group. The code divides the nodes
+// in several other ways too, and has a word for each:
+//
+// - A bundle is the nodes that must_be_same edges tie together (absolutes.stet).
+// - A piece is the nodes of one group that its "same" edges connect (pieces.stet).
+// - A set is the nodes that well-witnessed matches connect, whatever their groups (verdicts.stet).
+// - An island is the nodes that evidence of any kind connects (islands.stet).
+// - A patch is the fewest nodes that make up whole groups in each of two groupings (patches.stet).
+// - A part is any one of those, in code that works the same for all of them.
+// - A region is any nodes at all, marked by a Bool for each node and not by a number
+//   (regions.stet).
 
 part proofs/partitions
 

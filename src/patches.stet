@@ -64,8 +64,7 @@ fn find_patches(node_count: NodeCount, edges: [Edge], first: [Size], second: [Si
   claim are_patches(edges, result, first, second)
 
   patch_of = connect(node_count, edges, edge => {
-    edge.says_same()
-      and (first.get(edge.a) == first.get(edge.b) or second.get(edge.a) == second.get(edge.b))
+    edge.is_match_inside(first) or edge.is_match_inside(second)
   })
 
   prove cuts_no_group_edge(edges, first, patch_of) and cuts_no_group_edge(edges, second, patch_of)

@@ -34,8 +34,7 @@ pub fn mix(
     and has_same_groups_in(outside(marked), result, second)
 
   mixed = connect(node_count, edges, edge => {
-    group_of = if marked.get(edge.a) == true { first } else { second }
-    edge.says_same() and group_of.get(edge.a) == group_of.get(edge.b)
+    edge.is_match_inside(if marked.get(edge.a) == true { first } else { second })
   })
 
   spec labels = mixed_labels(marked, first, second)

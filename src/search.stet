@@ -110,10 +110,7 @@ fn split(node_count: NodeCount, edges: [Edge], group_of: List<Size>) -> List<Siz
   claim is_numbered_in_order(result)
   claim improves(edges, group_of, result)
 
-  piece_of = connect(node_count, edges, edge => {
-    edge.says_same() and group_of.get(edge.a) == group_of.get(edge.b)
-  })
-
+  piece_of = connect(node_count, edges, edge => edge.is_match_inside(group_of))
   proof no_dearer_edge_improves(edges, group_of, piece_of)
   piece_of
 }
