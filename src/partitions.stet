@@ -85,6 +85,15 @@ pub fn count_groups(group_of: [Size]) -> Int {
   if group_of.max() is some(last) { last + 1 } else { 0 }
 }
 
+// Takes each node that `part_of` gives a part out of its group, and makes a new group of each part.
+// The new groups are numbered on from the old ones, so that they can't clash. That may leave gaps.
+pub fn split_off(group_of: [Size], part_of: fn(Size) -> Size?) -> List<Size> {
+  first_unused = count_groups(group_of)
+  List.filled_by(group_of.size, node => {
+    if part_of(node) is some(part) { first_unused + part } else { group_of[node] }
+  })
+}
+
 // Returns the edges of the graph whose nodes are the groups. Those inside a group are left out.
 pub fn contract(edges: [Edge], group_of: [Size]) -> List<Edge> {
   proved require are_in_range(edges, group_of.size)

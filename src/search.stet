@@ -12,7 +12,7 @@ import ./partitions {
 import ./patches { take_cheaper_patches }
 import ./progress { expansion_improves, improves, no_dearer_edge_improves }
 import ./rules { cost_of, is_connected, is_light, no_join_helps, no_move_helps }
-import ./verdicts { gather_cut_sets }
+import ./verdicts { gather_sets }
 
 // Returns each node's group. The edges have to be contracted already, so that each joins two
 // different nodes and none is a must_be_same.
@@ -75,8 +75,8 @@ fn settle(node_count: NodeCount, edges: [Edge], take group_of: List<Size>) -> Li
   group_of
 }
 
-// Regroups the sets of duplicates that a must_differ has cut through, wherever that lowers the
-// cost. Returns whether it did.
+// Where a verdict bars two groups from joining, cuts them in a new place that leaves their sets of
+// duplicates whole, if that lowers the cost. Returns whether it did.
 fn recut(node_count: NodeCount, edges: [Edge], edit group_of: List<Size>) -> Bool {
   proved require is_contracted(edges, node_count), is_light(edges)
   proved require group_of.size == node_count, is_numbered_below(group_of, node_count)
@@ -91,7 +91,7 @@ fn recut(node_count: NodeCount, edges: [Edge], edit group_of: List<Size>) -> Boo
     group_of == old group_of
   }
 
-  gathered = gather_cut_sets(node_count, edges, group_of) else return false
+  gathered = gather_sets(node_count, edges, group_of) else return false
   offered = rejoin(edges, split(node_count, edges, gathered))
   group_of = take_cheaper_patches(node_count, edges, group_of, offered) else return false
   true

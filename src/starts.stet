@@ -7,7 +7,7 @@ import ./islands { has_cheaper, keep_unless_cheaper }
 import ./judgments { Edge }
 import ./partitions {
   NodeCount, alone, connect, contracted, count_groups, is_composed, is_contracted,
-  is_numbered_below, is_numbered_in_order, keeps_apart,
+  is_numbered_below, is_numbered_in_order, keeps_apart, split_off,
 }
 import ./patches { take_cheaper_patches }
 import ./progress { expansion_improves, improves, pays_same_in }
@@ -158,8 +158,7 @@ fn dissolve_barred(edges: [Edge], group_of: [Size]) -> List<Size> {
   claim never panics
   claim keeps_apart(edges, result) and spares_unbarred(edges, group_of, result)
 
-  group_count = count_groups(group_of)
-  var is_barred = List.filled(group_count, false)
+  var is_barred = List.filled(count_groups(group_of), false)
   for at, edge in edges {
     invariant every group, barred in is_barred { barred == has_bar(edges[..at], group_of, group) }
 
@@ -168,9 +167,7 @@ fn dissolve_barred(edges: [Edge], group_of: [Size]) -> List<Size> {
     }
   }
 
-  List.filled_by(group_of.size, node => {
-    if is_barred[group_of[node]] { group_count + node } else { group_of[node] }
-  })
+  split_off(group_of, node => if is_barred[group_of[node]] { node } else { none })
 }
 
 // The claims above are written in these terms.

@@ -1,14 +1,19 @@
-// A strong false match between two sets of duplicates is merged first. A must_differ between them
-// then cuts through one of the sets, and no move or join can mend that. What tells a true match
-// from a false one is its witnesses, which are the nodes that match both of its ends. Here a set is
-// the nodes that well-witnessed matches connect.
+// A verdict is a must_differ edge, and a match is a "same" edge. A verdict bars two groups from
+// joining, and so bars each match between them from being upheld.
+//
+// A strong false match between two sets of duplicates is merged first. A verdict between the sets
+// then bars true matches in place of the false one, and no move or join can mend that. What tells a
+// true match from a false one is its witnesses, which are the nodes that match both of its ends.
+// Here a set is the nodes that well-witnessed matches connect.
 //
 // This only proposes groups. The search takes them where they prove to be cheaper.
 
 import graph { UnionFind }
 import ./bonds { Bond, bond_of, has_neighbors_in_range, sum_edges }
-import ./judgments { Edge }
-import ./partitions { NodeCount, is_contracted, is_numbered_below, keeps_apart, number_sets }
+import ./judgments { Edge, Weight }
+import ./partitions {
+  NodeCount, is_contracted, is_numbered_below, keeps_apart, number_sets, split_off,
+}
 import ./rules { is_light, total_weight }
 
 // A node only asks this many of its strongest matches to witness the others, since asking them all
@@ -18,9 +23,26 @@ const max_witnesses = 8
 // A node that another is drawn to, and how hard.
 data Match { node: Size, pull: Int }
 
-// Gives a group of its own to each set that a must_differ has cut, if it could stand alone. Returns
-// none if there's no such set.
-pub fn gather_cut_sets(node_count: NodeCount, edges: [Edge], group_of: [Size]) -> List<Size>? {
+// What the edges say for and against making one set a group.
+data Tally {
+  has_verdict_inside: Bool = false,
+  // The weight of the "same" edges inside the set, less that of the "different" ones.
+  pull_inside: Int = 0,
+  // The total weight of the matches that lead out of the set, and that of the heaviest.
+  weight_out: Weight = 0,
+  heaviest_out: Weight = 0,
+}
+
+// The heaviest match that leads out isn't held against a set, since it can stay joined to one
+// neighbor. Gathering weaker sets gains little, and along a repeating row each can make way for the
+// next, at the cost of a whole round.
+fn Tally.can_stand_alone(self) -> Bool {
+  not @has_verdict_inside and @pull_inside > @weight_out - @heaviest_out
+}
+
+// Gives a group of its own to each set that has a barred match inside it, if it can stand alone.
+// Returns none if there's no such set.
+pub fn gather_sets(node_count: NodeCount, edges: [Edge], group_of: [Size]) -> List<Size>? {
   proved require is_contracted(edges, node_count), is_light(edges)
   proved require group_of.size == node_count, is_numbered_below(group_of, node_count)
   proved require keeps_apart(edges, group_of)
@@ -28,34 +50,27 @@ pub fn gather_cut_sets(node_count: NodeCount, edges: [Edge], group_of: [Size]) -
   claim terminates
   claim if result is some(gathered) { gathered.size == node_count and keeps_apart(edges, gathered) }
 
-  vetoed = find_vetoed(edges, group_of)
-  if vetoed.is_empty() { return none }
+  barred = find_barred_matches(edges, group_of)
+  if barred.is_empty() { return none }
 
-  var is_disputed = List.filled(node_count, false)
-  for edge in vetoed {
-    is_disputed[group_of[edge.a]] = true
-    is_disputed[group_of[edge.b]] = true
-  }
-
-  nearby = edges.filter(edge => is_disputed[group_of[edge.a]] and is_disputed[group_of[edge.b]])
-  set_of = find_sets(sum_edges(node_count, nearby))
-  holds = weigh_sets(edges, set_of)
+  set_of = find_sets(sum_edges(node_count, edges_near(barred, edges, group_of)))
+  tallies = tally_sets(edges, set_of)
   var is_gathered = List.filled(node_count, false)
-  for edge in vetoed {
-    invariant every set, gathers in is_gathered { not (gathers and holds[set].is_barred) }
+  for edge in barred {
+    invariant every set, gathers in is_gathered {
+      not (gathers and tallies[set].has_verdict_inside)
+    }
 
     set = set_of[edge.a]
-    if set == set_of[edge.b] and holds[set].attracts() { is_gathered[set] = true }
+    if set == set_of[edge.b] and tallies[set].can_stand_alone() { is_gathered[set] = true }
   }
 
   if not is_gathered.has(true) { return none }
-  List.filled_by(node_count, node => {
-    if is_gathered[set_of[node]] { node_count + set_of[node] } else { group_of[node] }
-  })
+  split_off(group_of, node => if is_gathered[set_of[node]] { set_of[node] } else { none })
 }
 
-// Returns the "same" edges between groups that a must_differ keeps apart.
-fn find_vetoed(edges: [Edge], group_of: [Size]) -> List<Edge> {
+// Returns the matches between groups that a verdict bars from joining.
+fn find_barred_matches(edges: [Edge], group_of: [Size]) -> List<Edge> {
   proved require is_contracted(edges, group_of.size)
   claim never panics
   claim is_contracted(result, group_of.size)
@@ -75,6 +90,17 @@ fn find_vetoed(edges: [Edge], group_of: [Size]) -> List<Edge> {
 
 fn groups_at_ends(edge: Edge, group_of: [Size]) -> (Size, Size) {
   (min(group_of[edge.a], group_of[edge.b]), max(group_of[edge.a], group_of[edge.b]))
+}
+
+// Returns the edges within and between the groups that have an end of a barred match.
+fn edges_near(barred: [Edge], edges: [Edge], group_of: [Size]) -> List<Edge> {
+  var is_near = List.filled(group_of.size, false)
+  for edge in barred {
+    is_near[group_of[edge.a]] = true
+    is_near[group_of[edge.b]] = true
+  }
+
+  edges.filter(edge => is_near[group_of[edge.a]] and is_near[group_of[edge.b]])
 }
 
 // Returns each node's set.
@@ -118,40 +144,42 @@ fn is_well_witnessed(matches: [Match], other: Size, bonds: Map<Size, Bond>) -> B
   2 * passed_on > asked
 }
 
-// For each set, the sum of the edges inside it, less the matches that lead out. The heaviest of
-// those isn't counted, since the set can stay joined to one neighbor. It could stand alone if the
-// result attracts. Gathering weaker sets gains little, and along a repeating row each can make way
-// for the next, at the cost of a whole round.
-fn weigh_sets(edges: [Edge], set_of: [Size]) -> List<Bond> {
-  proved require is_contracted(edges, set_of.size),
-    is_light(edges),
-    is_numbered_below(set_of, set_of.size)
+fn tally_sets(edges: [Edge], set_of: [Size]) -> List<Tally> {
+  proved require is_contracted(edges, set_of.size), is_light(edges)
+  proved require is_numbered_below(set_of, set_of.size)
   claim never panics
   claim result.size == set_of.size
   claim every edge in edges {
     if edge.judgment is :must_differ and set_of[edge.a] == set_of[edge.b] {
-      result[set_of[edge.a]].is_barred
+      result[set_of[edge.a]].has_verdict_inside
     }
   }
 
-  var holds = List.filled(set_of.size, Bond {}), heaviest_out = List.filled(set_of.size, 0)
+  var tallies = List.filled(set_of.size, Tally {})
   for at, edge in edges {
-    invariant every hold in holds {
-      -total_weight(edges[..at]) <= hold.pull <= total_weight(edges[..at])
+    invariant every tally in tallies {
+      so_far = total_weight(edges[..at])
+      -so_far <= tally.pull_inside <= so_far and tally.weight_out <= so_far
     }
-
-    invariant every weight in heaviest_out { weight >= 0 }
 
     (a, b) = (set_of[edge.a], set_of[edge.b])
     if a == b {
-      holds[a].add(bond_of(edge))
+      tallies[a].add_inside(edge)
     } else if edge.says_same() {
-      holds[a].pull -= min(edge.weight(), heaviest_out[a])
-      holds[b].pull -= min(edge.weight(), heaviest_out[b])
-      heaviest_out[a] = max(edge.weight(), heaviest_out[a])
-      heaviest_out[b] = max(edge.weight(), heaviest_out[b])
+      tallies[a].add_match_out(edge.weight())
+      tallies[b].add_match_out(edge.weight())
     }
   }
 
-  holds
+  tallies
+}
+
+fn Tally.add_inside(edit self, edge: Edge) {
+  @pull_inside += bond_of(edge).pull
+  if edge.judgment is :must_differ { @has_verdict_inside = true }
+}
+
+fn Tally.add_match_out(edit self, weight: Weight) {
+  @weight_out += weight
+  @heaviest_out = max(@heaviest_out, weight)
 }
