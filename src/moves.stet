@@ -8,7 +8,7 @@ import ./partitions { count_groups, is_contracted, is_numbered_below, keeps_apar
 import ./pieces { find_piece, is_progress, move_for_piece, moved }
 import ./progress { improves, local_saving_improves }
 import ./rules { cost_of, is_light, is_permitted, move_helps, no_move_helps, total_weight }
-import ./worklist { Worklist }
+import ./worklist { Effort, Worklist }
 
 // An edge, as one of its ends sees it.
 pub data Link { to: Size, bond: Bond }
@@ -38,8 +38,9 @@ pub fn link_nodes(node_count: Size, edges: [Edge]) -> Graph {
 
 // Makes permitted moves while they lower the cost, and returns whether it made any. It may leave
 // gaps in the numbers of the groups. Next to each move it also tries whole pieces, if they have at
-// most `reach` nodes and links.
-pub fn move_nodes(graph: Graph, edit group_of: List<Size>, reach: Size) -> Bool {
+// most `effort.reach` nodes and links. Once a hub has moved `effort.patience` times, its further
+// moves wake no neighbors, so some helpful moves may be left for the next call.
+pub fn move_nodes(graph: Graph, edit group_of: List<Size>, effort: Effort) -> Bool {
   spec edges = graph.edges
 
   proved require group_of.size == graph.links.size, keeps_apart(edges, group_of)
@@ -56,7 +57,7 @@ pub fn move_nodes(graph: Graph, edit group_of: List<Size>, reach: Size) -> Bool 
 
   links = graph.links
   var unused_group = count_groups(group_of), has_moved = false
-  var waiting = Worklist(links.map(own => own.size), reach)
+  var waiting = Worklist(links.map(own => own.size), effort)
 
   // The groups that have lost a node, which may have been all that held them together.
   var thinned = Set<Size>()
@@ -80,7 +81,7 @@ pub fn move_nodes(graph: Graph, edit group_of: List<Size>, reach: Size) -> Bool 
 
     current = group_of[job.node]
     better = if job.is_for_piece {
-      piece = find_piece(graph, group_of, job.node, reach)
+      piece = find_piece(graph, group_of, job.node, effort.reach)
       waiting.drop_pieces(piece.nodes)
       if not piece.is_whole { continue }
       move_for_piece(graph, group_of, piece.nodes, current, unused_group, thinned.has(current))
@@ -134,7 +135,8 @@ fn make_move(graph: Graph, edit group_of: List<Size>, edit waiting: Worklist, mo
 
   for node in move.nodes {
     group_of[node] = move.target
-    if not waiting.count_move(node) { continue }
+    if waiting.is_restless(node) { continue }
+    waiting.count_move(node)
     proof links_are_sound(graph.edges, graph.links.size, node)
     for link in graph.links[node] { waiting.wake(link.to) }
   }

@@ -2,7 +2,7 @@ fn same(a: Int, b: Int, weight: Size) -> Edge { Edge { a, b, judgment: :same(wei
 fn must_differ(a: Int, b: Int) -> Edge { Edge { a, b, judgment: :must_differ } }
 
 fn settled(edges: [Edge], take group_of: List<Size>, reach: Size) -> List<Size> {
-  _ = move_nodes(link_nodes(group_of.size, edges), edit group_of, reach)
+  _ = move_nodes(link_nodes(group_of.size, edges), edit group_of, Effort { reach, patience: 8 })
   group_of
 }
 

@@ -13,6 +13,10 @@ import ./patches { take_cheaper_patches }
 import ./progress { expansion_improves, improves, no_dearer_edge_improves }
 import ./rules { cost_of, is_connected, is_light, no_join_helps, no_move_helps }
 import ./verdicts { gather_sets }
+import ./worklist { Effort }
+
+// A hub that moves no more often than this in a round is just finding its place.
+const least_patience = 8
 
 // Returns each node's group. The edges have to be contracted already, so that each joins two
 // different nodes and none is a must_be_same.
@@ -53,11 +57,8 @@ fn settle(node_count: NodeCount, edges: [Edge], take group_of: List<Size>) -> Li
   claim terminates
 
   graph = link_nodes(node_count, edges)
-
-  // A round reads every edge, and a move that waits for a join would need a round of its own. So
-  // the more rounds there have been, the larger the pieces that are joined or split on the spot.
   var round = 0
-  while move_nodes(graph, edit group_of, reach: round * round)
+  while move_nodes(graph, edit group_of, effort_in(round))
       or recut(node_count, edges, edit group_of) {
     // Each round starts from groups that joins have just settled, so if nothing changes, that's
     // all.
@@ -68,11 +69,22 @@ fn settle(node_count: NodeCount, edges: [Edge], take group_of: List<Size>) -> Li
     decreases cost_of(edges, group_of)
 
     group_of = rejoin(edges, split(node_count, edges, group_of))
-    if round * round < edges.size { round += 1 }
+    if effort_in(round).reach < edges.size { round += 1 }
   }
 
   proof content_nodes_cant_improve(edges, group_of)
   group_of
+}
+
+// A round reads every edge, and a move that waits for a join would need a round of its own. So the
+// more rounds there have been, the larger the pieces that are joined or split on the spot, and the
+// longer a moving hub is followed before its neighbors are left for the next round.
+//
+// The square starts small, so a graph that settles quickly hardly pays for it. But a piece of size
+// n comes into reach after only the square root of n rounds, where a steady rise would take n.
+fn effort_in(round: Size) -> Effort {
+  square = round * round
+  Effort { reach: square, patience: max(square, least_patience) }
 }
 
 // Where a verdict bars two groups from joining, cuts them in a new place that leaves their sets of

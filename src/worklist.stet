@@ -12,15 +12,21 @@
 // round ends, the joins bring all of the others to it, and they break up together in the next
 // round.
 
-// Nodes with fewer links than this share a queue, which keeps most graphs in their memory order.
-const few_links = 32
+// A node with at least this many links is a hub. The others share a queue, which keeps most graphs
+// in their memory order.
+const hub_links = 32
 const queue_count = 64
 
-// A hub that moves no more often than this in a round is just finding its place.
-const least_patience = 8
+// How far the moves of one round may go.
+pub data Effort {
+  // The most nodes and links that a look at a piece may read.
+  reach: Size,
+  // How many of a hub's moves wake its neighbors.
+  patience: Size,
+}
 
 type Rank = u8 where it < queue_count
-data Entry { rank: Rank, is_in_reach: Bool, is_queued: Bool }
+data Entry { rank: Rank, is_hub: Bool, is_in_reach: Bool, is_queued: Bool }
 
 // A look at a node, or at the piece that it's in.
 pub data Job { node: Size, is_for_piece: Bool = false }
@@ -30,7 +36,7 @@ pub type Worklist {
   entries: List<Entry>,
   pieces: Set<Size>,
   piece_rank: Rank,
-  // How often each hub has moved, and how many of those moves may wake its neighbors.
+  // How often each hub has moved, up to `patience`.
   hub_moves: Map<Size, Size>,
   patience: Size,
 }
@@ -43,25 +49,30 @@ pub type Worklist {
     if entry.is_queued { @queues[entry.rank].items().has(node) }
   }
 
-fn rank_of(link_count: Size) -> Rank { u8((link_count / few_links).bit_width()) }
+fn rank_of(link_count: Size) -> Rank { u8((link_count / hub_links).bit_width()) }
 
 // Every node starts out waiting, and no piece does.
-pub fn Worklist.new(link_counts: [Size], reach: Size) -> Worklist {
+pub fn Worklist.new(link_counts: [Size], effort: Effort) -> Worklist {
   claim never panics
   claim result.node_count() == link_counts.size and not result.has_pieces()
   claim every node in 0..link_counts.size { result.has(node) }
 
   entries = link_counts.map(count => {
-    Entry { rank: rank_of(count), is_in_reach: count < reach, is_queued: false }
+    Entry {
+      rank: rank_of(count),
+      is_hub: count >= hub_links,
+      is_in_reach: count < effort.reach,
+      is_queued: false,
+    }
   })
 
   var waiting = Worklist {
     queues: List.filled(queue_count, Deque<Size>()),
     entries,
     pieces: Set(),
-    piece_rank: rank_of(reach),
+    piece_rank: rank_of(effort.reach),
     hub_moves: Map(),
-    patience: max(reach, least_patience),
+    patience: effort.patience,
   }
 
   for node in 0..link_counts.size { waiting.add(node) }
@@ -80,17 +91,17 @@ fn Worklist.add(edit self, node: Size) {
   @queues[@entries[node].rank].push_back(node)
 }
 
-// Counts a move of this node, and returns whether its neighbors should be woken.
-pub fn Worklist.count_move(edit self, node: Size) -> Bool {
-  proved require node < @node_count()
+// Whether this is a hub that has used up its patience.
+pub fn Worklist.is_restless(self, node: Size) -> Bool {
+  @entries[node].is_hub and (@hub_moves.get(node) else 0) >= @patience
+}
+
+pub fn Worklist.count_move(edit self, node: Size) {
+  proved require node < @node_count(), not @is_restless(node)
   claim never panics
   claim @node_count() == (old self).node_count()
 
-  if @entries[node].rank == 0 { return true }
-  edit moves = @hub_moves.get_or_insert(node, 0)
-  if moves >= @patience { return false }
-  moves += 1
-  true
+  if @entries[node].is_hub { @hub_moves.get_or_insert(node, 0) += 1 }
 }
 
 // Something next to this node has moved.
