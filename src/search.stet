@@ -83,6 +83,8 @@ fn settle(node_count: NodeCount, edges: [Edge], take group_of: List<Size>) -> Li
 // The square starts small, so a graph that settles quickly hardly pays for it. But a piece of size
 // n comes into reach after only the square root of n rounds, where a steady rise would take n.
 fn effort_in(round: Size) -> Effort {
+  proved require round <= 1 << 28
+
   square = round * round
   Effort { reach: square, patience: max(square, least_patience) }
 }
