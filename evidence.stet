@@ -138,7 +138,9 @@ fn describe(edges: [Edge], take group_of: List<Size>, max_loops: Size) -> Cluste
   claim result.group_of == group_of and result.groups.size <= group_of.size
   claim rules.no_move_helps(edges, result.group_of)
 
+  // Moving one node is just one way of moving those that are tied to it.
   proof tied_moves_cover_single_ones(edges, group_of)
+
   overruled = find_overruled(edges, group_of)
   Clustering {
     groups: list_members(group_of),

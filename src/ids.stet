@@ -82,9 +82,7 @@ fn master_bids(masters: [Int], earlier: [Int?], group_of: [Size]) -> List<Bid> {
   claim puts_masters_first(result, masters, earlier, group_of)
 
   var bids = List<Bid>()
-  for at, node in masters {
-    invariant are_all_of(bids, masters[..at], earlier, group_of)
-
+  for node in masters {
     id = earlier[node] else continue
     bids.push(Bid { id, group: group_of[node] })
   }

@@ -125,6 +125,8 @@ fn split(node_count: NodeCount, edges: [Edge], group_of: List<Size>) -> List<Siz
   claim improves(edges, group_of, result)
 
   piece_of = connect(node_count, edges, edge => edge.is_match_inside(group_of))
+
+  // No "same" edge runs between two pieces of one group.
   proof no_dearer_edge_improves(edges, group_of, piece_of)
   piece_of
 }

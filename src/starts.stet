@@ -123,8 +123,6 @@ fn restore_start(
   claim no_island_costs_more(edges, result, old group_of)
 
   while take_cheaper_patches(node_count, edges, group_of, start) is some(restored) {
-    invariant is_numbered_in_order(group_of) and is_settled(edges, group_of)
-
     // Each island only gets cheaper, so the rules about whole islands still hold.
     invariant improves(edges, old group_of, group_of)
     decreases cost_of(edges, group_of)
