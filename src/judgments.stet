@@ -40,11 +40,6 @@ pub fn Edge.is_upheld_by(self, group_of: [Size]) -> Bool {
   if group_of[@a] == group_of[@b] { @says_same() } else { @says_different() }
 }
 
-// Whether this is a "same" edge inside a group. Those are what hold a group together.
-pub fn Edge.is_match_inside(self, group_of: [Size]) -> Bool {
-  @says_same() and group_of.get(@a) == group_of.get(@b)
-}
-
 // The end that isn't `node`, which has to be one of the ends.
 pub fn Edge.other_end(self, node: Int) -> Int {
   if @a == node { @b } else { @a }

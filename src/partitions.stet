@@ -78,6 +78,11 @@ pub fn connect(node_count: NodeCount, edges: [Edge], connects: fn(Edge) -> Bool)
   number_sets(sets, node_count)
 }
 
+// Whether this is a "same" edge inside a group. Those are what hold a group together.
+pub fn is_match_inside(edge: Edge, group_of: [Size]) -> Bool {
+  edge.says_same() and group_of.get(edge.a) == group_of.get(edge.b)
+}
+
 pub fn count_groups(group_of: [Size]) -> Int {
   claim is_numbered_below(group_of, result)
   claim result == 0 or group_of.has(result - 1)

@@ -4,7 +4,9 @@
 part proofs/patches
 
 import ./judgments { Edge }
-import ./partitions { NodeCount, connect, cost_by_part, is_numbered_below, numbered_cost }
+import ./partitions {
+  NodeCount, connect, cost_by_part, is_match_inside, is_numbered_below, numbered_cost,
+}
 import ./progress { improves, improves_in }
 import ./regions { groups_stay_inside, mix, outside, sides }
 import ./rules {
@@ -64,7 +66,7 @@ fn find_patches(node_count: NodeCount, edges: [Edge], first: [Size], second: [Si
   claim are_patches(edges, result, first, second)
 
   patch_of = connect(node_count, edges, edge => {
-    edge.is_match_inside(first) or edge.is_match_inside(second)
+    is_match_inside(edge, first) or is_match_inside(edge, second)
   })
 
   prove cuts_no_group_edge(edges, first, patch_of) and cuts_no_group_edge(edges, second, patch_of)

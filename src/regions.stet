@@ -4,7 +4,9 @@
 part proofs/regions
 
 import ./judgments { Edge }
-import ./partitions { NodeCount, alone, connect, is_numbered_below, is_numbered_in_order }
+import ./partitions {
+  NodeCount, alone, connect, is_match_inside, is_numbered_below, is_numbered_in_order,
+}
 import ./rules {
   are_in_range, cost_in, cuts_no_group_edge, has_same_groups_in, is_connected, is_cut_off, is_in,
   is_together, refines, respects, says_same,
@@ -34,7 +36,7 @@ pub fn mix(
     and has_same_groups_in(outside(marked), result, second)
 
   mixed = connect(node_count, edges, edge => {
-    edge.is_match_inside(if marked.get(edge.a) == true { first } else { second })
+    is_match_inside(edge, if marked.get(edge.a) == true { first } else { second })
   })
 
   spec labels = mixed_labels(marked, first, second)

@@ -7,7 +7,7 @@ import ./moves { content_nodes_cant_improve, link_nodes, move_nodes }
 import ./partitions {
   NodeCount, alone, compose, connect, contract, count_groups, expansion_adds_no_cost,
   expansion_is_connected, expansion_keeps_apart, expansion_leaves_no_join, is_contracted,
-  is_numbered_below, is_numbered_in_order, keeps_apart,
+  is_match_inside, is_numbered_below, is_numbered_in_order, keeps_apart,
 }
 import ./patches { take_cheaper_patches }
 import ./progress { expansion_improves, improves, no_dearer_edge_improves }
@@ -124,7 +124,7 @@ fn split(node_count: NodeCount, edges: [Edge], group_of: List<Size>) -> List<Siz
   claim is_numbered_in_order(result)
   claim improves(edges, group_of, result)
 
-  piece_of = connect(node_count, edges, edge => edge.is_match_inside(group_of))
+  piece_of = connect(node_count, edges, edge => is_match_inside(edge, group_of))
 
   // No "same" edge runs between two pieces of one group.
   proof no_dearer_edge_improves(edges, group_of, piece_of)
